@@ -1,0 +1,26 @@
+// Who is calling, and which rows they may reach. A statement takes each table from one of these
+// functions, so a handler can't forget a rule.
+
+import sql
+import server/auth
+import server/http { Staff }
+import server/members_sql
+import server/tables
+
+// ## Callers
+
+pub const accounts = members_sql.Accounts {}
+
+// The admin manages accounts and groups. The role gives no sight of any group's cells.
+pub const admin_role = 1
+
+pub fn sign_in(request: http.SignInRequest) -> auth.SignIn<Text> {
+  members_sql.identify_caller(request, accounts)
+}
+
+// ## Groups
+
+pub type Groups {}
+Groups is tables.Shared { name = "research_group" }
+
+pub fn groups_for_admin(_: Staff<Text>) -> sql.Writable<Groups, sql.Everyone> { Groups.rows() }

@@ -1,0 +1,14 @@
+// People's accounts and sessions.
+import server/http { Anyone, NoLimit, Request, Response }
+import server/members
+import server/verbs { Verbs }
+import ./access
+
+pub fn add_routes(edit router: http.Router<Text>) {
+  router.with(members.slow, slow => slow.write("POST /login", log_in))
+}
+
+// The library slows down whoever guesses passwords, so the route needs no limit of its own.
+fn log_in(_: Anyone<NoLimit>, request: Request) -> Response {
+  members.log_in_by_name(request, access.accounts)
+}

@@ -1,0 +1,48 @@
+// A registry of unit cells that a lab's research groups share. Any number of copies can use one
+// database. NOTES.md lists the rules, and access.stet says who may reach which rows.
+
+import cores
+import settings
+import system
+import server/config
+import server/db { Db }
+import server/http
+import server/members
+import server/session
+import server/session_sql
+import ./access
+import ./accounts
+import ./database
+import ./groups
+
+fn add_routes(edit router: http.Router<Text>) {
+  accounts.add_routes(edit router)
+  groups.add_routes(edit router)
+  router.health("/healthz", () => true)
+}
+
+// HOSTS lists the names that the server answers to, and DATABASE_URL names the database.
+fn main() {
+  system.private_file_modes()
+  host = settings.host("HOST") else "127.0.0.1"
+  port = settings.port("PORT") else 8080
+  http_config = http.Config { max_body: 65_536, staff_role: access.admin_role }
+
+  // Check the settings first, since a migration can't be undone.
+  http_config.validate(host)
+
+  // Transactions behave as if they ran one at a time, across all copies of the server. So what a
+  // handler has checked is still true when it commits.
+  var opened = db.open_from_settings(db.all_serializable())
+  opened.migrate<database.Migrations>()
+
+  with Db = opened {
+    members.add_admin_from_env("ADMIN_NAME", "ADMIN_PASSWORD", access.accounts, access.admin_role)
+  }
+
+  cores.each(config.core_count(port), _ => {
+    with Db = opened, session.Sessions = session_sql.in_db() {
+      http.serve(host, port, http_config, access.sign_in, http.json_errors, add_routes)
+    }
+  })
+}
