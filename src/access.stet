@@ -3,7 +3,7 @@
 
 import sql
 import server/auth
-import server/http { Staff }
+import server/http { SignedIn, Staff }
 import server/members_sql
 import server/tables
 
@@ -22,5 +22,22 @@ pub fn sign_in(request: http.SignInRequest) -> auth.SignIn<Text> {
 
 pub type Groups {}
 Groups is tables.Shared { name = "research_group" }
+
+pub type Memberships {}
+Memberships is tables.Shared { name = "membership" }
+
+pub fn groups() -> sql.Rows<Groups> { Groups.rows().read_only() }
+
+pub fn own_memberships(caller: SignedIn<Text>) -> sql.Rows<Memberships> {
+  Memberships.rows().where("member_id = {caller.id}").read_only()
+}
+
+pub fn memberships_for_admin(_: Staff<Text>) -> sql.Writable<Memberships, sql.Everyone> {
+  Memberships.rows()
+}
+
+pub fn accounts_for_admin(_: Staff<Text>) -> sql.Rows<members_sql.MemberName> {
+  members_sql.member_names()
+}
 
 pub fn groups_for_admin(_: Staff<Text>) -> sql.Writable<Groups, sql.Everyone> { Groups.rows() }

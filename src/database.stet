@@ -16,5 +16,14 @@ pub Migrations is db.Schema {
     members_sql.create_table,
     session_sql.create_table,
     db.step("create_research_group", "create table research_group (name text primary key)"),
+    db.step(
+      "create_membership",
+      """
+        create table membership (
+          member_id text not null references st_member on delete cascade,
+          group_name text not null references research_group,
+          primary key (member_id, group_name))
+        """,
+    ),
   ]
 }
