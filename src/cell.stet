@@ -12,5 +12,16 @@ pub type Angle = Degrees where 0 <= it <= 180
 
 // alpha is between b and c, beta between a and c, and gamma between a and b.
 pub data Cell { a: Length, b: Length, c: Length, alpha: Angle, beta: Angle, gamma: Angle }
+  where encloses_volume(alpha, beta, gamma)
+
+// This is decided on the angles as they're written, since rounding can lend a flat cell a sliver
+// of volume.
+pub fn encloses_volume(alpha: Angle, beta: Angle, gamma: Angle) -> Bool {
+  alpha < beta + gamma and beta < alpha + gamma and gamma < alpha + beta and alpha + beta + gamma < 360
+}
+
+expect encloses_volume(90, 90, 90) and encloses_volume(30, 40, 69.999)
+expect not encloses_volume(30, 40, 70) and not encloses_volume(120, 120, 120)
+expect not encloses_volume(90, 90, 0) and not encloses_volume(180, 90, 90)
 
 pub fn cosine(angle: Angle) -> F64 { F64(angle).to_radians().cos() }

@@ -1,0 +1,94 @@
+import arrays
+import random
+import ./cell { cosine }
+
+fn in_square_angstroms(values: [Int; 6]) -> Metric {
+  [aa, bb, cc, xi, eta, zeta] = arrays.map(values, value => value * 1_000_000)
+  Metric { aa, bb, cc, xi, eta, zeta }
+}
+
+test "the example in Křivý and Gruber's paper" {
+  expect reduce_metric(in_square_angstroms([9, 27, 4, -5, -4, -22]))
+    == in_square_angstroms([4, 9, 9, 9, 3, 4])
+}
+
+test "a reduced cell comes back as it was written" {
+  written = each(
+    Cell { a: 3.8403, b: 3.8403, c: 3.8403, alpha: 60, beta: 60, gamma: 60 },
+    Cell { a: 4.9134, b: 4.9134, c: 5.4052, alpha: 90, beta: 90, gamma: 120 },
+    Cell { a: 7.7585, b: 8.705, c: 10.8633, alpha: 90, beta: 102.945, gamma: 90 },
+    Cell { a: 1, b: 1, c: 5000, alpha: 90, beta: 90, gamma: 90 },
+  )
+  expect reduce(written) == written
+}
+
+test "edges are sorted, and a hexagonal cell gets its 120°" {
+  expect reduce(Cell { a: 5.4052, b: 4.9134, c: 4.9134, alpha: 60, beta: 90, gamma: 90 })
+    == Cell { a: 4.9134, b: 4.9134, c: 5.4052, alpha: 90, beta: 90, gamma: 120 }
+}
+
+test "a cell that's nearly flat is refused" {
+  flat = each(
+    Cell { a: 5, b: 5, c: 5, alpha: 119.99, beta: 120, gamma: 120 },
+    Cell { a: 5, b: 6, c: 7, alpha: 30, beta: 40, gamma: 69.999 },
+    Cell { a: 1, b: 1, c: 5000, alpha: 90, beta: 90, gamma: 179 },
+    Cell { a: 5000, b: 5000, c: 5000, alpha: 90, beta: 90, gamma: 0.001 },
+  )
+  expect reduce(flat) fails TooFlat {}
+}
+
+test "a long edge that leans far over is stood upright" {
+  leaning = Cell { a: 1, b: 1, c: 5000, alpha: 90, beta: 36.869897645844, gamma: 90 }
+  expect reduce(leaning) == Cell { a: 1, b: 1, c: 3000, alpha: 90, beta: 90, gamma: 90 }
+}
+
+test "any cell is either refused, or reduces to one that's far from flat" (cell: Cell) {
+  reduced = reduce(cell) catch _ { return }
+  (x, y, z) = (cosine(reduced.alpha), cosine(reduced.beta), cosine(reduced.gamma))
+  expect 1.0 - x * x - y * y - z * z + 2.0 * x * y * z > 0.49  // It's 0.5 for the closest packing.
+  expect reduce(reduced) == reduced
+}
+
+type Edges = [[Int; 3]; 3]
+
+fn metric_of_edges(edges: Edges) -> Metric {
+  [a, b, c] = edges
+  in_square_angstroms([
+    dot(a, a),
+    dot(b, b),
+    dot(c, c),
+    2 * dot(b, c),
+    2 * dot(a, c),
+    2 * dot(a, b),
+  ])
+}
+
+fn dot(u: [Int; 3], v: [Int; 3]) -> Int { u[0] * v[0] + u[1] * v[1] + u[2] * v[2] }
+
+// Edges with small whole coordinates have many ties, which is where reduction goes wrong.
+test "every cell of a lattice reduces to the same form, and only flat ones are refused" {
+  var rng = random.new(each(0..20))
+  for _ in 0..500 {
+    var edges: Edges = [[0; 3]; 3]
+    for edit edge in edges {
+      for edit x in edge { x = rng.between(-3, 3) }
+    }
+
+    if edges.has([0, 0, 0]) { continue }
+
+    [a, b, c] = edges
+    normal = [b[1] * c[2] - b[2] * c[1], b[2] * c[0] - b[0] * c[2], b[0] * c[1] - b[1] * c[0]]
+    if dot(a, normal) == 0 {
+      expect reduce_metric(metric_of_edges(edges)) fails TooFlat {}
+      continue
+    }
+
+    reduced = reduce_metric(metric_of_edges(edges))
+    for _ in 0..8 {
+      (changed, sign) = (rng.below(3), 2 * rng.below(2) - 1)
+      added = edges[(changed + 1 + rng.below(2)) % 3]
+      for axis in 0..3 { edges[changed][axis] += sign * added[axis] }
+      expect reduce_metric(metric_of_edges(edges)) == reduced
+    }
+  }
+}
