@@ -17,7 +17,10 @@ pub data Cell { a: Length, b: Length, c: Length, alpha: Angle, beta: Angle, gamm
 // This is decided on the angles as they're written, since rounding can lend a flat cell a sliver
 // of volume.
 pub fn encloses_volume(alpha: Angle, beta: Angle, gamma: Angle) -> Bool {
-  alpha < beta + gamma and beta < alpha + gamma and gamma < alpha + beta and alpha + beta + gamma < 360
+  alpha < beta + gamma
+    and beta < alpha + gamma
+    and gamma < alpha + beta
+    and alpha + beta + gamma < 360
 }
 
 expect encloses_volume(90, 90, 90) and encloses_volume(30, 40, 69.999)

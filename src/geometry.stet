@@ -1,0 +1,58 @@
+// A cell's edges as vectors in space, for trying other choices of edge in the same lattice.
+
+import ./cell { Cell, cosine }
+
+pub data Vector { x: F64, y: F64, z: F64 }
+
+pub fn Vector.dot(self, other: Vector) -> F64 { @x * other.x + @y * other.y + @z * other.z }
+
+pub fn Vector.length(self) -> F64 { @dot(self).sqrt() }
+
+pub fn Vector.cosine_to(self, other: Vector) -> F64 {
+  @dot(other) / (@dot(self) * other.dot(other)).sqrt()
+}
+
+// How many of each of three edges add up to a vector.
+pub type Indices = [Int; 3]
+
+pub data Edges { a: Vector, b: Vector, c: Vector }
+
+// The cell has to be reduced, since rounding could leave a very flat one with no height.
+pub fn Edges.of_cell(reduced: Cell) -> Edges {
+  (a, b, c) = (F64(reduced.a), F64(reduced.b), F64(reduced.c))
+  (cos_alpha, cos_beta) = (cosine(reduced.alpha), cosine(reduced.beta))
+  (sin_gamma, cos_gamma) = (F64(reduced.gamma).to_radians().sin(), cosine(reduced.gamma))
+  lean = (cos_alpha - cos_beta * cos_gamma) / sin_gamma
+  Edges {
+    a: Vector { x: a, y: 0.0, z: 0.0 },
+    b: Vector { x: b * cos_gamma, y: b * sin_gamma, z: 0.0 },
+    c: Vector {
+      x: c * cos_beta,
+      y: c * lean,
+      z: c * (1.0 - cos_beta * cos_beta - lean * lean).sqrt(),
+    },
+  }
+}
+
+pub fn Edges.vector(self, indices: Indices) -> Vector {
+  (i, j, k) = (F64(indices[0]), F64(indices[1]), F64(indices[2]))
+  Vector {
+    x: i * @a.x + j * @b.x + k * @c.x,
+    y: i * @a.y + j * @b.y + k * @c.y,
+    z: i * @a.z + j * @b.z + k * @c.z,
+  }
+}
+
+// The edges of a cell and its diagonals, in both directions. When a small change to a lattice makes
+// its reduced cell jump to other edges, they're among these.
+pub const neighbors: List<Indices> = List
+  .filled_by(27, n => [n / 9 - 1, n / 3 % 3 - 1, n % 3 - 1])
+  .filter(indices => indices != [0, 0, 0])
+
+// Whether three vectors are the edges of a cell of the same lattice, with no points left out.
+pub fn spans_lattice(u: Indices, v: Indices, w: Indices) -> Bool {
+  determinant = u[0] * (v[1] * w[2] - v[2] * w[1])
+    - u[1] * (v[0] * w[2] - v[2] * w[0])
+    + u[2] * (v[0] * w[1] - v[1] * w[0])
+  determinant.abs() == 1
+}

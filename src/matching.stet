@@ -1,0 +1,100 @@
+// Compares two reduced cells within a tolerance.
+//
+// Comparing the six numbers isn't enough, because the Niggli form jumps. If a right angle is
+// measured as 89.99° one day and 90.01° the next, a beta of 77° becomes 103°. So each cell is also
+// tried in its other settings, which are other choices of edges in its lattice.
+
+import ./cell { Angle, Angstroms, Cell, Degrees, Length }
+import ./geometry { Edges, Indices, Vector }
+
+pub type LengthTolerance = Angstroms where 0 <= it <= 5000
+pub type AngleTolerance = Degrees where 0 <= it <= 180
+
+// How far each length and each angle may differ. A difference of exactly this much is within it.
+pub data Tolerance { length: LengthTolerance, angle: AngleTolerance }
+
+pub fn is_match(first: Cell, second: Cell, tolerance: Tolerance) -> Bool {
+  claim if lengths_agree(first, second, tolerance) and angles_agree(first, second, tolerance) {
+    result
+  }
+
+  // A search relies on this, since it only looks at the cells that have such lengths.
+  claim if result { lengths_agree(first, second, tolerance) }
+
+  has_near_lengths = (first.a - second.a).abs() <= tolerance.length
+    and (first.b - second.b).abs() <= tolerance.length
+    and (first.c - second.c).abs() <= tolerance.length
+  if not has_near_lengths { return false }
+
+  has_near_angles = (first.alpha - second.alpha).abs() <= tolerance.angle
+    and (first.beta - second.beta).abs() <= tolerance.angle
+    and (first.gamma - second.gamma).abs() <= tolerance.angle
+  has_near_angles
+    or has_setting_near(first, second, tolerance)
+    or has_setting_near(second, first, tolerance)
+}
+
+pub proof fn order_makes_no_difference(first: Cell, second: Cell, tolerance: Tolerance) {
+  claim is_match(first, second, tolerance) == is_match(second, first, tolerance)
+}
+
+spec fn is_within(first: Int, second: Int, most: Int) -> Bool {
+  first - most <= second <= first + most
+}
+
+spec fn lengths_agree(first: Cell, second: Cell, tolerance: Tolerance) -> Bool {
+  is_within(first.a.units, second.a.units, tolerance.length.units)
+    and is_within(first.b.units, second.b.units, tolerance.length.units)
+    and is_within(first.c.units, second.c.units, tolerance.length.units)
+}
+
+spec fn angles_agree(first: Cell, second: Cell, tolerance: Tolerance) -> Bool {
+  is_within(first.alpha.units, second.alpha.units, tolerance.angle.units)
+    and is_within(first.beta.units, second.beta.units, tolerance.angle.units)
+    and is_within(first.gamma.units, second.gamma.units, tolerance.angle.units)
+}
+
+// Whether `cell`'s lattice has three edges whose lengths and angles are all near `target`'s.
+fn has_setting_near(cell: Cell, target: Cell, tolerance: Tolerance) -> Bool {
+  edges = Edges.of_cell(cell)
+  for_a = neighbors_near(edges, target.a, tolerance.length)
+  for_b = neighbors_near(edges, target.b, tolerance.length)
+  for_c = neighbors_near(edges, target.c, tolerance.length)
+  alpha = CosineRange.around(target.alpha, tolerance.angle)
+  beta = CosineRange.around(target.beta, tolerance.angle)
+  gamma = CosineRange.around(target.gamma, tolerance.angle)
+
+  for_a.any(a => for_b.any(b => {
+    gamma.fits(a, b) and for_c.any(c => {
+      alpha.fits(b, c)
+        and beta.fits(a, c)
+        and geometry.spans_lattice(a.indices, b.indices, c.indices)
+    })
+  }))
+}
+
+// Other settings are worked out in floats. This keeps their rounding from deciding a tie.
+const slack = 1e-10
+
+data Neighbor { indices: Indices, vector: Vector }
+
+fn neighbors_near(edges: Edges, length: Length, tolerance: LengthTolerance) -> List<Neighbor> {
+  geometry.neighbors.filter_map(indices => {
+    vector = edges.vector(indices)
+    if (vector.length() - F64(length)).abs() > F64(tolerance) + slack { return none }
+    Neighbor { indices, vector }
+  })
+}
+
+data CosineRange { low: F64, high: F64 }
+
+fn CosineRange.around(angle: Angle, tolerance: AngleTolerance) -> CosineRange {
+  CosineRange {
+    low: cell.cosine(min(angle + tolerance, 180)) - slack,
+    high: cell.cosine(max(angle - tolerance, 0)) + slack,
+  }
+}
+
+fn CosineRange.fits(self, first: Neighbor, second: Neighbor) -> Bool {
+  @low <= first.vector.cosine_to(second.vector) <= @high
+}

@@ -1,0 +1,113 @@
+import random { Rng }
+import ./niggli
+import ./samples { cell_of, measured, values_of }
+
+const usual = Tolerance { length: 0.05, angle: 0.5 }
+
+test "a difference of exactly the tolerance is a match, and any more isn't" {
+  cell = Cell { a: 10, b: 12, c: 15, alpha: 95, beta: 100, gamma: 105 }
+  expect is_match(cell, cell, Tolerance { length: 0, angle: 0 })
+  expect is_match(
+    cell,
+    Cell { a: 10.05, b: 11.95, c: 15.05, alpha: 94.5, beta: 100.5, gamma: 105.5 },
+    usual,
+  )
+
+  other = each(
+    Cell { ..cell, a: 10.050001 },
+    Cell { ..cell, b: 11.949999 },
+    Cell { ..cell, c: 15.050001 },
+    Cell { ..cell, alpha: 95.5001 },
+    Cell { ..cell, beta: 99.4999 },
+    Cell { ..cell, gamma: 105.5001 },
+  )
+  expect not is_match(cell, other, usual)
+}
+
+test "a monoclinic cell matches itself on either side of a right angle" {
+  sucrose = Cell { a: 7.7585, b: 8.705, c: 10.8633, alpha: 90.01, beta: 102.945, gamma: 90.01 }
+  (first, second) = (niggli.reduce(sucrose), niggli.reduce(Cell { ..sucrose, alpha: 89.99 }))
+  expect first.beta == 102.945 and second.beta == 77.055
+  expect is_match(first, second, usual)
+  expect is_match(first, second, Tolerance { length: 0, angle: 0.02 })
+  expect not is_match(first, second, Tolerance { length: 0, angle: 0.0199 })
+}
+
+test "lattices with the same lengths can still differ" {
+  acute = Cell { a: 5, b: 6, c: 7, alpha: 80, beta: 80, gamma: 80 }
+  expect not is_match(acute, Cell { ..acute, alpha: 100, beta: 100, gamma: 100 }, usual)
+}
+
+// Few lengths and special angles put most of these on a boundary where the Niggli form jumps.
+fn special_cell(edit rng: Rng) -> Cell {
+  loop {
+    lengths = List.filled_by(3, _ => [5.0, 5.0, 7.0710678, 10.0][rng.below(4)])
+    angles = List.filled_by(3, _ => [60.0, 75.522488, 90.0, 90.0, 109.47122, 120.0][rng.below(6)])
+    if angles.sum() < 335.0 {
+      if angles.all(angle => 2.0 * angle < angles.sum() - 10.0) {
+        return niggli.reduce(cell_of([
+          lengths[0],
+          lengths[1],
+          lengths[2],
+          angles[0],
+          angles[1],
+          angles[2],
+        ]))
+      }
+    }
+  }
+}
+
+test "a second measurement of a crystal is never missed, whatever setting it's indexed in" {
+  var rng = random.new(each(0..10))
+  for _ in 0..300 {
+    crystal = values_of(special_cell(edit rng))
+    first = measured(edit rng, crystal, 0.005, 0.05)
+    second = samples.in_another_setting(edit rng, measured(edit rng, crystal, 0.005, 0.05))
+    expect is_match(niggli.reduce(cell_of(first)), niggli.reduce(cell_of(second)), usual)
+  }
+}
+
+fn are_near(first: [F64], second: [F64], most: F64) -> Bool {
+  first.size == second.size
+    and List
+      .filled_by(first.size, at => first[at] - second[at])
+      .all(difference => difference.abs() <= most)
+}
+
+// The slow, obvious way: it tries every matrix of -1, 0 and 1.
+fn has_setting_near_plainly(cell: [F64; 6], target: [F64; 6]) -> Bool {
+  for number in 0..3.pow(9) {
+    var m: samples.Matrix = [[0.0; 3]; 3]
+    for at in 0..9 { m[at / 3][at % 3] = F64(number / 3.pow(at) % 3 - 1) }
+    var determinant = 0.0
+    for i in 0..3 {
+      (j, k) = ((i + 1) % 3, (i + 2) % 3)
+      determinant += m[0][i] * (m[1][j] * m[2][k] - m[1][k] * m[2][j])
+    }
+
+    if determinant != 1.0 { continue }
+    setting = samples.transformed(cell, m)
+    if are_near(setting[..3], target[..3], 0.05) and are_near(setting[3..], target[3..], 0.5) {
+      return true
+    }
+  }
+
+  false
+}
+
+test "cells near the edge of the tolerance are judged as the plain search judges them" {
+  var rng = random.new(each(0..10)), matches = 0
+  for _ in 0..30 {
+    crystal = values_of(special_cell(edit rng))
+    first = niggli.reduce(cell_of(measured(edit rng, crystal, 0.03, 0.5)))
+    second = niggli.reduce(cell_of(measured(edit rng, crystal, 0.03, 0.5)))
+    (x, y) = (values_of(first), values_of(second))
+    expected = are_near(x[..3], y[..3], 0.05)
+      and (has_setting_near_plainly(x, y) or has_setting_near_plainly(y, x))
+    expect is_match(first, second, usual) == expected
+    if expected { matches += 1 }
+  }
+
+  expect 0 < matches < 30
+}
