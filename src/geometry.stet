@@ -6,6 +6,10 @@ pub data Vector { x: F64, y: F64, z: F64 }
 
 pub fn Vector.dot(self, other: Vector) -> F64 { @x * other.x + @y * other.y + @z * other.z }
 
+pub fn Vector.cross(self, other: Vector) -> Vector {
+  Vector { x: @y * other.z - @z * other.y, y: @z * other.x - @x * other.z, z: @x * other.y - @y * other.x }
+}
+
 pub fn Vector.length(self) -> F64 { @dot(self).sqrt() }
 
 pub fn Vector.cosine_to(self, other: Vector) -> F64 {
@@ -42,6 +46,12 @@ pub fn Edges.vector(self, indices: Indices) -> Vector {
     z: i * @a.z + j * @b.z + k * @c.z,
   }
 }
+
+pub fn Edges.combined(self, rows: [Indices; 3]) -> Edges {
+  Edges { a: @vector(rows[0]), b: @vector(rows[1]), c: @vector(rows[2]) }
+}
+
+pub fn Edges.volume(self) -> F64 { @a.dot(@b.cross(@c)).abs() }
 
 // The edges of a cell and its diagonals, in both directions. When a small change to a lattice makes
 // its reduced cell jump to other edges, they're among these.

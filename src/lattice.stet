@@ -1,0 +1,100 @@
+// Finds which of the 14 Bravais lattices a reduced cell has. This is the symmetry of the measured
+// cell alone, and the crystal's structure may have less.
+//
+// The usual table of 44 Niggli characters misses a measured cell whose form has jumped (see
+// matching.stet). So this tries every setting of the cell for the shape of a conventional one.
+
+import json { Json }
+import sql { Row }
+import ./cell { Cell }
+import ./geometry { Edges, Indices, Vector }
+
+// How far a cell may be from a shape, in ångströms and in degrees.
+const length_tolerance = 0.02
+const angle_tolerance = 0.2
+
+type Shape = cube | hexagonal_prism | square_prism | box | leaning_box | any_shape
+
+// The edges of a conventional cell, as sums of the edges of a primitive one.
+table Centring | edges: [Indices; 3] {
+  primitive    | [[1, 0, 0], [0, 1, 0], [0, 0, 1]]
+  base         | [[1, 1, 0], [-1, 1, 0], [0, 0, 1]]
+  body         | [[0, 1, 1], [1, 0, 1], [1, 1, 0]]
+  faces        | [[-1, 1, 1], [1, -1, 1], [1, 1, -1]]
+  rhombohedral | [[1, -1, 0], [0, 1, -1], [1, 1, 1]]
+}
+
+// The most symmetric come first, since a cell also fits the shapes that have less symmetry.
+pub table Lattice | shape: Shape     | centring: Centring {
+  cubic_p         | :cube            | :primitive
+  cubic_i         | :cube            | :body
+  cubic_f         | :cube            | :faces
+  hexagonal_p     | :hexagonal_prism | :primitive
+  tetragonal_p    | :square_prism    | :primitive
+  tetragonal_i    | :square_prism    | :body
+  rhombohedral_r  | :hexagonal_prism | :rhombohedral
+  orthorhombic_p  | :box             | :primitive
+  orthorhombic_c  | :box             | :base
+  orthorhombic_i  | :box             | :body
+  orthorhombic_f  | :box             | :faces
+  monoclinic_p    | :leaning_box     | :primitive
+  monoclinic_c    | :leaning_box     | :base
+  triclinic_p     | :any_shape       | :primitive
+}
+
+pub Lattice is Json
+pub Lattice is Row
+
+pub fn lattice_of(reduced: Cell) -> Lattice {
+  settings = settings_of(Edges.of_cell(reduced))
+  Lattice.all.first_where(lattice => {
+    settings.any(setting => has_shape(setting.combined(lattice.centring.edges), lattice.shape))
+  }) else panic("every cell is at least triclinic")
+}
+
+fn settings_of(edges: Edges) -> List<Edges> {
+  var settings = List<Edges>()
+  for a in geometry.neighbors {
+    if a < [0, 0, 0] { continue }  // Reversing all three edges leaves the same shape.
+    for b in geometry.neighbors {
+      for c in geometry.neighbors {
+        if geometry.spans_lattice(a, b, c) { settings.push(edges.combined([a, b, c])) }
+      }
+    }
+  }
+
+  settings
+}
+
+fn has_shape(edges: Edges, shape: Shape) -> Bool {
+  Edges { a, b, c } = edges
+  match shape {
+    :cube => are_equal(a, b) and are_equal(b, c) and are_equal(a, c) and is_box(edges)
+    :hexagonal_prism => are_equal(a, b) and meet_at(a, b, 120.0) and is_normal(c, a, b)
+    :square_prism => are_equal(a, b) and is_box(edges)
+    :box => is_box(edges)
+    :leaning_box => is_normal(b, a, c)
+    :any_shape => true
+  }
+}
+
+fn is_box(edges: Edges) -> Bool {
+  Edges { a, b, c } = edges
+  is_normal(a, b, c) and is_normal(b, a, c) and is_normal(c, a, b)
+}
+
+fn are_equal(first: Vector, second: Vector) -> Bool {
+  (first.length() - second.length()).abs() <= length_tolerance
+}
+
+fn meet_at(first: Vector, second: Vector, degrees: F64) -> Bool {
+  (first.cosine_to(second).acos().to_degrees() - degrees).abs() <= angle_tolerance
+}
+
+const cosine_of_tolerance = angle_tolerance.to_radians().cos()
+
+// Whether `axis` stands upright on the plane of the other two. Testing it for two right angles
+// would pass a tilted axis whenever those two are nearly parallel.
+fn is_normal(axis: Vector, first: Vector, second: Vector) -> Bool {
+  axis.cosine_to(first.cross(second)).abs() >= cosine_of_tolerance
+}

@@ -1,0 +1,80 @@
+import arrays
+import random { Rng }
+import ./niggli
+import ./samples { Matrix, between, cell_of }
+
+// Primitive edges, from the conventional ones.
+const p: Matrix = [[1.0, 0.0, 0.0], [0.0, 1.0, 0.0], [0.0, 0.0, 1.0]]
+const c: Matrix = [[0.5, 0.5, 0.0], [0.5, -0.5, 0.0], [0.0, 0.0, 1.0]]
+const i: Matrix = [[1.0, 0.0, 0.0], [0.0, 1.0, 0.0], [0.5, 0.5, 0.5]]
+const f: Matrix = [[0.0, 0.5, 0.5], [0.5, 0.0, 0.5], [0.5, 0.5, 0.0]]
+const r: Matrix = [[1.0, 0.0, 0.0], [0.0, 1.0, 0.0], [2.0 / 3.0, 1.0 / 3.0, 1.0 / 3.0]]
+
+fn found_for(conventional: [F64; 6], centring: Matrix) -> Lattice {
+  lattice_of(niggli.reduce(cell_of(samples.transformed(conventional, centring))))
+}
+
+test "well-known crystals" {
+  expect found_for([3.359, 3.359, 3.359, 90.0, 90.0, 90.0], p) == :cubic_p  // polonium
+  expect found_for([2.8665, 2.8665, 2.8665, 90.0, 90.0, 90.0], i) == :cubic_i  // iron
+  expect found_for([5.43102, 5.43102, 5.43102, 90.0, 90.0, 90.0], f) == :cubic_f  // silicon
+  expect found_for([4.9134, 4.9134, 5.4052, 90.0, 90.0, 120.0], p) == :hexagonal_p  // quartz
+  expect found_for([79.1, 79.1, 37.9, 90.0, 90.0, 90.0], p) == :tetragonal_p  // lysozyme
+  expect found_for([3.7845, 3.7845, 9.5143, 90.0, 90.0, 90.0], i) == :tetragonal_i  // anatase
+  expect found_for([4.9896, 4.9896, 17.061, 90.0, 90.0, 120.0], r) == :rhombohedral_r  // calcite
+  expect found_for([4.9611, 7.9672, 5.7404, 90.0, 90.0, 90.0], p) == :orthorhombic_p  // aragonite
+  expect found_for([2.854, 5.87, 4.955, 90.0, 90.0, 90.0], c) == :orthorhombic_c  // uranium
+  expect found_for([8.367, 10.73, 5.1155, 90.0, 90.0, 90.0], i) == :orthorhombic_i  // hemimorphite
+  expect found_for([10.4646, 12.866, 24.486, 90.0, 90.0, 90.0], f) == :orthorhombic_f  // sulfur
+  expect found_for([10.8633, 8.705, 7.7585, 90.0, 102.945, 90.0], p) == :monoclinic_p  // sucrose
+  expect found_for([9.746, 8.899, 5.251, 90.0, 105.63, 90.0], c) == :monoclinic_c  // diopside
+  expect found_for([7.1262, 7.852, 5.5724, 89.99, 101.11, 106.03], p) == :triclinic_p  // kyanite
+}
+
+test "a shape has to fit within 0.02 Å and 0.2°" {
+  expect found_for([4.0, 4.0, 4.019, 90.0, 90.19, 90.0], p) == :cubic_p
+  expect found_for([4.0, 4.0, 4.021, 90.0, 90.0, 90.0], p) == :tetragonal_p
+  expect found_for([5.0, 6.0, 7.0, 90.0, 90.21, 90.0], p) == :monoclinic_p
+}
+
+test "a long cell isn't taken for monoclinic because two long edges are upright" {
+  expect found_for([5.0, 7.0, 50.0, 90.0, 91.0, 91.5], p) == :triclinic_p
+}
+
+fn random_crystal(edit rng: Rng, lattice: Lattice) -> [F64; 6] {
+  [x, y, z] = arrays.map([0; 3], _ => between(edit rng, 4.0, 30.0))
+  [alpha, beta, gamma] = arrays.map([0; 3], _ => between(edit rng, 92.0, 112.0))
+  (conventional, centring) = match lattice {
+    :cubic_p => ([x, x, x, 90.0, 90.0, 90.0], p)
+    :cubic_i => ([x, x, x, 90.0, 90.0, 90.0], i)
+    :cubic_f => ([x, x, x, 90.0, 90.0, 90.0], f)
+    :hexagonal_p => ([x, x, z, 90.0, 90.0, 120.0], p)
+    :tetragonal_p => ([x, x, z, 90.0, 90.0, 90.0], p)
+    :tetragonal_i => ([x, x, z, 90.0, 90.0, 90.0], i)
+    :rhombohedral_r => ([x, x, z, 90.0, 90.0, 120.0], r)
+    :orthorhombic_p => ([x, y, z, 90.0, 90.0, 90.0], p)
+    :orthorhombic_c => ([x, y, z, 90.0, 90.0, 90.0], c)
+    :orthorhombic_i => ([x, y, z, 90.0, 90.0, 90.0], i)
+    :orthorhombic_f => ([x, y, z, 90.0, 90.0, 90.0], f)
+    :monoclinic_p => ([x, y, z, 90.0, beta, 90.0], p)
+    :monoclinic_c => ([x, y, z, 90.0, beta, 90.0], c)
+    :triclinic_p => ([x, y, z, alpha, beta, gamma], p)
+  }
+
+  samples.transformed(conventional, centring)
+}
+
+// A random cell has more symmetry now and then by chance, but never less.
+test "each lattice is found from a measured cell in any setting" {
+  lattice = each(Lattice.all)
+  var rng = random.new(Int(lattice)), exact = 0
+  for _ in 0..100 {
+    reduced = niggli.reduce(cell_of(random_crystal(edit rng, lattice)))
+    measured = samples.measured(edit rng, samples.values_of(reduced), 0.001, 0.005)
+    found = lattice_of(niggli.reduce(cell_of(samples.in_another_setting(edit rng, measured))))
+    expect Int(found) <= Int(lattice)
+    if found == lattice { exact += 1 }
+  }
+
+  expect exact >= 90
+}
