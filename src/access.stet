@@ -1,10 +1,14 @@
 // Who is calling, and which rows they may reach. A statement takes each table from one of these
 // functions, so a handler can't forget a rule.
 
+import error
 import sql
+import uuid
 import server/auth
+import server/db { Tx }
 import server/http { SignedIn, Staff }
 import server/members_sql
+import server/row_ids
 import server/tables
 
 // ## Callers
@@ -41,3 +45,44 @@ pub fn accounts_for_admin(_: Staff<Text>) -> sql.Rows<members_sql.MemberName> {
 }
 
 pub fn groups_for_admin(_: Staff<Text>) -> sql.Writable<Groups, sql.Everyone> { Groups.rows() }
+
+// ## Cells
+
+pub type Cells {}
+
+Cells is tables.Shared {
+  name = "cell"
+  fixed = ["group", "embargo_until"]
+}
+
+pub Cells is row_ids.Table {
+  Key = uuid.Uuid
+  fn column() -> row_ids.Column { Cells.whole().ids_in("id") }
+}
+
+// The one rule for reading: a cell is published, or it belongs to one of these groups.
+fn cells_seen_through(memberships: sql.Rows<Memberships>) -> sql.Rows<Cells> {
+  Cells.rows().read_only().where("""
+    (published_at is not null or "group" in (select group_name from {memberships}))
+    """)
+}
+
+pub fn visible_cells(caller: SignedIn<Text>) -> sql.Rows<Cells> {
+  cells_seen_through(own_memberships(caller))
+}
+
+// Shows that the caller is in a group, for the length of one transaction.
+pub check Seat { group: Text }
+
+pub fn seat_in(edit tx: Tx, caller: SignedIn<Text>, group: Str) -> Seat {
+  memberships = own_memberships(caller).where("group_name = {group}")
+  if tx.one<Text>("select group_name from {memberships}") is none {
+    fail error.forbidden(code: "not_in_group")
+  }
+
+  Seat { group }
+}
+
+pub fn Seat.own_cells(self) -> sql.Writable<Cells, sql.Everyone> {
+  Cells.rows().restrict_to("\"group\" = {@group}")
+}

@@ -25,5 +25,29 @@ pub Migrations is db.Schema {
           primary key (member_id, group_name))
         """,
     ),
+    // Ids are random, since the gaps in a sequence would count other groups' cells.
+    db.step(
+      "create_cell",
+      """
+        create table cell (
+          id uuid primary key default gen_random_uuid(),
+          "group" text collate "C" not null references research_group,
+          sample text collate "C" not null,
+          a numeric not null,
+          b numeric not null,
+          c numeric not null,
+          alpha numeric not null,
+          beta numeric not null,
+          gamma numeric not null,
+          volume float8 not null,
+          lattice text collate "C" not null,
+          uploaded_at timestamptz not null default now(),
+          embargo_until date not null,
+          published_at timestamptz,
+          constraint lengths_in_order check (a <= b and b <= c),
+          constraint published_after_embargo
+            check ((published_at at time zone 'UTC')::date > embargo_until))
+        """,
+    ),
   ]
 }

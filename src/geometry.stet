@@ -7,7 +7,11 @@ pub data Vector { x: F64, y: F64, z: F64 }
 pub fn Vector.dot(self, other: Vector) -> F64 { @x * other.x + @y * other.y + @z * other.z }
 
 pub fn Vector.cross(self, other: Vector) -> Vector {
-  Vector { x: @y * other.z - @z * other.y, y: @z * other.x - @x * other.z, z: @x * other.y - @y * other.x }
+  Vector {
+    x: @y * other.z - @z * other.y,
+    y: @z * other.x - @x * other.z,
+    z: @x * other.y - @y * other.x,
+  }
 }
 
 pub fn Vector.length(self) -> F64 { @dot(self).sqrt() }

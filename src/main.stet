@@ -12,12 +12,16 @@ import server/session
 import server/session_sql
 import ./access
 import ./accounts
+import ./browsing
 import ./database
 import ./groups
+import ./uploads
 
 fn add_routes(edit router: http.Router<Text>) {
   accounts.add_routes(edit router)
   groups.add_routes(edit router)
+  uploads.add_routes(edit router)
+  browsing.add_routes(edit router)
   router.health("/healthz", () => true)
 }
 

@@ -93,3 +93,115 @@ test "a session ends with a logout, a new password or the account's removal" {
     expect third.get("/groups").status() == 401
   })
 }
+
+// ## Uploads
+
+// Ann is in the group "oxides", and Bo is in "proteins".
+data Lab { admin: TestClient, ann: TestClient, ann_id: Text, bo: TestClient }
+
+fn set_up_lab() -> Lab {
+  admin = log_in("admin")
+  (ann, bo) = (add_person(admin, "ann", ["oxides"]), add_person(admin, "bo", ["proteins"]))
+  Lab { admin, ann: ann.client, ann_id: ann.id, bo: bo.client }
+}
+
+type Numbers = [F64; 6]
+
+const parameter_names: [Str] = ["a", "b", "c", "alpha", "beta", "gamma"]
+const quartz: Numbers = [4.9134, 4.9134, 5.4052, 90.0, 90.0, 120.0]
+const lysozyme: Numbers = [79.1, 79.1, 37.9, 90.0, 90.0, 90.0]
+
+fn upload(
+  client: TestClient,
+  group: Str,
+  sample: Str,
+  numbers: Numbers,
+  embargo_until: Str = "2030-01-01",
+) -> Reply {
+  var body =
+    json.object().put("group", group).put("sample", sample).put("embargo_until", embargo_until)
+  for at, name in parameter_names { body = body.put(name, numbers[at]) }
+  client.post("/cells", body.finish())
+}
+
+fn numbers_in(reply: Reply) -> Numbers {
+  var numbers = [0.0; 6]
+  for at, name in parameter_names {
+    numbers[at] = reply.json_at("cell.{name}").to_float() else panic("{name} isn't a number")
+  }
+
+  numbers
+}
+
+test "a cell is stored in its reduced form, and only its group can fetch it" {
+  with_server(() => {
+    Lab { admin, ann, ann_id, bo } = set_up_lab()
+    reply = upload(ann, "oxides", "quartz 1", [5.4052, 4.9134, 4.9134, 60.0, 90.0, 90.0])
+    expect reply.status() == 201 and numbers_in(reply) == quartz
+    expect reply.json_at("cell.volume") == "113.007"
+      and reply.text_at("cell.lattice") == "hexagonal_p"
+    expect reply.text_at("cell.group") == "oxides" and reply.text_at("cell.sample") == "quartz 1"
+    expect reply.text_at("cell.embargo_until") == "2030-01-01"
+    expect reply.json_at("cell.published_at") == "null"
+
+    path = "/cells/{reply.text_at("cell.id")}"
+    expect ann.get(path).body == reply.json_at("cell")
+    expect bo.get(path).status() == 404 and admin.get(path).status() == 404
+    expect anonymous().get(path).status() == 401
+
+    expect admin.delete("/groups/oxides/members/{ann_id}").status() == 204
+    expect ann.get(path).status() == 404
+    expect upload(ann, "oxides", "quartz 2", quartz).status() == 403
+  })
+}
+
+test "a reduced cell from a reply is unchanged when it's uploaded again" {
+  with_server(() => {
+    ann = set_up_lab().ann
+    for numbers in [
+      [7.1, 19.3, 23.8, 31.7, 44.2, 58.9],
+      [4100.3, 4900.7, 4999.9, 55.5, 58.1, 61.3],
+    ] {
+      reduced = numbers_in(upload(ann, "oxides", "first", numbers))
+      expect reduced != numbers and numbers_in(upload(ann, "oxides", "again", reduced)) == reduced
+    }
+  })
+}
+
+test "a bad upload is refused, and stores nothing" {
+  with_server(() => {
+    ann = set_up_lab().ann
+    expect upload(anonymous(), "oxides", "x", quartz).status() == 401
+    for group in ["proteins", "missing"] { expect upload(ann, group, "x", quartz).status() == 403 }
+    for sample in ["", " ", "x".repeat(201), "a\u{0}b"] {
+      expect upload(ann, "oxides", sample, quartz).status() == 400
+    }
+
+    for date in ["soon", "2027-02-30", "0000-01-01", "10000-01-01"] {
+      expect upload(ann, "oxides", "x", quartz, date).status() == 400
+    }
+
+    for numbers in [
+      [0.99, 5.0, 5.0, 90.0, 90.0, 90.0],
+      [5.0, 5.0, 5000.1, 90.0, 90.0, 90.0],
+      [5.0, F64.infinity(), 5.0, 90.0, 90.0, 90.0],
+      [5.0, 5.0, 5.0, 1e-300, 90.0, 90.0],
+      [5.0, 5.0, 5.0, 90.0, 180.0, 90.0],
+      [5.0, 5.0, 5.0, 119.99, 120.0, 120.0],
+      [1003.3, 707.7, 831.1, 30.0, 40.0, 70.0],
+    ] {
+      expect upload(ann, "oxides", "x", numbers).status() == 400
+    }
+
+    expect test_db.rows("select id from cell").is_empty()
+  })
+}
+
+test "a retried upload is stored once, even if a reply is lost" {
+  with_server(() => {
+    ann = set_up_lab().ann.with_header("idempotency-key", "k")
+    _ = simulate(only: [:lost_reply], () => upload(ann, "oxides", "quartz", quartz))
+    expect upload(ann, "oxides", "quartz", quartz).status() == 201
+    expect test_db.rows("select id from cell").size == 1
+  })
+}

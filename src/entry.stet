@@ -1,0 +1,26 @@
+// A stored cell, as every route shows it.
+import format { Flat }
+import json { Json }
+import sql { Row }
+import time { Date }
+import server/row_ids { Id }
+import ./access { Cells }
+import ./lattice { Lattice }
+import ./parameters { Parameters }
+
+// Other groups see all of this once it's published. So it mustn't have anything that depends on
+// the group's other cells, such as whether it was new.
+pub data Entry {
+  id: Id<Cells>,
+  group: Text,
+  sample: Text,
+  reduced: Flat<Parameters>,
+  volume: F64,
+  lattice: Lattice,
+  uploaded_at: Moment,
+  embargo_until: Date,
+  published_at: Moment?,
+}
+
+pub Entry is Json { writes_null = true }
+pub Entry is Row

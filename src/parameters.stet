@@ -1,0 +1,46 @@
+// A cell as clients send and receive it. These are floats, so a script can send as many digits as
+// it has, and a reply has no trailing zeros.
+
+import error
+import json { Json }
+import sql { Row }
+import ./cell { Angstroms, Cell, Degrees }
+import ./niggli
+
+type SentLength = F64 where 1.0 <= it <= 5000.0, "must be 1 to 5000 ångströms"
+type SentAngle = F64 where 0.0 < it < 180.0, "must be between 0 and 180 degrees"
+
+pub data Parameters {
+  a: SentLength,
+  b: SentLength,
+  c: SentLength,
+  alpha: SentAngle,
+  beta: SentAngle,
+  gamma: SentAngle,
+}
+
+pub Parameters is Json
+pub Parameters is Row
+
+pub fn angstroms(value: F64) -> Angstroms {
+  Angstroms.from_float(value, :half_even) else panic("a length's range is checked as it comes in")
+}
+
+pub fn degrees(value: F64) -> Degrees {
+  Degrees.from_float(value, :half_even) else panic("an angle's range is checked as it comes in")
+}
+
+pub fn Parameters.to_cell(self) -> Cell {
+  (alpha, beta, gamma) = (degrees(@alpha), degrees(@beta), degrees(@gamma))
+  if not cell.encloses_volume(alpha, beta, gamma) {
+    fail error.bad_request("These angles enclose no volume.", code: "flat_cell")
+  }
+
+  Cell { a: angstroms(@a), b: angstroms(@b), c: angstroms(@c), alpha, beta, gamma }
+}
+
+pub fn Parameters.reduced(self) -> Cell {
+  niggli.reduce(@to_cell()) catch niggli.TooFlat(_) {
+    fail error.bad_request("This cell has lattice points under 1 Å apart.", code: "flat_cell")
+  }
+}

@@ -1,0 +1,44 @@
+// Adding a cell to the registry.
+import format { Flat }
+import json { Json }
+import time { Date }
+import server/db { Tx }
+import server/http { Created, SignedIn }
+import server/row
+import server/verbs { Verbs }
+import ./access
+import ./entry { Entry }
+import ./geometry { Edges }
+import ./groups { GroupName }
+import ./lattice
+import ./parameters { Parameters }
+
+pub fn add_routes(edit router: http.Router<Text>) { router.change("POST /cells", upload) }
+
+type SampleName = Text
+  where not it.is_blank() and it.char_count() <= 200, "must be 1 to 200 characters"
+
+data Upload is Json {
+  group: GroupName,
+  sample: SampleName,
+  embargo_until: Date,
+  cell: Flat<Parameters>,
+}
+
+data Uploaded is Json { cell: Entry }
+
+fn upload(caller: SignedIn<Text>, edit tx: Tx, sent: Upload) -> Created<Uploaded> {
+  seat = access.seat_in(edit tx, caller, sent.group)
+  reduced = sent.cell.value.reduced()
+  volume = (Edges.of_cell(reduced).volume() * 1000.0).round() / 1000.0
+  cell = row.required(tx.execute_one<Entry>("""
+    insert into {seat.own_cells()}
+      ("group", sample, embargo_until, a, b, c, alpha, beta, gamma, volume, lattice)
+    values (
+      {sent.group}, {sent.sample}, {sent.embargo_until},
+      {reduced.a}, {reduced.b}, {reduced.c}, {reduced.alpha}, {reduced.beta}, {reduced.gamma},
+      {volume}, {lattice.lattice_of(reduced)})
+    returning *
+    """))
+  Created(Uploaded { cell })
+}
