@@ -1,5 +1,7 @@
 // A unit cell, as three lengths and three angles.
 
+import sql { Row }
+
 // These are decimals so that a difference of exactly the tolerance is always within it. They have
 // enough places to tell apart any two metrics (see metric.stet), even at the greatest length.
 pub type Angstroms = Decimal(12)
@@ -13,6 +15,8 @@ pub type Angle = Degrees where 0 <= it <= 180
 // alpha is between b and c, beta between a and c, and gamma between a and b.
 pub data Cell { a: Length, b: Length, c: Length, alpha: Angle, beta: Angle, gamma: Angle }
   where encloses_volume(alpha, beta, gamma)
+
+pub Cell is Row
 
 // This is decided on the angles as they're written, since rounding can lend a flat cell a sliver
 // of volume.

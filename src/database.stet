@@ -49,5 +49,6 @@ pub Migrations is db.Schema {
             check ((published_at at time zone 'UTC')::date > embargo_until))
         """,
     ),
+    db.step("index_cell_by_lengths", "create index cell_by_lengths on cell (a, b, c)"),
   ]
 }

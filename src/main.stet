@@ -15,6 +15,7 @@ import ./accounts
 import ./browsing
 import ./database
 import ./groups
+import ./matches
 import ./uploads
 
 fn add_routes(edit router: http.Router<Text>) {
@@ -22,6 +23,7 @@ fn add_routes(edit router: http.Router<Text>) {
   groups.add_routes(edit router)
   uploads.add_routes(edit router)
   browsing.add_routes(edit router)
+  matches.add_routes(edit router)
   router.health("/healthz", () => true)
 }
 

@@ -205,3 +205,68 @@ test "a retried upload is stored once, even if a reply is lost" {
     expect test_db.rows("select id from cell").size == 1
   })
 }
+
+// ## Matches
+
+fn matches_path(numbers: Numbers) -> Text {
+  "/matches?{List.filled_by(6, at => "{parameter_names[at]}={numbers[at]}").join("&")}"
+}
+
+// Follows a list through all of its pages, and joins the names of its samples.
+fn samples_at(client: TestClient, path: Str) -> Text {
+  var names = List<Text>(), after = ""
+  loop {
+    reply = client.get("{path}&after={after}")
+    expect reply.status() == 200
+    for at in 0..reply.int_at("items.size") { names.push(reply.text_at("items.{at}.sample")) }
+    if not reply.body.contains(`"next":`) { return names.join(" ") }
+    after = reply.text_at("next")
+  }
+}
+
+test "a match is found in any setting, within the tolerance given, and nearest first" {
+  with_server(() => {
+    Lab { ann, bo, .. } = set_up_lab()
+    _ = upload(ann, "oxides", "warm", [4.9634, 4.9634, 5.4552, 90.0, 90.0, 120.0])
+    _ = upload(ann, "oxides", "cold", [4.8634, 4.8634, 5.3552001, 90.0, 90.0, 120.0])
+    _ = upload(ann, "oxides", "skewed", [4.91, 4.92, 5.4052, 89.9, 89.8, 60.1])
+    _ = upload(ann, "oxides", "exact", quartz)
+    _ = upload(ann, "oxides", "square", [4.9134, 4.9134, 5.4053, 90.0, 90.0, 90.0])
+    _ = upload(ann, "oxides", "far", [4.9134, 4.9134, 5.6, 90.0, 90.0, 120.0])
+
+    path = matches_path([5.4052, 4.9134, 4.9134, 60.0, 90.0, 90.0])
+    expect ann.get(path).json_at("reduced")
+      == `{"a":4.9134,"b":4.9134,"c":5.4052,"alpha":90,"beta":90,"gamma":120}`
+    expect samples_at(ann, path) == "exact skewed cold warm"
+    expect samples_at(ann, "{path}&length_tolerance=0&angle_tolerance=0") == "exact"
+    expect samples_at(ann, "{path}&length_tolerance=0.049") == "exact skewed"
+    expect samples_at(ann, "{path}&length_tolerance=0.2&angle_tolerance=0.1")
+      == "exact cold warm far"
+    expect samples_at(ann, "{path}&length_tolerance=5000&angle_tolerance=180&limit=2")
+      == "exact square skewed cold warm far"
+    expect samples_at(bo, "{path}&length_tolerance=5000&angle_tolerance=180") == ""
+
+    hidden_id = ann.get(path).text_at("items.0.id")
+    for bad in ["length_tolerance=-1", "angle_tolerance=NaN", "after=x", "after={hidden_id}"] {
+      expect bo.get("{path}&{bad}").status() == 400
+    }
+
+    expect ann.get("/matches?a=5").status() == 400 and anonymous().get(path).status() == 401
+  })
+}
+
+test "pages of matches skip and repeat nothing, among ties and long runs that don't match" {
+  with_server(() => {
+    ann = set_up_lab().ann
+    for n in 0..30 {
+      alpha = if n % 10 < 8 { 100.0 } else { 90.0 }
+      _ = upload(ann, "oxides", "{n}", [5.0, 6.0, 7.0 + F64(n / 10) / 100.0, alpha, 90.0, 90.0])
+    }
+
+    path = matches_path([5.0, 6.0, 7.0, 90.0, 90.0, 90.0])
+    whole = samples_at(ann, path)
+    expect whole.split(' ').filter_map(name => name.to_int()).sorted() == [8, 9, 18, 19, 28, 29]
+    for limit in 1..=6 { expect samples_at(ann, "{path}&limit={limit}") == whole }
+    expect not ann.get("{path}&limit=6").body.contains(`"next":`)
+  })
+}

@@ -4,6 +4,7 @@
 import error
 import json { Json }
 import sql { Row }
+import server/http
 import ./cell { Angstroms, Cell, Degrees }
 import ./niggli
 
@@ -21,6 +22,18 @@ pub data Parameters {
 
 pub Parameters is Json
 pub Parameters is Row
+pub Parameters is http.Query
+
+pub fn Parameters.of_cell(cell: Cell) -> Parameters {
+  Parameters {
+    a: F64(cell.a),
+    b: F64(cell.b),
+    c: F64(cell.c),
+    alpha: F64(cell.alpha),
+    beta: F64(cell.beta),
+    gamma: F64(cell.gamma),
+  }
+}
 
 pub fn angstroms(value: F64) -> Angstroms {
   Angstroms.from_float(value, :half_even) else panic("a length's range is checked as it comes in")
@@ -30,7 +43,7 @@ pub fn degrees(value: F64) -> Degrees {
   Degrees.from_float(value, :half_even) else panic("an angle's range is checked as it comes in")
 }
 
-pub fn Parameters.to_cell(self) -> Cell {
+fn Parameters.to_cell(self) -> Cell {
   (alpha, beta, gamma) = (degrees(@alpha), degrees(@beta), degrees(@gamma))
   if not cell.encloses_volume(alpha, beta, gamma) {
     fail error.bad_request("These angles enclose no volume.", code: "flat_cell")

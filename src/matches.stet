@@ -1,0 +1,105 @@
+// Finds the stored cells that match a given one.
+import error
+import json { Json }
+import sql { Row }
+import uuid { Uuid }
+import server/db { Page, PageRequest, Tx }
+import server/http { SignedIn }
+import server/owned
+import server/verbs { Verbs }
+import ./access { Cells }
+import ./cell { Angstroms, Cell }
+import ./entry { Entry }
+import ./matching { Tolerance }
+import ./parameters { Parameters }
+
+pub fn add_routes(edit router: http.Router<Text>) { router.query("GET /matches", list_matches) }
+
+// For a request that gives none.
+const usual_tolerance = Tolerance { length: 0.05, angle: 0.5 }
+
+type SentLengthTolerance = F64 where 0.0 <= it <= 5000.0, "must be 0 to 5000 ångströms"
+type SentAngleTolerance = F64 where 0.0 <= it <= 180.0, "must be 0 to 180 degrees"
+
+data SentTolerance is http.Query {
+  length_tolerance: SentLengthTolerance = F64(usual_tolerance.length),
+  angle_tolerance: SentAngleTolerance = F64(usual_tolerance.angle),
+}
+
+data Matches is Json { reduced: Parameters, items: List<Entry>, next: Text? }
+
+fn list_matches(
+  caller: SignedIn<Text>,
+  edit tx: Tx,
+  sought: Parameters,
+  sent: SentTolerance,
+  paging: owned.Wanted<100>,
+) -> Matches {
+  reduced = sought.reduced()
+  tolerance = Tolerance {
+    length: parameters.angstroms(sent.length_tolerance),
+    angle: parameters.degrees(sent.angle_tolerance),
+  }
+
+  Page { items, next } =
+    find(edit tx, access.visible_cells(caller), reduced, tolerance, paging.page())
+  Matches { reduced: Parameters.of_cell(reduced), items, next }
+}
+
+// A cell whose lengths are near enough. `distance` is the sum of their differences.
+data Candidate is Row { id: Uuid, cell: Cell, distance: Angstroms }
+
+// Few enough to compare within the CPU time that a request may use between two waits.
+const largest_batch = 5000
+
+// Returns a page of the matches among `cells`, with the nearest lengths first. The database finds
+// the candidates, and `is_match` decides. A cursor is the id of the page's last match.
+fn find(
+  edit tx: Tx,
+  cells: sql.Rows<Cells>,
+  sought: Cell,
+  tolerance: Tolerance,
+  wanted: PageRequest,
+) -> Page<Entry> {
+  var candidates = candidates_among(cells, sought, tolerance.length)
+  if wanted.after is some(cursor) {
+    last = tx.one<Candidate>("select * from {candidates} where id = {uuid.parse(cursor)}")
+      else fail error.bad_request("`after` isn't from this search.", code: "bad_cursor")
+    candidates = candidates.where("(distance, id) > ({last.distance}, {last.id})")
+  }
+
+  // One match more than the page holds shows that there's another page.
+  var ids = List<Uuid>(), batch = PageRequest { limit: wanted.limit + 1 }
+  while ids.size <= wanted.limit {
+    page = tx.page<Candidate>(candidates, "distance, id", batch)
+    for candidate in page.items {
+      if matching.is_match(sought, candidate.cell, tolerance) { ids.push(candidate.id) }
+    }
+
+    if page.next is none { break }
+    batch = PageRequest { after: page.next, limit: min(batch.limit * 8, largest_batch) }
+  }
+
+  shown = ids.first_items(wanted.limit)
+  Page {
+    items: tx.all<Entry>("""
+      select * from {cells} where id = any({shown}) order by array_position({shown}::uuid[], id)
+      """),
+    next: if ids.size > wanted.limit { "{ids[wanted.limit - 1]}" } else { none },
+  }
+}
+
+fn candidates_among(
+  cells: sql.Rows<Cells>,
+  sought: Cell,
+  tolerance: Angstroms,
+) -> sql.Rows<Candidate> {
+  Cell { a, b, c, .. } = sought
+  """
+    select id, a, b, c, alpha, beta, gamma, abs(a - {a}) + abs(b - {b}) + abs(c - {c}) as distance
+    from {cells}
+    where a between {a - tolerance} and {a + tolerance}
+      and b between {b - tolerance} and {b + tolerance}
+      and c between {c - tolerance} and {c + tolerance}
+    """
+}
