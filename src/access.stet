@@ -86,3 +86,8 @@ pub fn seat_in(edit tx: Tx, caller: SignedIn<Text>, group: Str) -> Seat {
 pub fn Seat.own_cells(self) -> sql.Writable<Cells, sql.Everyone> {
   Cells.rows().restrict_to("\"group\" = {@group}")
 }
+
+// What the group itself may see, which leaves out the caller's other groups.
+pub fn Seat.visible_cells(self) -> sql.Rows<Cells> {
+  cells_seen_through(Memberships.rows().read_only().where("group_name = {@group}"))
+}

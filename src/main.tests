@@ -1,6 +1,7 @@
 // These tests run the real server beside an empty database, on a simulated network and clock.
 import json
 import keys { FakeKeys }
+import tasks
 import server/db { Schema }
 import server/scenarios { Reply, TestClient, anonymous, as_user }
 import server/test_db
@@ -268,5 +269,39 @@ test "pages of matches skip and repeat nothing, among ties and long runs that do
     expect whole.split(' ').filter_map(name => name.to_int()).sorted() == [8, 9, 18, 19, 28, 29]
     for limit in 1..=6 { expect samples_at(ann, "{path}&limit={limit}") == whole }
     expect not ann.get("{path}&limit=6").body.contains(`"next":`)
+  })
+}
+
+// ## New cells
+
+fn is_new(reply: Reply) -> Bool {
+  expect reply.status() == 201
+  reply.json_at("is_new") == "true"
+}
+
+test "a cell is new unless its own group can see a match" {
+  with_server(() => {
+    Lab { admin, ann, ann_id, bo } = set_up_lab()
+    expect is_new(upload(bo, "proteins", "first", lysozyme))
+    expect not is_new(upload(bo, "proteins", "near", [37.95, 79.1, 79.1, 90.5, 90.0, 90.0]))
+    expect is_new(upload(bo, "proteins", "longer", [38.01, 79.1, 79.1, 90.0, 90.0, 90.0]))
+    expect is_new(upload(bo, "proteins", "leaning", [37.9, 79.1, 79.1, 91.01, 90.0, 90.0]))
+    expect is_new(upload(ann, "oxides", "stray", lysozyme))
+
+    // Someone in two groups sees the cells of both, but an upload is judged for its own group.
+    expect is_new(upload(bo, "proteins", "sand", quartz))
+    expect admin.put("/groups/proteins/members/{ann_id}", "").status() == 204
+    expect samples_at(ann, matches_path(quartz)) == "sand"
+    expect is_new(upload(ann, "oxides", "quartz", quartz))
+  })
+}
+
+test "when several people upload one cell at once, it's new once for each group" {
+  with_server(() => {
+    Lab { admin, ann, bo, .. } = set_up_lab()
+    cy = add_person(admin, "cy", ["oxides"]).client
+    senders = [(ann, "oxides"), (cy, "oxides"), (ann, "oxides"), (bo, "proteins"), (bo, "proteins")]
+    were_new = tasks.map_index(5, at => is_new(upload(senders[at].0, senders[at].1, "x", quartz)))
+    expect were_new[..3].count(it => it) == 1 and were_new[3..].count(it => it) == 1
   })
 }

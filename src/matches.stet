@@ -15,7 +15,7 @@ import ./parameters { Parameters }
 
 pub fn add_routes(edit router: http.Router<Text>) { router.query("GET /matches", list_matches) }
 
-// For a request that gives none.
+// For a request that gives none, and for deciding whether an upload is new.
 const usual_tolerance = Tolerance { length: 0.05, angle: 0.5 }
 
 type SentLengthTolerance = F64 where 0.0 <= it <= 5000.0, "must be 0 to 5000 ångströms"
@@ -44,6 +44,10 @@ fn list_matches(
   Page { items, next } =
     find(edit tx, access.visible_cells(caller), reduced, tolerance, paging.page())
   Matches { reduced: Parameters.of_cell(reduced), items, next }
+}
+
+pub fn is_new_among(edit tx: Tx, cells: sql.Rows<Cells>, reduced: Cell) -> Bool {
+  find(edit tx, cells, reduced, usual_tolerance, PageRequest { limit: 1 }).items.is_empty()
 }
 
 // A cell whose lengths are near enough. `distance` is the sum of their differences.

@@ -11,6 +11,7 @@ import ./entry { Entry }
 import ./geometry { Edges }
 import ./groups { GroupName }
 import ./lattice
+import ./matches
 import ./parameters { Parameters }
 
 pub fn add_routes(edit router: http.Router<Text>) { router.change("POST /cells", upload) }
@@ -25,11 +26,13 @@ data Upload is Json {
   cell: Flat<Parameters>,
 }
 
-data Uploaded is Json { cell: Entry }
+data Uploaded is Json { is_new: Bool, cell: Entry }
 
+// A cell is stored whether or not it's new, since each sample is a record of its own.
 fn upload(caller: SignedIn<Text>, edit tx: Tx, sent: Upload) -> Created<Uploaded> {
   seat = access.seat_in(edit tx, caller, sent.group)
   reduced = sent.cell.value.reduced()
+  is_new = matches.is_new_among(edit tx, seat.visible_cells(), reduced)
   volume = (Edges.of_cell(reduced).volume() * 1000.0).round() / 1000.0
   cell = row.required(tx.execute_one<Entry>("""
     insert into {seat.own_cells()}
@@ -40,5 +43,5 @@ fn upload(caller: SignedIn<Text>, edit tx: Tx, sent: Upload) -> Created<Uploaded
       {volume}, {lattice.lattice_of(reduced)})
     returning *
     """))
-  Created(Uploaded { cell })
+  Created(Uploaded { is_new, cell })
 }
