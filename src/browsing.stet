@@ -1,15 +1,73 @@
 // Looking through the cells that a member may see.
 import error
-import server/db
+import filters
+import json { Json }
+import server/db { Page }
+import server/db_query { column }
 import server/http { SignedIn }
+import server/owned
 import server/row_ids { Id }
 import server/verbs { Verbs }
 import ./access { Cells }
 import ./entry { Entry }
 
-pub fn add_routes(edit router: http.Router<Text>) { router.read("GET /cells/:id", show_cell) }
+pub fn add_routes(edit router: http.Router<Text>) {
+  router.read("GET /cells", list_cells)
+  router.read("GET /cells/count", count_cells)
+  router.read("GET /cells/:id", show_cell)
+}
+
+data Search is http.Query { filter: Text? = none }
+data Order is http.Query { sort: Text? = none }
+
+fn list_cells(
+  caller: SignedIn<Text>,
+  search: Search,
+  order: Order,
+  paging: owned.Wanted<100>,
+) -> Page<Entry> {
+  sort = filters.parse_sort(order.sort else "-uploaded_at")
+  query_for(caller, search, sort).page<Entry>(paging.page())
+}
+
+data Count is Json { count: Int }
+
+fn count_cells(caller: SignedIn<Text>, search: Search) -> Count {
+  Count { count: query_for(caller, search, []).count() }
+}
 
 // A hidden cell gets the same 404 as one that doesn't exist.
 fn show_cell(caller: SignedIn<Text>, id: Id<Cells>) -> Entry {
   error.found(db.one<Entry>("select * from {access.visible_cells(caller)} where id = {id}"))
+}
+
+fn query_for(caller: SignedIn<Text>, search: Search, sort: [filters.Sort]) -> db_query.Query {
+  filter = if search.filter is some(text) { filters.parse(text) } else { filters.everything() }
+  db_query.build("cells", filter, sort, _ => table_for(caller))
+}
+
+// The rows already leave out what the caller may not see, so there's no second copy of that rule.
+fn table_for(caller: SignedIn<Text>) -> db_query.Table {
+  from constants
+
+  db_query.table(
+    access.visible_cells(caller),
+    fields: [
+      column("id", :uuid),
+      column("group", :text),
+      column("sample", :text),
+      column("a", :decimal),
+      column("b", :decimal),
+      column("c", :decimal),
+      column("alpha", :decimal),
+      column("beta", :decimal),
+      column("gamma", :decimal),
+      column("volume", :float),
+      column("lattice", :text),
+      column("uploaded_at", :time),
+      column("embargo_until", :date),
+      column("published_at", :time),
+    ],
+    rule: filters.everything(),
+  )
 }

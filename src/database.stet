@@ -50,5 +50,14 @@ pub Migrations is db.Schema {
         """,
     ),
     db.step("index_cell_by_lengths", "create index cell_by_lengths on cell (a, b, c)"),
+    db.step(
+      "index_cell_for_browsing",
+      """
+        create index cell_by_group on cell ("group", id);
+        create index cell_by_date on cell (uploaded_at, id);
+        create index cell_by_volume on cell (volume, id);
+        create index cell_by_lattice on cell (lattice, id)
+        """,
+    ),
   ]
 }

@@ -3,7 +3,7 @@ import json
 import keys { FakeKeys }
 import tasks
 import server/db { Schema }
-import server/scenarios { Reply, TestClient, anonymous, as_user }
+import server/scenarios { Reply, TestClient, anonymous, as_user, wait }
 import server/test_db
 
 with scenarios
@@ -303,5 +303,59 @@ test "when several people upload one cell at once, it's new once for each group"
     senders = [(ann, "oxides"), (cy, "oxides"), (ann, "oxides"), (bo, "proteins"), (bo, "proteins")]
     were_new = tasks.map_index(5, at => is_new(upload(senders[at].0, senders[at].1, "x", quartz)))
     expect were_new[..3].count(it => it) == 1 and were_new[3..].count(it => it) == 1
+  })
+}
+
+// ## Browsing
+
+fn filtered(path: Str, filter: Str) -> Text { "{path}?filter={filter.percent_encode()}" }
+
+test "cells are sorted, filtered, counted and paged, without another group's" {
+  with_server(() => {
+    Lab { admin, ann, ann_id, bo } = set_up_lab()
+    expect admin.put("/groups/metals", "").status() == 204
+    expect admin.put("/groups/metals/members/{ann_id}", "").status() == 204
+    _ = upload(ann, "oxides", "quartz", quartz, "2029-01-01")
+    _ = upload(bo, "proteins", "lysozyme", lysozyme)
+    wait(1s)
+    _ = upload(ann, "metals", "silicon", [3.8403, 3.8403, 3.8403, 60.0, 60.0, 60.0], "2031-01-01")
+    wait(1s)
+    _ = upload(ann, "oxides", "rutile", [4.594, 4.594, 2.959, 90.0, 90.0, 90.0], "2028-01-01")
+
+    for (sort, expected) in [
+      ("", "rutile silicon quartz"),
+      ("uploaded_at", "quartz silicon rutile"),
+      ("embargo_until", "rutile quartz silicon"),
+      ("group,sample", "silicon quartz rutile"),
+      ("-volume", "quartz rutile silicon"),
+      ("-lattice", "rutile quartz silicon"),
+    ] {
+      for limit in [1, 100] {
+        expect samples_at(ann, "/cells?sort={sort}&limit={limit}") == expected
+      }
+    }
+
+    for (filter, expected) in [
+      (`group = "oxides"`, "rutile quartz"),
+      (`group != "oxides" or sample contains "LYS"`, "silicon"),
+      (`lattice starts_with "tetragonal"`, "rutile"),
+      ("volume > 50 and a = 4.9134", "quartz"),
+      ("uploaded_at >= 2027-03-01 and embargo_until < 2030-01-01", "rutile quartz"),
+      ("true or published_at = null", "rutile silicon quartz"),
+      (`group = "proteins"`, ""),
+    ] {
+      expect samples_at(ann, filtered("/cells", filter)) == expected
+      expect ann.get(filtered("/cells/count", filter)).int_at("count") == expected.words().count()
+    }
+
+    expect samples_at(bo, "/cells?limit=1") == "lysozyme"
+    expect bo.get("/cells/count").int_at("count") == 1
+    expect admin.get("/cells/count").int_at("count") == 0
+    for bad in ["volume >", "color = 1", `volume = "big"`] {
+      expect ann.get(filtered("/cells", bad)).status() == 400
+    }
+
+    expect ann.get("/cells?sort=color").status() == 400
+      and anonymous().get("/cells").status() == 401
   })
 }
