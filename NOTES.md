@@ -7,6 +7,8 @@
 - **Is a length tolerance absolute or relative?** Here it's absolute, in ångströms.
 - **When does an embargo pass?** Here it covers the whole of its date, in UTC.
 - **When is a cell new?** Here, when nothing that its group can see matches it within 0.05 Å and 0.5°.
+- **Is the admin trusted?** Here they are. The role shows no unpublished cells, but the admin decides
+  who is in each group and sets first passwords, and so could get in.
 - **May a cell be withdrawn, or its embargo moved?** The spec has neither, so neither is possible.
 
 ## Rules that must always hold

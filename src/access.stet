@@ -91,3 +91,8 @@ pub fn Seat.own_cells(self) -> sql.Writable<Cells, sql.Everyone> {
 pub fn Seat.visible_cells(self) -> sql.Rows<Cells> {
   cells_seen_through(Memberships.rows().read_only().where("group_name = {@group}"))
 }
+
+// Every group's, with no caller. package.stet lets only publishing.stet call this.
+pub fn unpublished_cells_for_job() -> sql.Writable<Cells, sql.Everyone> {
+  Cells.rows().where("published_at is null")
+}

@@ -1,6 +1,7 @@
 // The tables.
 import server/db
 import server/idempotency_sql
+import server/jobs_sql
 import server/members_sql
 import server/session_sql
 
@@ -58,6 +59,11 @@ pub Migrations is db.Schema {
         create index cell_by_volume on cell (volume, id);
         create index cell_by_lattice on cell (lattice, id)
         """,
+    ),
+    jobs_sql.create_calls_table,
+    db.step(
+      "index_cell_by_embargo",
+      "create index cell_by_embargo on cell (embargo_until) where published_at is null",
     ),
   ]
 }

@@ -16,6 +16,7 @@ import ./browsing
 import ./database
 import ./groups
 import ./matches
+import ./publishing
 import ./uploads
 
 fn add_routes(edit router: http.Router<Text>) {
@@ -24,6 +25,7 @@ fn add_routes(edit router: http.Router<Text>) {
   uploads.add_routes(edit router)
   browsing.add_routes(edit router)
   matches.add_routes(edit router)
+  router.background(publishing.run)
   router.health("/healthz", () => true)
 }
 

@@ -3,8 +3,11 @@ import json
 import keys { FakeKeys }
 import tasks
 import server/db { Schema }
-import server/scenarios { Reply, TestClient, anonymous, as_user, wait }
+import server/scenarios {
+  Reply, TestClient, anonymous, as_user, becomes_true, day, kill, move_clock, start, wait,
+}
 import server/test_db
+import server/two_worlds
 
 with scenarios
 
@@ -358,4 +361,78 @@ test "cells are sorted, filtered, counted and paged, without another group's" {
     expect ann.get("/cells?sort=color").status() == 400
       and anonymous().get("/cells").status() == 401
   })
+}
+
+// ## Publishing
+// The clock starts on 2027-03-01, just after 09:00 UTC.
+
+test "a cell is published by the first daily pass after its embargo date, and not before" {
+  with_server(() => {
+    Lab { ann, bo, .. } = set_up_lab()
+    _ = upload(ann, "oxides", "past", [5.0, 5.0, 5.0, 90.0, 90.0, 90.0], "0001-01-01")
+    id = upload(ann, "oxides", "today", quartz, "2027-03-01").text_at("cell.id")
+    _ = upload(ann, "oxides", "tomorrow", lysozyme, "2027-03-02")
+    _ = upload(ann, "oxides", "never", quartz, "9999-12-31")
+
+    wait(14h + 50m)
+    expect samples_at(bo, "/cells?sort=sample") == ""
+    wait(20m)
+    expect samples_at(bo, "/cells?sort=sample") == "past today"
+    expect samples_at(bo, matches_path(quartz)) == "today"
+    published_at = bo.get("/cells/{id}").text_at("published_at")
+    expect published_at.starts_with("2027-03-02T00:")
+    expect not is_new(upload(bo, "proteins", "sand", quartz))
+
+    wait(23h + 40m)
+    expect samples_at(bo, matches_path(lysozyme)) == ""
+    wait(20m)
+    expect samples_at(bo, matches_path(lysozyme)) == "tomorrow"
+    expect bo.get("/cells/{id}").text_at("published_at") == published_at
+    expect anonymous().get("/cells/{id}").status() == 401
+  })
+}
+
+test "a pass that was missed is made when the server starts again" {
+  with_server(() => {
+    Lab { ann, bo, .. } = set_up_lab()
+    _ = upload(ann, "oxides", "due", quartz, "2027-03-05")
+    _ = upload(ann, "oxides", "waiting", quartz, "2027-03-06")
+    kill()
+    wait(day * 5)
+    start([])
+    expect becomes_true(1m, () => samples_at(bo, "/cells?sort=sample") == "due")
+  })
+}
+
+// ## Keeping groups apart
+
+// The one exception is that the admin can put anyone in a group, even the admin.
+test "nothing that Bo is sent depends on whether Ann has an unpublished cell" {
+  set_time_limit(5m)
+  two_worlds.run(
+    with_server,
+    worlds => {
+      Lab { admin, ann, bo, .. } = set_up_lab()
+      _ = upload(ann, "oxides", "published", lysozyme, "2027-01-01")
+      move_clock(16h)
+      expect becomes_true(1m, () => samples_at(bo, "/cells?sort=") == "published")
+      _ = worlds.secretly(
+        owner: ann,
+        outsiders: [bo, admin, anonymous()],
+        () => upload(ann, "oxides", "secret", quartz),
+      )
+
+      _ = upload(bo, "proteins", "sand", [4.92, 4.92, 5.41, 90.0, 90.0, 120.0])
+      _ = upload(bo, "proteins", "more sand", quartz)
+      worlds.also_get([
+        "{matches_path(quartz)}&limit=1",
+        "{matches_path(quartz)}&limit=2",
+        "{matches_path(lysozyme)}&length_tolerance=5000&angle_tolerance=180",
+        "/cells?sort=volume&limit=3",
+        filtered("/cells", `sample = "secret"`),
+        filtered("/cells/count", `group = "oxides" and published_at = null`),
+      ])
+    },
+    except: ["PUT /groups/:group/members/:member"],
+  )
 }
