@@ -4,6 +4,7 @@
 import error
 import sql
 import uuid
+import server/api_keys_sql
 import server/auth
 import server/db { Tx }
 import server/http { SignedIn, Staff }
@@ -18,8 +19,11 @@ pub const accounts = members_sql.Accounts {}
 // The admin manages accounts and groups. The role gives no sight of any group's cells.
 pub const admin_role = 1
 
+// Sessions and keys are both bearer tokens. A key works only on a route that lists its kind.
 pub fn sign_in(request: http.SignInRequest) -> auth.SignIn<Text> {
-  members_sql.identify_caller(request, accounts)
+  by_session = members_sql.identify_caller(request, accounts)
+  if by_session is not (:unknown | :expired) { return by_session }
+  api_keys_sql.by_api_key(request.bearer(), members_sql.account_of)
 }
 
 // ## Groups

@@ -1,4 +1,5 @@
 // The tables.
+import server/api_keys_sql
 import server/db
 import server/idempotency_sql
 import server/jobs_sql
@@ -65,5 +66,6 @@ pub Migrations is db.Schema {
       "index_cell_by_embargo",
       "create index cell_by_embargo on cell (embargo_until) where published_at is null",
     ),
+    api_keys_sql.create_table,
   ]
 }

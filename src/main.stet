@@ -17,11 +17,13 @@ import ./database
 import ./groups
 import ./matches
 import ./publishing
+import ./upload_keys
 import ./uploads
 
 fn add_routes(edit router: http.Router<Text>) {
   accounts.add_routes(edit router)
   groups.add_routes(edit router)
+  upload_keys.add_routes(edit router)
   uploads.add_routes(edit router)
   browsing.add_routes(edit router)
   matches.add_routes(edit router)

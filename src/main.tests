@@ -404,6 +404,64 @@ test "a pass that was missed is made when the server starts again" {
   })
 }
 
+// ## Keys
+
+fn add_key(maker: TestClient, password: Str) -> Reply {
+  maker.post(
+    "/keys",
+    json.object().put("label", "{maker.name}'s D8").put("password", password).finish(),
+  )
+}
+
+fn script_with(key: Reply) -> TestClient {
+  as_user("script").with_header("authorization", "Bearer {key.text_at("key")}")
+}
+
+test "a key uploads for its maker's group, and does nothing else" {
+  with_server(() => {
+    Lab { admin, ann, .. } = set_up_lab()
+    expect add_key(ann, "a wrong guess").status() == 403
+    script = script_with(add_key(ann, password_of("ann")))
+    id = upload(script, "oxides", "quartz", quartz).text_at("cell.id")
+    expect samples_at(ann, "/cells?sort=") == "quartz"
+
+    expect upload(script, "proteins", "quartz", quartz).status() == 403
+    for path in [
+      "/cells",
+      "/cells/count",
+      "/cells/{id}",
+      matches_path(quartz),
+      "/keys",
+      "/groups",
+    ] {
+      expect script.get(path).status() == 401
+    }
+
+    expect add_key(script, password_of("ann")).status() == 401
+    expect script_with(add_key(admin, password_of("admin"))).put("/groups/x", "").status() == 401
+  })
+}
+
+test "a key stops when it's revoked, or its maker leaves the group or the lab" {
+  with_server(() => {
+    Lab { admin, ann, ann_id, bo } = set_up_lab()
+    (first, second) = (add_key(ann, password_of("ann")), add_key(ann, password_of("ann")))
+    expect ann.get("/keys").int_at("items.size") == 2 and bo.get("/keys").int_at("items.size") == 0
+    expect not ann.get("/keys").contains(first.text_at("key"))
+
+    expect bo.delete("/keys/{first.text_at("id")}").status() == 404
+    expect ann.delete("/keys/{first.text_at("id")}").status() == 204
+    expect upload(script_with(first), "oxides", "x", quartz).status() == 401
+    expect upload(script_with(second), "oxides", "x", quartz).status() == 201
+
+    expect admin.delete("/groups/oxides/members/{ann_id}").status() == 204
+    expect upload(script_with(second), "oxides", "x", quartz).status() == 403
+    expect admin.delete("/members/{ann_id}").status() == 204
+    expect upload(script_with(second), "oxides", "x", quartz).status() == 401
+    expect test_db.rows("select id from cell").size == 1
+  })
+}
+
 // ## Keeping groups apart
 
 // The one exception is that the admin can put anyone in a group, even the admin.

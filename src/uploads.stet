@@ -14,7 +14,13 @@ import ./lattice
 import ./matches
 import ./parameters { Parameters }
 
-pub fn add_routes(edit router: http.Router<Text>) { router.change("POST /cells", upload) }
+pub fn add_routes(edit router: http.Router<Text>) {
+  // This is the one route that takes a key, as well as a session.
+  router.with(
+    http.Options { caller_kinds: ["_", "key"] },
+    keyed => keyed.change("POST /cells", upload),
+  )
+}
 
 type SampleName = Text
   where not it.is_blank() and it.char_count() <= 200, "must be 1 to 200 characters"
