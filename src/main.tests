@@ -2,6 +2,7 @@
 import json
 import keys { FakeKeys }
 import tasks
+import server/access_test { Customer }
 import server/db { Schema }
 import server/scenarios {
   Reply, TestClient, anonymous, as_user, becomes_true, day, kill, move_clock, start, wait,
@@ -493,4 +494,38 @@ test "nothing that Bo is sent depends on whether Ann has an unpublished cell" {
     },
     except: ["PUT /groups/:group/members/:member"],
   )
+}
+
+fn set_up_group(name: Str) -> Customer {
+  admin = log_in("admin")
+  group = name.lower_ascii()
+  member = add_person(admin, name, [group]).client
+  spare = add_person(admin, "{name}-spare", [group])
+  script = script_with(add_key(member, password_of(name)))
+  _ = upload(member, group, "{name}'s quartz", quartz)
+  _ = upload(script, group, "{name}'s sand", quartz)
+  _ = member.get(filtered("/cells/count", "volume > 1"))
+  for path in [
+    "{filtered("/cells", "volume > 1")}&sort=volume&limit=1",
+    "{matches_path(quartz)}&limit=1",
+  ] {
+    _ = member.get("{path}&after={member.get(path).text_at("next")}")
+  }
+
+  Customer {
+    people: [member, spare.client, script],
+    staff: [admin],
+    staff_only: ["/members/*", "/groups/:group/*"],
+    leavers: [
+      (spare.client, admin.new_request("DELETE", "/groups/{group}/members/{spare.id}", "")),
+    ],
+  }
+}
+
+// This finds each route by itself, including any that's added later.
+test "no route lets one group see or change another's data" {
+  set_time_limit(5m)
+  access_test.run(with_server, set_up_group, [
+    :shared("GET /groups"),  // The names of groups aren't secret.
+  ])
 }
