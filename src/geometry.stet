@@ -16,6 +16,11 @@ pub fn Vector.cross(self, other: Vector) -> Vector {
 
 pub fn Vector.length(self) -> F64 { @dot(self).sqrt() }
 
+pub fn Vector.direction(self) -> Vector {
+  scale = 1.0 / @length()
+  Vector { x: @x * scale, y: @y * scale, z: @z * scale }
+}
+
 pub fn Vector.cosine_to(self, other: Vector) -> F64 {
   @dot(other) / (@dot(self) * other.dot(other)).sqrt()
 }

@@ -54,7 +54,7 @@ pub fn is_new_among(edit tx: Tx, cells: sql.Rows<Cells>, reduced: Cell) -> Bool 
 data Candidate is Row { id: Uuid, cell: Cell, distance: Angstroms }
 
 // Few enough to compare within the CPU time that a request may use between two waits.
-const largest_batch = 5000
+const largest_batch = 2000
 
 // Returns a page of the matches among `cells`, with the nearest lengths first. The database finds
 // the candidates, and `is_match` decides. A cursor is the id of the page's last match.

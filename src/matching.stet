@@ -57,7 +57,9 @@ spec fn angles_agree(first: Cell, second: Cell, tolerance: Tolerance) -> Bool {
 // Whether `cell`'s lattice has three edges whose lengths and angles are all near `target`'s.
 fn has_setting_near(cell: Cell, target: Cell, tolerance: Tolerance) -> Bool {
   edges = Edges.of_cell(cell)
-  for_a = neighbors_near(edges, target.a, tolerance.length)
+
+  // Reversing all three edges leaves the same cell, so `a` needs only one of its directions.
+  for_a = neighbors_near(edges, target.a, tolerance.length).filter(a => a.indices > [0, 0, 0])
   for_b = neighbors_near(edges, target.b, tolerance.length)
   for_c = neighbors_near(edges, target.c, tolerance.length)
   alpha = CosineRange.around(target.alpha, tolerance.angle)
@@ -76,13 +78,13 @@ fn has_setting_near(cell: Cell, target: Cell, tolerance: Tolerance) -> Bool {
 // Other settings are worked out in floats. This keeps their rounding from deciding a tie.
 const slack = 1e-10
 
-data Neighbor { indices: Indices, vector: Vector }
+data Neighbor { indices: Indices, direction: Vector }
 
 fn neighbors_near(edges: Edges, length: Length, tolerance: LengthTolerance) -> List<Neighbor> {
   geometry.neighbors.filter_map(indices => {
     vector = edges.vector(indices)
     if (vector.length() - F64(length)).abs() > F64(tolerance) + slack { return none }
-    Neighbor { indices, vector }
+    Neighbor { indices, direction: vector.direction() }
   })
 }
 
@@ -96,5 +98,5 @@ fn CosineRange.around(angle: Angle, tolerance: AngleTolerance) -> CosineRange {
 }
 
 fn CosineRange.fits(self, first: Neighbor, second: Neighbor) -> Bool {
-  @low <= first.vector.cosine_to(second.vector) <= @high
+  @low <= first.direction.dot(second.direction) <= @high
 }
