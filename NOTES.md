@@ -19,3 +19,27 @@
 5. Reducing a cell that's already reduced gives it back unchanged.
 6. Comparing two reduced cells gives the same answer whichever comes first.
 7. Only my group's members, and their keys, can add cells in its name.
+
+## Other rules
+- Two reduced cells match if their lengths are within the tolerance, and either their angles are too,
+  or one has another setting whose six numbers are all within it of the other's. The Niggli form can
+  jump on a tiny change, so two matching cells may show angles such as 77° and 103°.
+- A difference of exactly the tolerance is a match.
+- Matches are listed by the sum of their three differences in length, smallest first. Cells are
+  listed newest first, unless a sort is given.
+- A cell is stored even if it isn't new. Only the upload's reply says whether it was, since that
+  could later tell others about the group's unpublished cells.
+- A person may be in several groups, and sees the unpublished cells of each. An upload is judged new
+  by what its own group can see.
+- Only the reduced cell is kept. One that was reduced already keeps at least six decimal places of
+  its lengths, and four of its angles. Its volume is rounded to 0.001 Å³.
+- Lengths are 1 to 5,000 Å. A cell is refused if its angles enclose no volume, or if it has lattice
+  points under 1 Å apart.
+- The lattice type is the most symmetric one that fits within 0.02 Å and 0.2°.
+- The daily pass is at midnight UTC. A cell whose embargo is already over waits for the next one.
+- A cell belongs to its group, and stays when its uploader leaves.
+- A key uploads for the groups that its maker is in at the time. It ends when it's revoked, or its
+  maker changes their password or is removed.
+- Everyone who signs in can see the names of the groups. A name has up to 100 lower-case letters,
+  digits and hyphens, and a sample's name has up to 200 characters.
+- There's no reset for a forgotten password. The admin removes the account and adds it again.

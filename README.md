@@ -1,4 +1,82 @@
 # Group Cell Registry
 
 An HTTP service, on Postgres, where a lab's research groups store unit cells and look for matches.
-SPEC.md describes it, and NOTES.md lists its rules.
+Each cell is stored in its Niggli-reduced form. Only its group sees it until its embargo is over,
+and a daily pass then shows it to the whole lab.
+
+## Running it
+Postgres 14 or later has to be installed. This serves http://127.0.0.1:8080 on a development database:
+
+    ADMIN_NAME=admin ADMIN_PASSWORD='choose a long one' stet run
+
+For real use, `stet release` writes a program to out/. Give it the same two settings, DATABASE_URL,
+and if you need them HOST, PORT and HOSTS (the names that it answers to).
+
+    api() { curl -s "127.0.0.1:8080$2" -H "Authorization: Bearer $1" "${@:3}"; }
+    field() { python3 -c "import json, sys; print(json.load(sys.stdin)['$1'])"; }
+    log_in() { curl -s 127.0.0.1:8080/login --json "$1" | field token; }
+
+    # The admin adds a group, and a person to it.
+    admin=$(log_in '{"name": "admin", "password": "choose a long one"}')
+    id=$(api $admin /members --json '{"name": "ann", "password": "quartz and calcite"}' | field id)
+    api $admin /groups/oxides -X PUT
+    api $admin /groups/oxides/members/$id -X PUT
+
+    # Ann makes a key, and her diffractometer uploads with it.
+    ann=$(log_in '{"name": "ann", "password": "quartz and calcite"}')
+    key=$(api $ann /keys --json '{"label": "D8", "password": "quartz and calcite"}' | field key)
+    api $key /cells --json '{"group": "oxides", "sample": "quartz", "embargo_until": "2030-01-01",
+      "a": 5.4052, "b": 4.9134, "c": 4.9134, "alpha": 60, "beta": 90, "gamma": 90}'
+
+    # She looks for a match, and browses.
+    api $ann '/matches?a=4.91&b=4.92&c=5.4&alpha=90.1&beta=89.9&gamma=120&length_tolerance=0.02'
+    api $ann /cells -G -d sort=-volume --data-urlencode 'filter=lattice = "hexagonal_p" and volume < 500'
+
+## Routes
+Lengths are in ångströms and angles in degrees. **Give a primitive cell,** and not a centred one.
+
+| Route | What it does |
+|-|-|
+| `POST /cells` | Stores a cell, and replies with it and `is_new`. It's the only route that takes a key. Send an `idempotency-key` header to make a retry safe |
+| `GET /matches` | Lists the cells that match `a`, `b`, `c`, `alpha`, `beta` and `gamma`, within `length_tolerance` (0.05) and `angle_tolerance` (0.5) |
+| `GET /cells`, `/cells/count`, `/cells/:id` | Lists, counts or fetches cells. The first two take a `filter`, and the first a `sort` |
+| `POST /login`, `/logout`, `/password` | Starts or ends a session, or changes `old_password` to `new_password` |
+| `POST /keys`, `GET /keys`, `DELETE /keys/:id` | Makes, lists or revokes your keys |
+| `GET /groups` | Lists the groups, and says which are yours |
+| `POST /members`, `GET /members`, `DELETE /members/:id` | For the admin: accounts |
+| `PUT /groups/:group`, `PUT` or `DELETE /groups/:group/members/:id` | For the admin: groups, and who is in them |
+
+A list has up to `limit` items (100 at most). If it has a `next`, send that as `after` for the next page.
+
+A `filter` or a `sort` can name any field of a cell: `id`, `group`, `sample`, the six reduced numbers,
+`volume`, `lattice`, `uploaded_at`, `embargo_until` and `published_at`. A filter has `=`, `!=`, `<`,
+`<=`, `>`, `>=`, `in (…)`, `contains`, `starts_with`, `and`, `or` and `not`, as in
+`group = "oxides" and uploaded_at >= 2027-01-01`. A sort is a list such as `group,-volume`.
+
+`lattice` is one of `triclinic_p`, `monoclinic_p` or `_c`, `orthorhombic_p`, `_c`, `_i` or `_f`,
+`tetragonal_p` or `_i`, `rhombohedral_r`, `hexagonal_p`, and `cubic_p`, `_i` or `_f`.
+
+## How it's checked
+Reduction works on the dot products of a cell's edges, rounded to a millionth of a square ångström.
+
+**Proved:**
+- A reduced cell has its lengths in nondecreasing order, and reducing it again returns it unchanged.
+- Reduction always ends. Its dot products then meet all of Niggli's conditions, and give the same
+  volume as before. Dot products that meet the conditions already are never changed or refused.
+- Comparing two cells gives the same answer whichever comes first.
+- Two cells match if all six numbers are within the tolerance, and never if a length isn't.
+
+**Checked at run time:**
+- Each reduction checks that the six numbers it returns give exactly the reduced dot products. The
+  first two proofs rest on that check. That it always passes is only tested.
+- The database refuses lengths that are out of order, and a publication before the embargo is over.
+
+**Only tested:**
+- Another group's unpublished cell makes no difference to a member's matches, searches, counts or
+  pages, or to `is_new`. One test runs the server with and without such a cell and compares the
+  replies. How long a reply takes isn't compared.
+- Accounts, keys, who may upload for a group, the daily pass, and uploads that race.
+- Turning six numbers into dot products, that every cell of a lattice reduces to the same form, and
+  that only flat cells are refused.
+- Matching a cell whose Niggli form has jumped, finding the candidates in the database, and the
+  lattice type and the volume that are shown.
