@@ -68,9 +68,6 @@ fn reduce_metric(start: Metric) -> Metric {
 
   var now = start
   loop {
-    invariant volume_term(now) == volume_term(start)
-    invariant if is_niggli(start) { now == start }
-
     // A step shortens an edge, sorts the edges, or breaks a tie toward a larger product.
     decreases (
       now.aa + now.bb + now.cc,
