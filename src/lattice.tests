@@ -1,4 +1,3 @@
-import arrays
 import random { Rng }
 import ./niggli
 import ./samples { Matrix, between, cell_of }
@@ -41,9 +40,15 @@ test "a long cell isn't taken for monoclinic because two long edges are upright"
   expect found_for([5.0, 7.0, 50.0, 90.0, 91.0, 91.5], p) == :triclinic_p
 }
 
+fn three_between(edit rng: Rng, low: F64, high: F64) -> [F64; 3] {
+  var values = [0.0; 3]
+  for edit value in values { value = between(edit rng, low, high) }
+  values
+}
+
 fn random_crystal(edit rng: Rng, lattice: Lattice) -> [F64; 6] {
-  [x, y, z] = arrays.map([0; 3], _ => between(edit rng, 4.0, 30.0))
-  [alpha, beta, gamma] = arrays.map([0; 3], _ => between(edit rng, 92.0, 112.0))
+  [x, y, z] = three_between(edit rng, 4.0, 30.0)
+  [alpha, beta, gamma] = three_between(edit rng, 92.0, 112.0)
   (conventional, centring) = match lattice {
     :cubic_p => ([x, x, x, 90.0, 90.0, 90.0], p)
     :cubic_i => ([x, x, x, 90.0, 90.0, 90.0], i)

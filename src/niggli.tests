@@ -1,9 +1,10 @@
-import arrays
 import random
 import ./cell { cosine }
 
 fn in_square_angstroms(values: [Int; 6]) -> Metric {
-  [aa, bb, cc, xi, eta, zeta] = arrays.map(values, value => value * 1_000_000)
+  var scaled = values
+  for edit value in scaled { value *= 1_000_000 }
+  [aa, bb, cc, xi, eta, zeta] = scaled
   Metric { aa, bb, cc, xi, eta, zeta }
 }
 
