@@ -30,6 +30,10 @@ fn log_in(name: Str) -> TestClient {
   as_user(name).with_login(anonymous().post("/login", credentials(name, password_of(name))))
 }
 
+fn change_password(client: TestClient, from: Str, to: Str) -> Reply {
+  client.post("/password", json.object().put("old_password", from).put("new_password", to).finish())
+}
+
 data Person { id: Text, client: TestClient }
 
 // Adds an account in each of `group_names`, and any of those groups that's missing.
@@ -89,9 +93,7 @@ test "a session ends with a logout, a new password or the account's removal" {
     expect first.post("/logout", "").status() == 204
     expect first.get("/groups").status() == 401 and second.get("/groups").status() == 200
 
-    change =
-      json.object().put("old_password", password_of("ann")).put("new_password", "quartz twin")
-    third = as_user("ann").with_login(second.post("/password", change.finish()))
+    third = as_user("ann").with_login(change_password(second, password_of("ann"), "quartz twin"))
     expect second.get("/groups").status() == 401 and third.get("/groups").status() == 200
 
     expect admin.delete("/members/{id}").status() == 204
@@ -460,6 +462,26 @@ test "a key stops when it's revoked, or its maker leaves the group or the lab" {
     expect admin.delete("/members/{ann_id}").status() == 204
     expect upload(script_with(second), "oxides", "x", quartz).status() == 401
     expect test_db.rows("select id from cell").size == 1
+  })
+}
+
+test "a key ends for good when its maker changes their password, and other people's keys don't" {
+  with_server(() => {
+    Lab { ann, bo, .. } = set_up_lab()
+    (first, second) = (password_of("ann"), "quartz twin")
+    anns_script = script_with(add_key(ann, first))
+    bos_script = script_with(add_key(bo, password_of("bo")))
+    expect change_password(ann, "a wrong guess", second).status() == 403
+    expect upload(anns_script, "oxides", "x", quartz).status() == 201
+
+    renewed = as_user("ann").with_login(change_password(ann, first, second))
+    expect upload(anns_script, "oxides", "x", quartz).status() == 401
+    expect upload(bos_script, "proteins", "x", quartz).status() == 201
+    expect upload(script_with(add_key(renewed, second)), "oxides", "x", quartz).status() == 201
+
+    expect change_password(renewed, second, first).status() == 200
+    expect upload(anns_script, "oxides", "x", quartz).status() == 401
+    expect test_db.rows("select id from cell").size == 3
   })
 }
 
