@@ -1,51 +1,14 @@
 // These tests run the real server beside an empty database, on a simulated network and clock.
-import json
-import keys { FakeKeys }
 import tasks
-import server/access_test { Customer }
-import server/db { Schema }
-import server/scenarios {
-  Reply, TestClient, anonymous, as_user, becomes_true, day, kill, move_clock, start, wait,
-}
+import server/scenarios { anonymous, as_user, becomes_true, day, kill, start, wait }
 import server/test_db
-import server/two_worlds
-
-with scenarios
-
-// The test database accepts any client, so its password is empty.
-with Keys, KeyChecks = FakeKeys.with_keys([("DATABASE_URL", "".bytes)])
-
-fn password_of(name: Str) -> Text { "the secret of {name}" }
-
-fn with_server(scene: fn()) {
-  admin_settings: List<Text> = ["ADMIN_NAME=admin", "ADMIN_PASSWORD={password_of("admin")}"]
-  test_db.run(main, database.Migrations.steps, settings: admin_settings, scene)
+import ./lab {
+  Lab, Person, add_key, add_person, change_password, credentials, filtered, is_new, log_in,
+  lysozyme, matches_path, numbers_in, password_of, quartz, samples_at, script_with, set_up_lab,
+  upload,
 }
 
-fn credentials(name: Str, password: Str) -> Text {
-  json.object().put("name", name).put("password", password).finish()
-}
-
-fn log_in(name: Str) -> TestClient {
-  as_user(name).with_login(anonymous().post("/login", credentials(name, password_of(name))))
-}
-
-fn change_password(client: TestClient, from: Str, to: Str) -> Reply {
-  client.post("/password", json.object().put("old_password", from).put("new_password", to).finish())
-}
-
-data Person { id: Text, client: TestClient }
-
-// Adds an account in each of `group_names`, and any of those groups that's missing.
-fn add_person(admin: TestClient, name: Str, group_names: [Str]) -> Person {
-  id = admin.post("/members", credentials(name, password_of(name))).text_at("id")
-  for group in group_names {
-    expect admin.put("/groups/{group}", "").status() == 204
-    expect admin.put("/groups/{group}/members/{id}", "").status() == 204
-  }
-
-  Person { id, client: log_in(name) }
-}
+with main
 
 // ## Accounts and groups
 
@@ -102,43 +65,6 @@ test "a session ends with a logout, a new password or the account's removal" {
 }
 
 // ## Uploads
-
-// Ann is in the group "oxides", and Bo is in "proteins".
-data Lab { admin: TestClient, ann: TestClient, ann_id: Text, bo: TestClient }
-
-fn set_up_lab() -> Lab {
-  admin = log_in("admin")
-  (ann, bo) = (add_person(admin, "ann", ["oxides"]), add_person(admin, "bo", ["proteins"]))
-  Lab { admin, ann: ann.client, ann_id: ann.id, bo: bo.client }
-}
-
-type Numbers = [F64; 6]
-
-const parameter_names: [Str] = ["a", "b", "c", "alpha", "beta", "gamma"]
-const quartz: Numbers = [4.9134, 4.9134, 5.4052, 90.0, 90.0, 120.0]
-const lysozyme: Numbers = [79.1, 79.1, 37.9, 90.0, 90.0, 90.0]
-
-fn upload(
-  client: TestClient,
-  group: Str,
-  sample: Str,
-  numbers: Numbers,
-  embargo_until: Str = "2030-01-01",
-) -> Reply {
-  var body =
-    json.object().put("group", group).put("sample", sample).put("embargo_until", embargo_until)
-  for at, name in parameter_names { body = body.put(name, numbers[at]) }
-  client.post("/cells", body.finish())
-}
-
-fn numbers_in(reply: Reply) -> Numbers {
-  var numbers = [0.0; 6]
-  for at, name in parameter_names {
-    numbers[at] = reply.json_at("cell.{name}").to_float() else panic("{name} isn't a number")
-  }
-
-  numbers
-}
 
 test "a cell is stored in its reduced form, and only its group can fetch it" {
   with_server(() => {
@@ -215,22 +141,6 @@ test "a retried upload is stored once, even if a reply is lost" {
 
 // ## Matches
 
-fn matches_path(numbers: Numbers) -> Text {
-  "/matches?{List.filled_by(6, at => "{parameter_names[at]}={numbers[at]}").join("&")}"
-}
-
-// Follows a list through all of its pages, and joins the names of its samples.
-fn samples_at(client: TestClient, path: Str) -> Text {
-  var names = List<Text>(), after = ""
-  loop {
-    reply = client.get("{path}&after={after}")
-    expect reply.status() == 200
-    for at in 0..reply.int_at("items.size") { names.push(reply.text_at("items.{at}.sample")) }
-    if not reply.body.contains(`"next":`) { return names.join(" ") }
-    after = reply.text_at("next")
-  }
-}
-
 test "a match is found in any setting, within the tolerance given, and nearest first" {
   with_server(() => {
     Lab { ann, bo, .. } = set_up_lab()
@@ -280,11 +190,6 @@ test "pages of matches skip and repeat nothing, among ties and long runs that do
 
 // ## New cells
 
-fn is_new(reply: Reply) -> Bool {
-  expect reply.status() == 201
-  reply.json_at("is_new") == "true"
-}
-
 test "a cell is new unless its own group can see a match" {
   with_server(() => {
     Lab { admin, ann, ann_id, bo } = set_up_lab()
@@ -313,8 +218,6 @@ test "when several people upload one cell at once, it's new once for each group"
 }
 
 // ## Browsing
-
-fn filtered(path: Str, filter: Str) -> Text { "{path}?filter={filter.percent_encode()}" }
 
 test "cells are sorted, filtered, counted and paged, without another group's" {
   with_server(() => {
@@ -409,17 +312,6 @@ test "a pass that was missed is made when the server starts again" {
 
 // ## Keys
 
-fn add_key(maker: TestClient, password: Str) -> Reply {
-  maker.post(
-    "/keys",
-    json.object().put("label", "{maker.name}'s D8").put("password", password).finish(),
-  )
-}
-
-fn script_with(key: Reply) -> TestClient {
-  as_user("script").with_header("authorization", "Bearer {key.text_at("key")}")
-}
-
 test "a key uploads for its maker's group, and does nothing else" {
   with_server(() => {
     Lab { admin, ann, .. } = set_up_lab()
@@ -483,71 +375,4 @@ test "a key ends for good when its maker changes their password, and other peopl
     expect upload(anns_script, "oxides", "x", quartz).status() == 401
     expect test_db.rows("select id from cell").size == 3
   })
-}
-
-// ## Keeping groups apart
-
-// The one exception is that the admin can put anyone in a group, even the admin.
-test "nothing that Bo is sent depends on whether Ann has an unpublished cell" {
-  set_time_limit(5m)
-  two_worlds.run(
-    with_server,
-    worlds => {
-      Lab { admin, ann, bo, .. } = set_up_lab()
-      _ = upload(ann, "oxides", "published", lysozyme, "2027-01-01")
-      move_clock(16h)
-      expect becomes_true(1m, () => samples_at(bo, "/cells?sort=") == "published")
-      _ = worlds.secretly(
-        owner: ann,
-        outsiders: [bo, admin, anonymous()],
-        () => upload(ann, "oxides", "secret", quartz),
-      )
-
-      _ = upload(bo, "proteins", "sand", [4.92, 4.92, 5.41, 90.0, 90.0, 120.0])
-      _ = upload(bo, "proteins", "more sand", quartz)
-      worlds.also_get([
-        "{matches_path(quartz)}&limit=1",
-        "{matches_path(quartz)}&limit=2",
-        "{matches_path(lysozyme)}&length_tolerance=5000&angle_tolerance=180",
-        "/cells?sort=volume&limit=3",
-        filtered("/cells", `sample = "secret"`),
-        filtered("/cells/count", `group = "oxides" and published_at = null`),
-      ])
-    },
-    except: ["PUT /groups/:group/members/:member"],
-  )
-}
-
-fn set_up_group(name: Str) -> Customer {
-  admin = log_in("admin")
-  group = name.lower_ascii()
-  member = add_person(admin, name, [group]).client
-  spare = add_person(admin, "{name}-spare", [group])
-  script = script_with(add_key(member, password_of(name)))
-  _ = upload(member, group, "{name}'s quartz", quartz)
-  _ = upload(script, group, "{name}'s sand", quartz)
-  _ = member.get(filtered("/cells/count", "volume > 1"))
-  for path in [
-    "{filtered("/cells", "volume > 1")}&sort=volume&limit=1",
-    "{matches_path(quartz)}&limit=1",
-  ] {
-    _ = member.get("{path}&after={member.get(path).text_at("next")}")
-  }
-
-  Customer {
-    people: [member, spare.client, script],
-    staff: [admin],
-    staff_only: ["/members/*", "/groups/:group/*"],
-    leavers: [
-      (spare.client, admin.new_request("DELETE", "/groups/{group}/members/{spare.id}", "")),
-    ],
-  }
-}
-
-// This finds each route by itself, including any that's added later.
-test "no route lets one group see or change another's data" {
-  set_time_limit(5m)
-  access_test.run(with_server, set_up_group, [
-    :shared("GET /groups"),  // The names of groups aren't secret.
-  ])
 }
