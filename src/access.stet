@@ -56,7 +56,10 @@ pub type Cells {}
 
 Cells is tables.Shared {
   name = "cell"
-  fixed = ["group", "embargo_until"]
+  fixed = [
+    "id", "group", "sample", "a", "b", "c", "alpha", "beta", "gamma", "volume", "lattice",
+    "uploaded_at", "embargo_until",
+  ]
 }
 
 pub Cells is row_ids.Table {

@@ -1,6 +1,7 @@
 // The tables.
 import server/api_keys_sql
 import server/db
+import server/db_rules
 import server/idempotency_sql
 import server/jobs_sql
 import server/members_sql
@@ -67,5 +68,25 @@ pub Migrations is db.Schema {
       "create index cell_by_embargo on cell (embargo_until) where published_at is null",
     ),
     api_keys_sql.create_table,
+    // A cell is added unpublished, is published once, and otherwise never changes. A time of
+    // publication can't be in the future, which would get round `published_after_embargo`.
+    // Older builds keep these rules too, so going back to one is safe.
+    db_rules.on_insert("cell_starts_unpublished", "cell", "new.published_at is null").ignorable(),
+    db_rules.on_update(
+      "cell_is_published_once",
+      "cell",
+      "old.published_at is null and new.published_at <= now()",
+    ).ignorable(),
+    db_rules.on_update(
+      "cell_keeps_its_values",
+      "cell",
+      """
+        (new.id, new."group", new.sample, new.a, new.b, new.c, new.alpha, new.beta, new.gamma,
+          new.volume, new.lattice, new.uploaded_at, new.embargo_until)
+        = (old.id, old."group", old.sample, old.a, old.b, old.c, old.alpha, old.beta, old.gamma,
+          old.volume, old.lattice, old.uploaded_at, old.embargo_until)
+        """,
+    ).ignorable(),
+    db_rules.on_delete("cell_is_never_removed", "cell", "false").ignorable(),
   ]
 }

@@ -1,0 +1,112 @@
+// Sends the database writes that no route should, to see that it refuses them by itself.
+// The clock starts on 2027-03-01, just after 09:00 UTC.
+import sql
+import server/db { Schema }
+import server/test_db
+import ./lab { quartz, set_up_lab, upload }
+import ./main { with_server }
+
+with main
+
+// Returns why the database refused the statement, or "saved".
+fn outcome_of(statement: sql.Statement) -> Text {
+  with db.Pool = db.new_pool(), db.Db = test_db.of_scene() {
+    db.transaction(tx => tx.must_change(statement)) catch refusal { return "{refusal}" }
+  }
+
+  "saved"
+}
+
+fn broke(rule: Str) -> Text { "it broke the rule {rule}" }
+
+const broke_a_check: Str = "a value is invalid"
+
+// "shown" is published, "due" has just ended its embargo, and "today" is on the last day of its.
+fn add_cells() {
+  ann = set_up_lab().ann
+  for (sample, embargo_until) in [
+    ("shown", "2027-01-01"),
+    ("due", "2027-02-28"),
+    ("today", "2027-03-01"),
+  ] {
+    expect upload(ann, "oxides", sample, quartz, embargo_until).status() == 201
+  }
+
+  expect outcome_of("update cell set published_at = now() where sample = 'shown'") == "saved"
+}
+
+type Change {}
+
+test "no column of a stored cell can change, even as it's published" {
+  with_server(() => {
+    add_cells()
+    changes: List<sql.Fragment<Change>> = [
+      "id = gen_random_uuid()",
+      "\"group\" = 'proteins'",
+      "sample = 'other'",
+      "a = a - 1",
+      "b = b + 0.1",
+      "c = c + 1",
+      "alpha = 91",
+      "beta = 91",
+      "gamma = 119",
+      "volume = 1",
+      "lattice = 'cubic_p'",
+      "uploaded_at = uploaded_at - interval '1 day'",
+      "embargo_until = '2027-01-01'",
+    ]
+    for change in changes {
+      expect outcome_of("update cell set published_at = now(), {change} where sample = 'due'")
+        == broke("cell_keeps_its_values")
+    }
+
+    // If this fails, a column has been added, and needs a rule too. The odd one is published_at.
+    columns =
+      test_db.rows("select column_name from information_schema.columns where table_name = 'cell'")
+    expect columns.size == changes.size + 1
+  })
+}
+
+test "a cell can't be published during its embargo, whatever time is given for that" {
+  with_server(() => {
+    add_cells()
+    expect outcome_of("update cell set published_at = now() where sample = 'today'")
+      == broke_a_check
+    expect outcome_of("update cell set published_at = '2027-03-02 00:00Z' where sample = 'today'")
+      == broke("cell_is_published_once")
+    expect outcome_of("""
+      insert into cell
+        ("group", sample, a, b, c, alpha, beta, gamma, volume, lattice, embargo_until, published_at)
+      values ('oxides', 'x', 5, 5, 5, 90, 90, 90, 125, 'cubic_p', '2030-01-01', '2031-01-01')
+      """)
+      == broke("cell_starts_unpublished")
+    expect outcome_of("update cell set published_at = now() where sample = 'due'") == "saved"
+  })
+}
+
+test "a published cell stays as it was published, and no cell is removed" {
+  with_server(() => {
+    add_cells()
+    expect outcome_of("update cell set published_at = null where sample = 'shown'")
+      == broke("cell_is_published_once")
+    expect outcome_of("update cell set published_at = '2027-02-01 00:00Z' where sample = 'shown'")
+      == broke("cell_is_published_once")
+    for sample in ["shown", "today"] {
+      expect outcome_of("delete from cell where sample = {sample}")
+        == broke("cell_is_never_removed")
+    }
+  })
+}
+
+test "a cell can't be stored with its lengths out of order" {
+  with_server(() => {
+    _ = set_up_lab()
+    for (a, b, c) in [(6, 5, 7), (5, 7, 6)] {
+      expect outcome_of("""
+        insert into cell ("group", sample, a, b, c, alpha, beta, gamma, volume, lattice, embargo_until)
+        values ('oxides', 'x', {a}, {b}, {c}, 90, 90, 90, 210, 'orthorhombic_p', '2030-01-01')
+        """)
+        == broke_a_check
+    }
+  })
+}
