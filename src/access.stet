@@ -79,9 +79,13 @@ pub fn visible_cells(caller: SignedIn<Text>) -> sql.Rows<Cells> {
 }
 
 // Shows that the caller is in a group, for the length of one transaction.
-pub check Seat { group: Text }
+pub check Seat { pub readonly group: Text }
 
 pub fn seat_in(edit tx: Tx, caller: SignedIn<Text>, group: Str) -> Seat {
+  // There's a seat exactly when the database finds a membership.
+  claim succeeds == (Tx.one<Text> returned some(_))
+  claim if succeeds { result.group == group }
+
   memberships = own_memberships(caller).where("group_name = {group}")
   if tx.one<Text>("select group_name from {memberships}") is none {
     fail error.forbidden(code: "not_in_group")

@@ -20,6 +20,21 @@ import ./publishing
 import ./upload_keys
 import ./uploads
 
+// These cover every route and job, including any that's added later. A proof can't see what a
+// statement does, so they say which of access.stet's rows a statement can be given.
+
+// Only the daily pass reaches every group's cells.
+claim never uses access.unpublished_cells_for_job except [publishing.run]
+
+// A seat is only used in the transaction that found its holder to be in the group.
+claim before access.Seat.own_cells(seat) inside db.change {
+  any access.seat_in(_, _, _) returned found { found.group == seat.group }
+}
+
+claim before access.Seat.visible_cells(seat) inside db.change {
+  any access.seat_in(_, _, _) returned found { found.group == seat.group }
+}
+
 fn add_routes(edit router: http.Router<Text>) {
   accounts.add_routes(edit router)
   groups.add_routes(edit router)

@@ -36,6 +36,15 @@ data Uploaded is Json { is_new: Bool, cell: Entry }
 
 // A cell is stored whether or not it's new, since each sample is a record of its own.
 fn upload(caller: SignedIn<Text>, edit tx: Tx, sent: Upload) -> Created<Uploaded> {
+  // It reaches cells only as the group that it names, even if the caller is in others too.
+  claim never uses access.visible_cells
+  claim before access.seat_in(_, holder, group) { holder.id == caller.id and group == sent.group }
+  claim before matches.is_new_among(_, cells, _) {
+    any access.Seat.visible_cells(_) returned seen { identical(seen, cells) }
+  }
+
+  claim if succeeds { matches.is_new_among returned result.value.is_new }
+
   seat = access.seat_in(edit tx, caller, sent.group)
   reduced = sent.cell.value.reduced()
   is_new = matches.is_new_among(edit tx, seat.visible_cells(), reduced)
