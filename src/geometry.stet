@@ -26,7 +26,8 @@ pub fn Vector.cosine_to(self, other: Vector) -> F64 {
 }
 
 // How many of each of three edges add up to a vector.
-pub type Indices = [Int; 3]
+pub type Indices = [Index; 3]
+pub type Index = Int where -1 <= it <= 1
 
 pub data Edges { a: Vector, b: Vector, c: Vector }
 
@@ -64,14 +65,28 @@ pub fn Edges.volume(self) -> F64 { @a.dot(@b.cross(@c)).abs() }
 
 // The edges of a cell and its diagonals, in both directions. When a small change to a lattice makes
 // its reduced cell jump to other edges, they're among these.
-pub const neighbors: List<Indices> = List
-  .filled_by(27, n => [n / 9 - 1, n / 3 % 3 - 1, n % 3 - 1])
-  .filter(indices => indices != [0, 0, 0])
+pub const neighbors: List<Indices> =
+  List.filled_by(27, n => nth_indices(n)).filter(indices => indices != [0, 0, 0])
+
+fn nth_indices(n: Int) -> Indices { [n / 9 - 1, n / 3 % 3 - 1, n % 3 - 1] }
 
 // Whether three vectors are the edges of a cell of the same lattice, with no points left out.
 pub fn spans_lattice(u: Indices, v: Indices, w: Indices) -> Bool {
+  claim result == (volume_ratio(u, v, w) == 1)
+
   determinant = u[0] * (v[1] * w[2] - v[2] * w[1])
     - u[1] * (v[0] * w[2] - v[2] * w[0])
     + u[2] * (v[0] * w[1] - v[1] * w[0])
   determinant.abs() == 1
+}
+
+// The volume of the cell that has these edges, as a multiple of the original cell's.
+pub spec fn volume_ratio(u: Indices, v: Indices, w: Indices) -> Int {
+  forward = u[0] * v[1] * w[2] + u[1] * v[2] * w[0] + u[2] * v[0] * w[1]
+  backward = u[2] * v[1] * w[0] + u[0] * v[2] * w[1] + u[1] * v[0] * w[2]
+  (forward - backward).abs()
+}
+
+pub proof fn edges_are_neighbors(u: Indices, v: Indices, w: Indices) {
+  claim if volume_ratio(u, v, w) == 1 { neighbors.has(u) and neighbors.has(v) and neighbors.has(w) }
 }

@@ -4,6 +4,8 @@
 // measured as 89.99° one day and 90.01° the next, a beta of 77° becomes 103°. So each cell is also
 // tried in its other settings, which are other choices of edges in its lattice.
 
+part matching_spec
+
 import ./cell { Angle, Angstroms, Cell, Degrees, Length }
 import ./geometry { Edges, Indices, Vector }
 
@@ -20,6 +22,14 @@ pub fn is_match(first: Cell, second: Cell, tolerance: Tolerance) -> Bool {
 
   // A search relies on this, since it only looks at the cells that have such lengths.
   claim if result { lengths_agree(first, second, tolerance) }
+
+  // Angles that don't agree are refused, unless one of the cells has a setting in which they do.
+  claim if not angles_agree(first, second, tolerance) {
+    result
+      == (lengths_agree(first, second, tolerance)
+        and (agrees_in_some_setting(first, second, tolerance)
+          or agrees_in_some_setting(second, first, tolerance)))
+  }
 
   has_near_lengths = (first.a - second.a).abs() <= tolerance.length
     and (first.b - second.b).abs() <= tolerance.length
@@ -38,24 +48,10 @@ pub proof fn order_makes_no_difference(first: Cell, second: Cell, tolerance: Tol
   claim is_match(first, second, tolerance) == is_match(second, first, tolerance)
 }
 
-spec fn is_within(first: Int, second: Int, most: Int) -> Bool {
-  first - most <= second <= first + most
-}
-
-spec fn lengths_agree(first: Cell, second: Cell, tolerance: Tolerance) -> Bool {
-  is_within(first.a.units, second.a.units, tolerance.length.units)
-    and is_within(first.b.units, second.b.units, tolerance.length.units)
-    and is_within(first.c.units, second.c.units, tolerance.length.units)
-}
-
-spec fn angles_agree(first: Cell, second: Cell, tolerance: Tolerance) -> Bool {
-  is_within(first.alpha.units, second.alpha.units, tolerance.angle.units)
-    and is_within(first.beta.units, second.beta.units, tolerance.angle.units)
-    and is_within(first.gamma.units, second.gamma.units, tolerance.angle.units)
-}
-
 // Whether `cell`'s lattice has three edges whose lengths and angles are all near `target`'s.
 fn has_setting_near(cell: Cell, target: Cell, tolerance: Tolerance) -> Bool {
+  claim result == agrees_in_some_setting(cell, target, tolerance)
+
   edges = Edges.of_cell(cell)
 
   // Reversing all three edges leaves the same cell, so `a` needs only one of its directions.
@@ -65,6 +61,42 @@ fn has_setting_near(cell: Cell, target: Cell, tolerance: Tolerance) -> Bool {
   alpha = CosineRange.around(target.alpha, tolerance.angle)
   beta = CosineRange.around(target.beta, tolerance.angle)
   gamma = CosineRange.around(target.gamma, tolerance.angle)
+
+  prove every a in for_a {
+    every b in for_b {
+      every c in for_c {
+        agrees_in_setting(cell, a.indices, b.indices, c.indices, target, tolerance)
+          == (gamma.fits(a, b)
+            and alpha.fits(b, c)
+            and beta.fits(a, c)
+            and geometry.spans_lattice(a.indices, b.indices, c.indices))
+      }
+    }
+  } by {
+    angles_decide(cell, a, b, c, target, tolerance)
+  }
+
+  prove every i: Indices {
+    if geometry.neighbors.has(i)
+        and i > [0, 0, 0]
+        and has_length(edges.vector(i), target.a, tolerance.length) {
+      any a in for_a { a.indices == i }
+    }
+  }
+
+  prove every i: Indices {
+    every j: Indices {
+      every k: Indices {
+        if agrees_in_setting(cell, i, j, k, target, tolerance) {
+          (any a in for_a { a.indices == i })
+            and (any b in for_b { b.indices == j })
+            and (any c in for_c { c.indices == k })
+        }
+      }
+    }
+  } by {
+    geometry.edges_are_neighbors(i, j, k)
+  }
 
   for_a.any(a => for_b.any(b => {
     gamma.fits(a, b) and for_c.any(c => {
@@ -81,6 +113,13 @@ const slack = 1e-10
 data Neighbor { indices: Indices, direction: Vector }
 
 fn neighbors_near(edges: Edges, length: Length, tolerance: LengthTolerance) -> List<Neighbor> {
+  claim every near in result { is_near_neighbor(near, edges, length, tolerance) }
+  claim every indices: Indices {
+    if geometry.neighbors.has(indices) and has_length(edges.vector(indices), length, tolerance) {
+      any near in result { near.indices == indices }
+    }
+  }
+
   geometry.neighbors.filter_map(indices => {
     vector = edges.vector(indices)
     if (vector.length() - F64(length)).abs() > F64(tolerance) + slack { return none }

@@ -1,5 +1,6 @@
 import random { Rng }
 import ./niggli
+import ./parameters
 import ./samples { cell_of, measured, values_of }
 
 const usual = Tolerance { length: 0.05, angle: 0.5 }
@@ -38,6 +39,25 @@ test "lattices with the same lengths can still differ" {
   expect not is_match(acute, Cell { ..acute, alpha: 100, beta: 100, gamma: 100 }, usual)
 }
 
+// No diagonal of these cells can stand in for an edge, and no angle is near enough to 90° to flip.
+test "equal lengths don't make a match if any one angle is out" (seed: u64) {
+  var rng = random.new(seed)
+  most = samples.between(edit rng, 0.0, 1.5)
+  tolerance = Tolerance { length: 0.05, angle: parameters.degrees(most) }
+  var values = [10.0, 12.0, 15.0, 0.0, 0.0, 0.0]
+  for at in 3..6 { values[at] = samples.between(edit rng, 94.0, 103.0) }
+
+  for at in 3..6 {
+    for sign in [-1.0, 1.0] {
+      var within = copy values, beyond = copy values
+      within[at] += sign * most * 0.999
+      beyond[at] += sign * (most + samples.between(edit rng, 0.0001, 2.0))
+      expect is_match(cell_of(values), cell_of(within), tolerance)
+      expect not is_match(cell_of(values), cell_of(beyond), tolerance)
+    }
+  }
+}
+
 // Few lengths and special angles put most of these on a boundary where the Niggli form jumps.
 fn special_cell(edit rng: Rng) -> Cell {
   loop {
@@ -66,6 +86,28 @@ test "a second measurement of a crystal is never missed, whatever setting it's i
     second = samples.in_another_setting(edit rng, measured(edit rng, crystal, 0.005, 0.05))
     expect is_match(niggli.reduce(cell_of(first)), niggli.reduce(cell_of(second)), usual)
   }
+}
+
+fn volume_of(values: [F64; 6]) -> F64 {
+  [x, y, z] =
+    values[3..].map(angle => angle.to_radians().cos()) else panic("there are three angles")
+  values[0] * values[1] * values[2] * (1.0 - x * x - y * y - z * z + 2.0 * x * y * z).sqrt()
+}
+
+// Whatever settings are tried, they all have their cell's volume. Half a degree in each angle of a
+// reduced cell changes that by under 4%.
+test "cells of clearly different volumes never match, though their lengths are the same" {
+  var rng = random.new(each(0..10)), differing = 0
+  for _ in 0..1000 {
+    (first, second) = (special_cell(edit rng), special_cell(edit rng))
+    if (first.a, first.b, first.c) != (second.a, second.b, second.c) { continue }
+    if (volume_of(values_of(first)) / volume_of(values_of(second)) - 1.0).abs() > 0.04 {
+      expect not is_match(first, second, Tolerance { length: 0, angle: 0.5 })
+      differing += 1
+    }
+  }
+
+  expect differing >= 10
 }
 
 fn are_near(first: [F64], second: [F64], most: F64) -> Bool {
