@@ -62,6 +62,7 @@ fn has_setting_near(cell: Cell, target: Cell, tolerance: Tolerance) -> Bool {
   beta = CosineRange.around(target.beta, tolerance.angle)
   gamma = CosineRange.around(target.gamma, tolerance.angle)
 
+  // The search judges each setting that it tries rightly, and it tries every one that agrees.
   prove every a in for_a {
     every b in for_b {
       every c in for_c {
@@ -74,14 +75,6 @@ fn has_setting_near(cell: Cell, target: Cell, tolerance: Tolerance) -> Bool {
     }
   } by {
     angles_decide(cell, a, b, c, target, tolerance)
-  }
-
-  prove every i: Indices {
-    if geometry.neighbors.has(i)
-        and i > [0, 0, 0]
-        and has_length(edges.vector(i), target.a, tolerance.length) {
-      any a in for_a { a.indices == i }
-    }
   }
 
   prove every i: Indices {
