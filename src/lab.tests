@@ -72,10 +72,10 @@ pub fn upload(
   client.post("/cells", body.finish())
 }
 
-pub fn numbers_in(reply: Reply) -> Numbers {
+pub fn numbers_in(reply: Reply, field: Str = "cell") -> Numbers {
   var numbers = [0.0; 6]
   for at, name in parameter_names {
-    numbers[at] = reply.json_at("cell.{name}").to_float() else panic("{name} isn't a number")
+    numbers[at] = reply.json_at("{field}.{name}").to_float() else panic("{name} isn't a number")
   }
 
   numbers

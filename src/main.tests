@@ -1,12 +1,16 @@
 // These tests run the real server beside an empty database, on a simulated network and clock.
+import random { Rng }
+import sim
 import tasks
 import server/scenarios { anonymous, as_user, becomes_true, day, kill, start, wait }
 import server/test_db
 import ./lab {
-  Lab, Person, add_key, add_person, change_password, credentials, filtered, is_new, log_in,
+  Lab, Numbers, Person, add_key, add_person, change_password, credentials, filtered, is_new, log_in,
   lysozyme, matches_path, numbers_in, password_of, quartz, samples_at, script_with, set_up_lab,
   upload,
 }
+import ./niggli
+import ./samples { between, cell_of, values_of }
 
 with main
 
@@ -98,6 +102,53 @@ test "a reduced cell from a reply is unchanged when it's uploaded again" {
       reduced = numbers_in(upload(ann, "oxides", "first", numbers))
       expect reduced != numbers and numbers_in(upload(ann, "oxides", "again", reduced)) == reduced
     }
+  })
+}
+
+// Most of these aren't reduced, so their replies have as many digits as a reply can.
+fn any_numbers(edit rng: Rng) -> Numbers {
+  (shortest, longest) = [(1.0, 3.0), (3.0, 100.0), (1.0, 5000.0), (4096.0, 5000.0)][rng.below(4)]
+  var numbers = [0.0; 6]
+  for at, edit number in numbers {
+    number = if at < 3 {
+      between(edit rng, shortest, longest)
+    } else {
+      between(edit rng, 50.0, 115.0)
+    }
+  }
+
+  numbers
+}
+
+test "any cell comes through the database in order, and is unchanged by being sent back" (
+  seed: sim.Seed,
+) {
+  with_server(() => {
+    ann = set_up_lab().ann
+    var rng = random.new(seed), accepted = 0
+    for _ in 0..16 {
+      sent = any_numbers(edit rng)
+      reply = upload(ann, "oxides", "first", sent)
+      if reply.status() == 400 {
+        expect reply.contains("flat_cell")
+        continue
+      }
+
+      accepted += 1
+      shown = numbers_in(reply)
+      expect shown[0] <= shown[1] <= shown[2]
+      expect shown == values_of(niggli.reduce(cell_of(sent)))
+      expect ann.get("/cells/{reply.text_at("cell.id")}").body == reply.json_at("cell")
+
+      again = upload(ann, "oxides", "again", shown)
+      expect numbers_in(again) == shown and not is_new(again)
+
+      found = ann.get("{matches_path(shown)}&length_tolerance=0&angle_tolerance=0")
+      expect numbers_in(found, "reduced") == shown and found.int_at("items.size") == 2
+      expect numbers_in(found, "items.0") == shown and numbers_in(found, "items.1") == shown
+    }
+
+    expect accepted >= 8
   })
 }
 

@@ -25,6 +25,8 @@ pub Parameters is Row
 pub Parameters is http.Query
 
 pub fn Parameters.of_cell(cell: Cell) -> Parameters {
+  claim if cell.a <= cell.b <= cell.c { result.a <= result.b <= result.c }
+
   Parameters {
     a: F64(cell.a),
     b: F64(cell.b),
@@ -53,6 +55,8 @@ fn Parameters.to_cell(self) -> Cell {
 }
 
 pub fn Parameters.reduced(self) -> Cell {
+  claim if succeeds { result.a <= result.b <= result.c }
+
   niggli.reduce(@to_cell()) catch niggli.TooFlat(_) {
     fail error.bad_request("This cell has lattice points under 1 Å apart.", code: "flat_cell")
   }
