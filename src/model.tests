@@ -1,0 +1,192 @@
+// Plays a drawn history of the lab on the server, and on a plain list of cells. After each step,
+// all that anyone is shown has to be what the list says. The list knows the rules of NOTES.md, and
+// shares only `reduce` and `is_match` with the server.
+import random { Rng }
+import sim
+import server/scenarios { TestClient, day, kill, move_clock, start, wait }
+import ./cell { Angstroms, Cell }
+import ./lab {
+  Numbers, add_key, add_person, filtered, is_new, log_in, matches_path, password_of, samples_at,
+  script_with, upload,
+}
+import ./main { with_server }
+import ./matching { Tolerance, is_match }
+import ./niggli
+import ./samples { cell_of }
+
+with main
+
+type Group = oxides | proteins | metals
+
+data Member { id: Text, client: TestClient, script: TestClient, groups: Set<Group> }
+
+// Days are those of March 2027. The clock starts on the first.
+data Stored {
+  id: Text,
+  sample: Text,
+  group: Group,
+  cell: Cell,
+  embargo_day: Int,
+  is_published: Bool = false,
+}
+
+data Model {
+  admin: TestClient,
+  members: List<Member> = [],
+  cells: List<Stored> = [],
+  today: Int = 1,
+}
+
+fn Model.new() -> Model {
+  var model = Model { admin: log_in("admin") }
+  starts: List<(Text, List<Group>)> = [
+    ("ann", [:oxides]),
+    ("bo", [:proteins]),
+    ("cy", [:proteins, :metals]),
+  ]
+  for (name, groups) in starts {
+    person = add_person(model.admin, name, groups.map(group => group.name))
+    script = script_with(add_key(person.client, password_of(name)))
+    model.members.push(Member {
+      id: person.id,
+      client: person.client,
+      script,
+      groups: Set.of(groups),
+    })
+  }
+
+  model
+}
+
+fn Model.seen_by(self, groups: Set<Group>) -> List<Stored> {
+  @cells.filter(stored => stored.is_published or groups.has(stored.group))
+}
+
+// ## Drawing cells
+
+// Two have the same lengths, and the last is where the Niggli form jumps.
+const crystals: [Numbers] = [
+  [5.0, 6.0, 7.0, 90.0, 90.0, 90.0],
+  [5.0, 6.0, 7.0, 90.0, 103.0, 90.0],
+  [5.0, 5.0, 7.0, 90.0, 90.0, 120.0],
+]
+
+// Some are measurements in any setting. The rest have round lengths, which make ties.
+fn any_measurement(edit rng: Rng) -> Numbers {
+  var crystal = crystals[rng.below(crystals.size)]
+  if rng.below(2) == 0 {
+    return samples.in_another_setting(edit rng, samples.measured(edit rng, crystal, 0.04, 0.4))
+  }
+
+  for at in 0..3 { crystal[at] += 0.05 * F64(rng.below(2)) }
+  crystal
+}
+
+const usual = Tolerance { length: 0.05, angle: 0.5 }
+
+const tolerances: [Tolerance] = [
+  usual,
+  Tolerance { length: 0, angle: 0 },
+  Tolerance { length: 0.05, angle: 180 },
+  Tolerance { length: 2, angle: 0.3 },
+  Tolerance { length: 5000, angle: 180 },
+]
+
+// ## Steps
+
+fn Model.upload_one(edit self, edit rng: Rng) {
+  member = @members[rng.below(@members.size)]
+  sender = if rng.below(2) == 0 { member.client } else { member.script }
+  own = member.groups.keys()
+  group = if own.is_empty() or rng.below(4) == 0 {
+    Group.all[rng.below(3)]
+  } else {
+    own[rng.below(own.size)]
+  }
+
+  (numbers, embargo_day) = (any_measurement(edit rng), max(@today + rng.between(-1, 3), 1))
+  sample = @cells.size.zero_pad(2)
+  reply = upload(sender, group.name, sample, numbers, "2027-03-{embargo_day.zero_pad(2)}")
+  if not member.groups.has(group) {
+    expect reply.status() == 403
+    return
+  }
+
+  reduced = niggli.reduce(cell_of(numbers))
+  has_match = @seen_by(Set.of([group])).any(stored => is_match(reduced, stored.cell, usual))
+  expect is_new(reply) == not has_match
+  @cells.push(Stored { id: reply.text_at("cell.id"), sample, group, cell: reduced, embargo_day })
+}
+
+fn Model.join_or_leave(edit self, edit rng: Rng) {
+  group = Group.all[rng.below(3)]
+  edit member = @members[rng.below(@members.size)]
+  path = "/groups/{group.name}/members/{member.id}"
+  if member.groups.has(group) {
+    expect @admin.delete(path).status() == 204
+    member.groups.retain(other => other != group)
+  } else {
+    expect @admin.put(path, "").status() == 204
+    member.groups.add(group)
+  }
+}
+
+fn Model.pass_a_day(edit self) {
+  move_clock(day)
+  wait(20s)
+  @today += 1
+  for edit stored in @cells {
+    if stored.embargo_day < @today { stored.is_published = true }
+  }
+}
+
+// ## What each person is shown
+
+fn names_of(cells: [Stored]) -> Text { cells.map(stored => stored.sample).join(" ") }
+
+fn distance(first: Cell, second: Cell) -> Angstroms {
+  (first.a - second.a).abs() + (first.b - second.b).abs() + (first.c - second.c).abs()
+}
+
+fn Model.expect_view(self, edit rng: Rng, client: TestClient, groups: Set<Group>) {
+  seen = @seen_by(groups)
+  expect samples_at(client, "/cells?sort=sample&limit={rng.between(4, 20)}") == names_of(seen)
+  expect client.get(filtered("/cells/count", "published_at = null")).int_at("count")
+    == seen.count(stored => not stored.is_published)
+
+  if rng.choice(@cells) is some(asked) {
+    is_seen = seen.any(stored => stored.id == asked.id)
+    expect client.get("/cells/{asked.id}").status() == if is_seen { 200 } else { 404 }
+  }
+
+  (numbers, tolerance) = (any_measurement(edit rng), tolerances[rng.below(tolerances.size)])
+  sought = niggli.reduce(cell_of(numbers))
+  expected = seen
+    .filter(stored => is_match(sought, stored.cell, tolerance))
+    .sorted_by(stored => (distance(sought, stored.cell), stored.id[..]))
+  within = "length_tolerance={tolerance.length}&angle_tolerance={tolerance.angle}"
+  expect samples_at(client, "{matches_path(numbers)}&{within}&limit={rng.between(1, 5)}")
+    == names_of(expected)
+}
+
+test "the server agrees with a plain list of cells" (seed: sim.Seed) {
+  set_time_limit(2m)
+  with_server(() => {
+    var rng = random.new(seed), model = Model()
+    for _ in 0..28 {
+      match rng.below(20) {
+        0..=12 => model.upload_one(edit rng)
+        13..=16 => model.join_or_leave(edit rng)
+        17..=18 => model.pass_a_day()
+        else => {
+          kill()
+          start([])
+        }
+      }
+
+      for member in model.members { model.expect_view(edit rng, member.client, member.groups) }
+    }
+
+    model.expect_view(edit rng, model.admin, Set())
+  })
+}
