@@ -47,8 +47,8 @@ pub fn add_key(maker: TestClient, password: Str) -> Reply {
   )
 }
 
-pub fn script_with(key: Reply) -> TestClient {
-  as_user("script").with_header("authorization", "Bearer {key.text_at("key")}")
+pub fn script_with(key: Reply, name: Str = "script") -> TestClient {
+  as_user(name).with_header("authorization", "Bearer {key.text_at("key")}")
 }
 
 // ## Cells

@@ -3,7 +3,7 @@ import server/access_test { Customer }
 import server/scenarios { anonymous, becomes_true, move_clock }
 import server/two_worlds
 import ./lab {
-  Lab, add_key, add_person, filtered, log_in, lysozyme, matches_path, password_of, quartz,
+  Lab, Numbers, add_key, add_person, filtered, log_in, lysozyme, matches_path, password_of, quartz,
   samples_at, script_with, set_up_lab, upload,
 }
 import ./main { with_server }
@@ -39,6 +39,66 @@ test "nothing that Bo is sent depends on whether Ann has an unpublished cell" {
     },
     except: ["PUT /groups/:group/members/:member"],
   )
+}
+
+const smallest: Numbers = [3.0, 3.0, 3.0, 60.0, 60.0, 60.0]
+const largest: Numbers = [90.0, 91.0, 92.0, 80.0, 81.0, 82.0]
+const sand: Numbers = [4.92, 4.92, 5.41, 90.0, 90.0, 120.0]
+
+// Each write is tried in two more worlds, so these are left to the test above.
+const account_writes: [Str] = [
+  "POST /login",
+  "POST /logout",
+  "POST /password",
+  "POST /keys",
+  "DELETE /keys/:id",
+  "POST /members",
+  "DELETE /members/:member",
+  "PUT /groups/:group",
+]
+
+// The secrets sort before, among and after the other cells, and a daily pass leaves most of them on
+// the last day of their embargo.
+test "a key, someone in two other groups and someone who has left can't tell of unpublished cells" {
+  set_time_limit(5m)
+  two_worlds.run(with_server, worlds => {
+    admin = log_in("admin")
+    ann = add_person(admin, "ann", ["oxides"]).client
+    cy = add_person(admin, "cy", ["metals", "proteins"]).client
+    dee = add_person(admin, "dee", ["oxides", "proteins"])
+    anns_script = script_with(add_key(ann, password_of("ann")))
+    dees_script = script_with(add_key(dee.client, password_of("dee")), "dees-script")
+    _ = upload(cy, "metals", "open", lysozyme)
+
+    _ = worlds.secretly(owner: ann, outsiders: [cy, dee.client, dees_script], () => {
+      _ = upload(ann, "oxides", "a secret", smallest, "2027-03-02")
+      _ = upload(ann, "oxides", "z secret", largest, "9999-12-31")
+      _ = upload(ann, "oxides", "secret", sand, "2027-03-02")
+      upload(anns_script, "oxides", "secret", quartz, "2027-03-02")
+    })
+
+    // This one is new in just one world, which mustn't show once it's published.
+    _ = upload(ann, "oxides", "open", largest, "2027-03-01")
+
+    // Dee is still in both groups here, but her key is only told about the one that it names.
+    _ = upload(dees_script, "proteins", "open", sand, "2027-03-01")
+    expect admin.delete("/groups/oxides/members/{dee.id}").status() == 204
+    _ = upload(dees_script, "oxides", "open", quartz)
+    move_clock(16h)
+    expect becomes_true(1m, () => samples_at(admin, "/cells?sort=sample") == "open open")
+
+    _ = upload(cy, "metals", "open", smallest)
+    _ = upload(dee.client, "proteins", "open", smallest)
+    worlds.also_get([
+      "{matches_path(quartz)}&limit=1",
+      "{matches_path(quartz)}&length_tolerance=5000&angle_tolerance=180&limit=4",
+      "/cells?sort=sample&limit=1",
+      "/cells?sort=-volume&limit=2",
+      "/cells?sort=group&limit=4",
+      filtered("/cells", `sample contains "secret" or group = "oxides"`),
+      filtered("/cells/count", "not published_at >= 2027-01-01"),
+    ])
+  }, except: account_writes)
 }
 
 fn set_up_group(name: Str) -> Customer {
