@@ -2,7 +2,9 @@
 import random { Rng }
 import sim
 import tasks
-import server/scenarios { anonymous, as_user, becomes_true, day, kill, start, wait }
+import server/scenarios {
+  anonymous, as_user, becomes_true, day, kill, move_clock, set_peer, start, wait,
+}
 import server/test_db
 import ./lab {
   Lab, Numbers, Person, add_key, add_person, change_password, credentials, filtered, is_new, log_in,
@@ -190,6 +192,22 @@ test "a retried upload is stored once, even if a reply is lost" {
   })
 }
 
+test "an idempotency key doesn't let an outsider, or someone who has left, upload or read a reply" {
+  with_server(() => {
+    Lab { admin, ann, ann_id, bo } = set_up_lab()
+    first = upload(ann.with_header("idempotency-key", "k"), "oxides", "quartz", quartz)
+    expect upload(bo.with_header("idempotency-key", "k"), "oxides", "quartz", quartz).status()
+      == 403
+
+    // Ann is only told again what she was told as a member.
+    expect admin.delete("/groups/oxides/members/{ann_id}").status() == 204
+    expect upload(ann.with_header("idempotency-key", "k"), "oxides", "quartz", quartz).body
+      == first.body
+    expect upload(ann.with_header("idempotency-key", "k"), "oxides", "sand", quartz).status() == 409
+    expect test_db.rows("select id from cell").size == 1
+  })
+}
+
 // ## Matches
 
 test "a match is found in any setting, within the tolerance given, and nearest first" {
@@ -358,6 +376,20 @@ test "a pass that was missed is made when the server starts again" {
     wait(day * 5)
     start([])
     expect becomes_true(1m, () => samples_at(bo, "/cells?sort=sample") == "due")
+  })
+}
+
+test "a pass that can't reach the database at midnight is made once it can" {
+  with_server(() => {
+    Lab { ann, bo, .. } = set_up_lab()
+    _ = upload(ann, "oxides", "due", quartz, "2027-03-01")
+    _ = upload(ann, "oxides", "waiting", quartz, "2027-03-02")
+    set_peer("sql", :down)
+    move_clock(15h)
+    wait(5m)
+    set_peer("sql", :ok)
+    wait(2m)
+    expect samples_at(bo, "/cells?sort=sample") == "due"
   })
 }
 

@@ -1,5 +1,6 @@
 // Tries every route for a way to learn of another group's unpublished cells, or to change them.
 import server/access_test { Customer }
+import server/request_search
 import server/scenarios { anonymous, becomes_true, move_clock }
 import server/two_worlds
 import ./lab {
@@ -101,6 +102,35 @@ test "a key, someone in two other groups and someone who has left can't tell of 
   }, except: account_writes)
 }
 
+// Postgres may try a filter on a hidden row before it finds that the row is hidden. So a filter
+// that failed on some values would give them away.
+test "no filter fails because of a hidden cell's values" {
+  with_server(() => {
+    Lab { ann, bo, .. } = set_up_lab()
+    paths = [
+      `sample like "secre\\"`,
+      `sample like "%\\"`,
+      `"secret x" like sample`,
+      `"secret x" contains sample`,
+      `"secret x" starts_with sample`,
+      "a > volume",
+      "volume > 1e308",
+      "a < 1e-320",
+      "embargo_until > uploaded_at",
+      "embargo_until < 2027-03-01T00:00:00-12:00",
+      "id = sample",
+    ].flat_map(filter => [filtered("/cells", filter), filtered("/cells/count", filter)])
+    expect paths.filter(path => bo.get(path).status() != 200) == []
+    before = paths.map(path => bo.get(path).body)
+
+    (longest, shortest) =
+      ([5000.0, 5000.0, 5000.0, 90.0, 90.0, 90.0], [1.0, 1.0, 1.0, 90.0, 90.0, 90.0])
+    expect upload(ann, "oxides", `secret\`, longest, "9999-12-31").status() == 201
+    expect upload(ann, "oxides", `%\`, shortest, "0001-01-01").status() == 201
+    expect paths.map(path => bo.get(path).body) == before
+  })
+}
+
 fn set_up_group(name: Str) -> Customer {
   admin = log_in("admin")
   group = name.lower_ascii()
@@ -133,4 +163,11 @@ test "no route lets one group see or change another's data" {
   access_test.run(with_server, set_up_group, [
     :shared("GET /groups"),  // The names of groups aren't secret.
   ])
+}
+
+// Each search takes some seconds, so there are only two.
+test "no request breaks a rule of the database, or gets a 500" {
+  set_time_limit(5m)
+  seed: request_search.Seed = each(0, 1)
+  request_search.run(with_server, seed, set_up_group)
 }
