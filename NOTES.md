@@ -10,6 +10,7 @@
 - **Is the admin trusted?** Here they are. The role shows no unpublished cells, but the admin decides
   who is in each group and sets first passwords, and so could get in.
 - **May a cell be withdrawn, or its embargo moved?** The spec has neither, so neither is possible.
+  The database refuses both, even from psql, so allowing either takes a migration.
 
 ## Rules that must always hold
 1. Another group's unpublished cell never appears in my matches, searches, counts or pages.
@@ -19,6 +20,7 @@
 5. Reducing a cell that's already reduced gives it back unchanged.
 6. Comparing two reduced cells gives the same answer whichever comes first.
 7. Only my group's members, and their keys, can add cells in its name.
+8. A stored cell never changes or goes away, except that it's published once, and then stays so.
 
 ## Other rules
 - Two reduced cells match if their lengths are within the tolerance, and either their angles are too,
@@ -38,6 +40,8 @@
 - The lattice type is the most symmetric one that fits within 0.02 Å and 0.2°.
 - The daily pass is at midnight UTC. A cell whose embargo is already over waits for the next one.
 - A cell belongs to its group, and stays when its uploader leaves.
+- An upload that's retried within a day under its `idempotency-key` gets its first reply again, even
+  if its sender has since left the group. Nothing more is stored.
 - A key uploads for the groups that its maker is in at the time. It ends when it's revoked, or its
   maker changes their password or is removed.
 - Everyone who signs in can see the names of the groups. A name has up to 100 lower-case letters,

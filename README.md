@@ -59,24 +59,48 @@ A `filter` or a `sort` can name any field of a cell: `id`, `group`, `sample`, th
 ## How it's checked
 Reduction works on the dot products of a cell's edges, rounded to a millionth of a square ångström.
 
-**Proved:**
-- A reduced cell has its lengths in nondecreasing order, and reducing it again returns it unchanged.
+**Proved, about cells:**
+- A reduced cell has its lengths in nondecreasing order, also once they're floats. Reducing it again
+  returns it unchanged. These stop short of the database and of JSON.
 - Reduction always ends. Its dot products then meet all of Niggli's conditions, and give the same
   volume as before. Dot products that meet the conditions already are never changed or refused.
 - Comparing two cells gives the same answer whichever comes first.
 - Two cells match if all six numbers are within the tolerance, and never if a length isn't.
+- If their lengths are and an angle isn't, they match exactly when one has another setting whose six
+  numbers are all within it of the other's. A setting is three of a cell's edges and diagonals that
+  enclose the same volume. Its lengths and cosines are worked out in floats, with 1e-10 allowed for
+  rounding, and that arithmetic is only tested.
+
+**Proved, about who reaches which cells.** A proof can't see what SQL does. So these trust that each
+function in src/access.stet gives the rows that it should, and don't cover one that's added there.
+- Every route, including any that's added later, is handed a group's cells to write only in a
+  transaction where the database has found the caller's membership of that group.
+- An upload checks its own caller, in the group that it names. Its `is_new` is the answer of a search
+  that's given that group's view of the cells, and never the caller's wider one.
+- Only the daily pass is handed every group's unpublished cells.
 
 **Checked at run time:**
 - Each reduction checks that the six numbers it returns give exactly the reduced dot products. The
-  first two proofs rest on that check. That it always passes is only tested.
-- The database refuses lengths that are out of order, and a publication before the embargo is over.
+  proofs about reduced cells rest on that check. That it always passes is only tested.
+- Whichever route, job or other program writes, the database refuses to:
+  - store lengths that are out of order
+  - publish a cell before its embargo is over, or add one that's already published
+  - unpublish a cell, or change when it was published
+  - change anything else about a cell, or delete it
 
 **Only tested:**
-- Another group's unpublished cell makes no difference to a member's matches, searches, counts or
-  pages, or to `is_new`. One test runs the server with and without such a cell and compares the
-  replies. How long a reply takes isn't compared.
-- Accounts, keys, who may upload for a group, the daily pass, and uploads that race.
+- Another group's unpublished cells make no difference to matches, searches, counts, pages or
+  `is_new`. src/privacy.tests runs the server with and without such cells, and compares what's sent
+  to another group's member, the admin, a stranger, a key, someone in two other groups and someone
+  who has left. How long a reply takes isn't compared.
+- Everyone is shown all that they should be. src/model.tests plays drawn histories of uploads,
+  memberships, days and restarts. It compares lists, counts, `/matches` and `is_new` with a plain
+  list of all that's stored, and checks that just a group's members and their keys can upload for it.
+- The daily pass publishes every cell that's due, also after a stop or a database outage.
+- A drawn cell comes through floats, JSON and the database, and is unchanged by being sent back.
+- Accounts, when sessions and keys end, and uploads that race or are retried.
 - Turning six numbers into dot products, that every cell of a lattice reduces to the same form, and
   that only flat cells are refused.
-- Matching a cell whose Niggli form has jumped, finding the candidates in the database, and the
-  lattice type and the volume that are shown.
+- That the settings which are tried are enough to find a second measurement of a crystal, and that
+  cells with the same lengths and clearly different volumes don't match.
+- The lattice type and the volume that are shown.
