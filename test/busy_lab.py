@@ -1,74 +1,13 @@
 #!/usr/bin/env python3
 """Runs the built server with many instruments uploading at once, and sends it the largest inputs."""
-import json
-import os
 import random
-import subprocess
-import time
-import urllib.error
-import urllib.parse
-import urllib.request
 from concurrent.futures import ThreadPoolExecutor
 
-PASSWORD = "a password for this test"
-NAMES = ["a", "b", "c", "alpha", "beta", "gamma"]
+from lab import NAMES, every_page, get, log_in, running_server, set_up_group, upload
+
 GROUPS = ["oxides", "proteins"]
 CRYSTALS = 100
 COPIES = 4
-
-
-def call(method, path, token=None, body=None, status=200):
-    headers = {"content-type": "application/json"}
-    if token:
-        headers["authorization"] = f"Bearer {token}"
-    data = None if body is None else json.dumps(body).encode()
-    request = urllib.request.Request(os.environ["URL"] + path, data, headers, method=method)
-    try:
-        reply = urllib.request.urlopen(request, timeout=60)
-    except urllib.error.HTTPError as refusal:
-        reply = refusal
-    text = reply.read()
-    assert reply.status == status, (method, path[:200], reply.status, text)
-    return json.loads(text) if text else None
-
-
-def get(path, token, status=200, **query):
-    return call("GET", f"{path}?{urllib.parse.urlencode(query)}", token, status=status)
-
-
-def every_page(path, token, **query):
-    page = get(path, token, **query)
-    items = page["items"]
-    while "next" in page:
-        page = get(path, token, after=page["next"], **query)
-        items += page["items"]
-    return items
-
-
-def log_in(name):
-    return call("POST", "/login", body={"name": name, "password": PASSWORD})["token"]
-
-
-def upload(token, group, numbers, sample="sample", status=201):
-    body = {"group": group, "sample": sample, "embargo_until": "9999-12-31"}
-    return call("POST", "/cells", token, body | dict(zip(NAMES, numbers)), status)
-
-
-def wait_until_up():
-    for _ in range(300):
-        try:
-            return urllib.request.urlopen(os.environ["URL"] + "/healthz", timeout=5).close()
-        except OSError:
-            time.sleep(0.1)
-    raise AssertionError("the server didn't start")
-
-
-def set_up_group(admin, group):
-    member = call("POST", "/members", admin, {"name": group, "password": PASSWORD}, 201)["id"]
-    call("PUT", f"/groups/{group}", admin, status=204)
-    call("PUT", f"/groups/{group}/members/{member}", admin, status=204)
-    session = log_in(group)
-    return session, call("POST", "/keys", session, {"label": "D8", "password": PASSWORD}, 201)["key"]
 
 
 def check_uploads_at_once(sessions, keys):
@@ -104,17 +43,10 @@ def check_largest_inputs(session):
     get("/cells/count", session, 400, filter=" or ".join(terms * 2))
 
 
-settings = {"ADMIN_NAME": "admin", "ADMIN_PASSWORD": PASSWORD}
-with open("server.log", "w") as log:
-    server = subprocess.Popen([os.environ["PROGRAM"]], env=os.environ | settings, stderr=log)
-try:
-    wait_until_up()
+with running_server():
     admin = log_in("admin")
     sessions, keys = {}, {}
     for name in GROUPS:
         sessions[name], keys[name] = set_up_group(admin, name)
     check_uploads_at_once(sessions, keys)
     check_largest_inputs(sessions["oxides"])
-finally:
-    server.terminate()
-    server.wait(30)
