@@ -44,8 +44,8 @@ def log_in(name):
     return call("POST", "/login", body={"name": name, "password": PASSWORD})["token"]
 
 
-def upload(token, group, numbers, sample="sample", status=201):
-    body = {"group": group, "sample": sample, "embargo_until": "9999-12-31"}
+def upload(token, group, numbers, sample="sample", status=201, embargo_until="9999-12-31"):
+    body = {"group": group, "sample": sample, "embargo_until": embargo_until}
     return call("POST", "/cells", token, body | dict(zip(NAMES, numbers)), status)
 
 
@@ -77,3 +77,22 @@ def running_server():
     finally:
         server.terminate()
         server.wait(30)
+
+
+def sql(statement):
+    command = ["psql", "-XAtq", "-v", "ON_ERROR_STOP=1", "-c", statement, os.environ["DATABASE_URL"]]
+    return subprocess.check_output(command, text=True).strip()
+
+
+def import_cells(group, count, embargo_until):
+    """Stores reduced monoclinic cells of 5 to 33 Å, far faster than uploads would."""
+    sql(f"""
+        select setseed(0);
+        insert into cell ("group", sample, embargo_until, a, b, c, alpha, beta, gamma, volume, lattice)
+        select '{group}', 'imported', '{embargo_until}', a, a + more, a + more + most, 90, 93, 90,
+          a * (a + more) * (a + more + most) * sind(93), 'monoclinic_p'
+        from (select round((5 + random() * 10)::numeric, 4) as a,
+            round((random() * 8)::numeric, 4) as more, round((random() * 10)::numeric, 4) as most
+          from generate_series(1, {count})) drawn;
+        analyze cell
+        """)
