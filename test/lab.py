@@ -49,10 +49,10 @@ def upload(token, group, numbers, sample="sample", status=201, embargo_until="99
     return call("POST", "/cells", token, body | dict(zip(NAMES, numbers)), status)
 
 
-def wait_until_up():
+def wait_until_up(port):
     for _ in range(300):
         try:
-            return urllib.request.urlopen(os.environ["URL"] + "/healthz", timeout=5).close()
+            return urllib.request.urlopen(f"http://127.0.0.1:{port}/healthz", timeout=5).close()
         except OSError:
             time.sleep(0.1)
     raise AssertionError("the server didn't start")
@@ -67,12 +67,14 @@ def set_up_group(admin, group):
 
 
 @contextlib.contextmanager
-def running_server():
-    settings = {"ADMIN_NAME": "admin", "ADMIN_PASSWORD": PASSWORD}
+def running_server(copy=0):
+    """Requests go to copy 0. Any others share its database."""
+    port = str(int(os.environ["PORT"]) + copy)
+    settings = {"ADMIN_NAME": "admin", "ADMIN_PASSWORD": PASSWORD, "PORT": port}
     with open("server.log", "a") as log:
         server = subprocess.Popen([os.environ["PROGRAM"]], env=os.environ | settings, stderr=log)
     try:
-        wait_until_up()
+        wait_until_up(port)
         yield
     finally:
         server.terminate()
