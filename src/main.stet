@@ -42,6 +42,7 @@ fn add_routes(edit router: http.Router<Text>) {
   uploads.add_routes(edit router)
   browsing.add_routes(edit router)
   matches.add_routes(edit router)
+  router.background(publishing.schedule)
   router.background(publishing.run)
   router.health("/healthz", () => true)
 }
@@ -56,8 +57,8 @@ fn main() {
   // Check the settings first, since a migration can't be undone.
   http_config.validate(host)
 
-  // Transactions behave as if they ran one at a time, across all copies of the server. So what a
-  // handler has checked is still true when it commits.
+  // Routes' transactions behave as if they ran one at a time, across all copies of the server. So
+  // what a handler has checked is still true when it commits.
   var opened = db.open_from_settings(db.all_serializable())
   opened.migrate<database.Migrations>()
 

@@ -3,7 +3,7 @@ import random { Rng }
 import sim
 import tasks
 import server/scenarios {
-  anonymous, as_user, becomes_true, day, kill, move_clock, set_peer, start, wait,
+  anonymous, as_user, becomes_true, checkpoint, day, kill, move_clock, set_peer, start, wait,
 }
 import server/test_db
 import ./lab {
@@ -390,6 +390,22 @@ test "a pass that can't reach the database at midnight is made once it can" {
     set_peer("sql", :ok)
     wait(2m)
     expect samples_at(bo, "/cells?sort=sample") == "due"
+  })
+}
+
+test "a pass is finished, whatever fails while it's being made" {
+  with_server(() => {
+    Lab { ann, bo, .. } = set_up_lab()
+    _ = upload(ann, "oxides", "due", quartz, "2027-03-01")
+    _ = upload(ann, "oxides", "waiting", quartz, "2027-03-02")
+    move_clock(15h)
+    since = checkpoint()
+    simulate(() => wait(20s))
+    expect becomes_true(3m, () => samples_at(bo, "/cells?sort=sample") == "due")
+
+    // The faults include a stop, which exits with 0, and losing the database while the server is
+    // starting, which exits with 1. It's started again after either.
+    expect since.exit_codes().all(code => code is 0 | 1)
   })
 }
 
