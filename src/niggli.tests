@@ -38,6 +38,11 @@ test "a cell that's nearly flat is refused" {
   expect reduce(flat) fails TooFlat {}
 }
 
+test "two edges that nearly coincide are refused at once, wherever the third one points" {
+  flat = Cell { a: 5, b: 5, c: 5000, alpha: 89.97135, beta: 89.97136, gamma: 0.001 }
+  expect reduce(flat) fails TooFlat {}
+}
+
 test "a long edge that leans far over is stood upright" {
   leaning = Cell { a: 1, b: 1, c: 5000, alpha: 90, beta: 36.869897645844, gamma: 90 }
   expect reduce(leaning) == Cell { a: 1, b: 1, c: 3000, alpha: 90, beta: 90, gamma: 90 }
