@@ -1,5 +1,7 @@
-import random
+import random { Rng }
 import ./cell { cosine }
+import ./parameters
+import ./samples { Matrix, between }
 
 fn in_square_angstroms(values: [Int; 6]) -> Metric {
   var scaled = values
@@ -97,4 +99,62 @@ test "every cell of a lattice reduces to the same form, and only flat ones are r
       expect reduce_metric(metric_of_edges(edges)) == reduced
     }
   }
+}
+
+// Each power of ten is as likely as the others.
+fn any_size(edit rng: Rng, low: F64, high: F64) -> F64 {
+  between(edit rng, low.ln(), high.ln()).exp()
+}
+
+// Each edge is a whole or half multiple of the earlier ones, plus an offset of any size. So these
+// are flat or leaning in every way, and often where a step is only just needed.
+fn any_skewed_cell(edit rng: Rng) -> Cell? {
+  var edges: Matrix = [[0.0; 3]; 3]
+  for at in 0..3 {
+    for earlier in 0..at {
+      times = F64(rng.between(-3, 3)) / 2.0
+        * (if rng.below(4) == 0 { any_size(edit rng, 1.0, 3000.0) } else { 1.0 })
+      for axis in 0..3 { edges[at][axis] += times * edges[earlier][axis] }
+    }
+
+    for axis in 0..3 {
+      if axis == at or rng.below(2) == 0 {
+        edges[at][axis] += F64(2 * rng.below(2) - 1) * any_size(edit rng, 0.00001, 5000.0)
+      }
+    }
+  }
+
+  edges.swap(rng.below(3), rng.below(3))
+  values = samples.transformed([1.0, 1.0, 1.0, 90.0, 90.0, 90.0], edges)
+  if not values[..3].all(length => 1.0 <= length <= 5000.0) { return none }
+  if not values[3..].all(angle => 0.0 < angle < 180.0) { return none }
+
+  [alpha, beta, gamma] =
+    values[3..].map(angle => parameters.degrees(angle)) else panic("there are three angles")
+  if cell.encloses_volume(alpha, beta, gamma) { samples.cell_of(values) } else { none }
+}
+
+// An edge of 5,000 Å may have one of 1 Å taken from it 5,000 times, and the signs set after each.
+// The other edges can add a few times as many.
+const most_steps = 50_000
+
+test "no cell takes many more steps than the longest edge has ångströms" {
+  var rng = random.new(each(0..10)), refused = 0, reduced = 0
+  for _ in 0..10_000 {
+    var now = Metric.of_cell(any_skewed_cell(edit rng) else continue)
+    for steps in 0..=most_steps {
+      expect steps < most_steps
+      next = step(now) catch _ {
+        refused += 1
+        break
+      }
+
+      now = next else {
+        reduced += 1
+        break
+      }
+    }
+  }
+
+  expect refused >= 100 and reduced >= 100
 }
