@@ -101,6 +101,13 @@ fn step(metric: Metric) -> Metric? {
   signed = with_standard_signs(metric)
   if signed != metric { return signed }
 
+  // b becomes b ± a. The paper has this after the next two. But while a and b nearly coincide,
+  // those take one from c and add the other, for up to billions of steps.
+  if zeta.abs() > aa or (zeta == aa and 2 * xi < eta) or (zeta == -aa and eta < 0) {
+    sign = zeta.sign()
+    return checked(aa, aa + bb - sign * zeta, cc, xi - sign * eta, eta, zeta - 2 * sign * aa)
+  }
+
   // c becomes c ± b.
   if xi.abs() > bb or (xi == bb and 2 * eta < zeta) or (xi == -bb and zeta < 0) {
     sign = xi.sign()
@@ -111,12 +118,6 @@ fn step(metric: Metric) -> Metric? {
   if eta.abs() > aa or (eta == aa and 2 * xi < zeta) or (eta == -aa and zeta < 0) {
     sign = eta.sign()
     return checked(aa, bb, aa + cc - sign * eta, xi - sign * zeta, eta - 2 * sign * aa, zeta)
-  }
-
-  // b becomes b ± a.
-  if zeta.abs() > aa or (zeta == aa and 2 * xi < eta) or (zeta == -aa and eta < 0) {
-    sign = zeta.sign()
-    return checked(aa, aa + bb - sign * zeta, cc, xi - sign * eta, eta, zeta - 2 * sign * aa)
   }
 
   // c becomes a + b + c.
