@@ -36,6 +36,19 @@ test "a shape has to fit within 0.02 Å and 0.2°" {
   expect found_for([5.0, 6.0, 7.0, 90.0, 90.21, 90.0], p) == :monoclinic_p
 }
 
+test "each angle may be 0.2° out, whatever the others are" {
+  expect found_for([5.0, 5.0, 5.0, 90.15, 90.15, 90.15], p) == :cubic_p
+  expect found_for([5.0, 5.0, 7.0, 90.11, 90.11, 120.0], p) == :hexagonal_p
+  expect found_for([5.0, 6.0, 7.0, 90.15, 90.15, 90.15], p) == :orthorhombic_p
+  expect found_for([5.0, 6.0, 7.0, 90.15, 100.0, 90.15], p) == :monoclinic_p
+}
+
+test "a difference of exactly the tolerance fits, at any length" {
+  a = F64(each(3..=30))
+  expect found_for([a, a, a + 0.02, 90.0, 90.0, 90.0], p) == :cubic_p
+  expect found_for([a, a, a, 90.2, 90.0, 90.0], p) == :cubic_p
+}
+
 test "a long cell isn't taken for monoclinic because two long edges are upright" {
   expect found_for([5.0, 7.0, 50.0, 90.0, 91.0, 91.5], p) == :triclinic_p
 }
