@@ -59,10 +59,11 @@ fn three_between(edit rng: Rng, low: F64, high: F64) -> [F64; 3] {
   values
 }
 
-fn random_crystal(edit rng: Rng, lattice: Lattice) -> [F64; 6] {
+// Returns its conventional cell, and the primitive edges.
+fn random_crystal(edit rng: Rng, lattice: Lattice) -> ([F64; 6], Matrix) {
   [x, y, z] = three_between(edit rng, 4.0, 30.0)
   [alpha, beta, gamma] = three_between(edit rng, 92.0, 112.0)
-  (conventional, centring) = match lattice {
+  match lattice {
     :cubic_p => ([x, x, x, 90.0, 90.0, 90.0], p)
     :cubic_i => ([x, x, x, 90.0, 90.0, 90.0], i)
     :cubic_f => ([x, x, x, 90.0, 90.0, 90.0], f)
@@ -78,8 +79,6 @@ fn random_crystal(edit rng: Rng, lattice: Lattice) -> [F64; 6] {
     :monoclinic_c => ([x, y, z, 90.0, beta, 90.0], c)
     :triclinic_p => ([x, y, z, alpha, beta, gamma], p)
   }
-
-  samples.transformed(conventional, centring)
 }
 
 // A random cell has more symmetry now and then by chance, but never less.
@@ -87,7 +86,8 @@ test "each lattice is found from a measured cell in any setting" {
   lattice = each(Lattice.all)
   var rng = random.new(Int(lattice)), exact = 0
   for _ in 0..100 {
-    reduced = niggli.reduce(cell_of(random_crystal(edit rng, lattice)))
+    (conventional, centring) = random_crystal(edit rng, lattice)
+    reduced = niggli.reduce(cell_of(samples.transformed(conventional, centring)))
     measured = samples.measured(edit rng, samples.values_of(reduced), 0.001, 0.005)
     found = lattice_of(niggli.reduce(cell_of(samples.in_another_setting(edit rng, measured))))
     expect Int(found) <= Int(lattice)
@@ -95,4 +95,51 @@ test "each lattice is found from a measured cell in any setting" {
   }
 
   expect exact >= 90
+}
+
+// Any beta at which neither a nor c could be shorter, and keep the centring.
+fn conventional_beta(edit rng: Rng, x: F64, z: F64, lattice: Lattice) -> F64 {
+  widest = min(x / (2.0 * z), if lattice == :monoclinic_c { z / x } else { z / (2.0 * x) })
+  (-between(edit rng, 0.0, 0.99) * widest).acos().to_degrees()
+}
+
+test "no symmetry is missed in a conventional cell whose six numbers are all within the tolerance" {
+  lattice = each(Lattice.all)
+  var rng = random.new(Int(lattice))
+  for _ in 0..100 {
+    (ideal, centring) = random_crystal(edit rng, lattice)
+    var conventional = copy ideal
+    for at, edit value in conventional {
+      value += (if at < 3 { 0.0099 } else { 0.199 }) * F64(rng.between(-1, 1))
+    }
+
+    if lattice is :monoclinic_p | :monoclinic_c {
+      conventional[4] = conventional_beta(edit rng, conventional[0], conventional[2], lattice)
+    }
+
+    indexed = samples.in_another_setting(edit rng, samples.transformed(conventional, centring))
+    expect Int(lattice_of(niggli.reduce(cell_of(indexed)))) <= Int(lattice)
+  }
+}
+
+// These lengths are too unlike for any other setting to fit.
+test "an angle that's over 0.2° out is never taken for a right angle" {
+  var rng = random.new(each(0..10))
+  for _ in 0..30 {
+    var values = [5.0, 6.0, between(edit rng, 7.0, 50.0), 0.0, 0.0, 0.0], right_angles = 0
+    for at in 3..6 {
+      is_right = rng.below(2) == 0
+      error = if is_right { between(edit rng, 0.0, 0.199) } else { between(edit rng, 0.201, 0.5) }
+      values[at] = 90.0 + error * F64(2 * rng.below(2) - 1)
+      if is_right { right_angles += 1 }
+    }
+
+    expected: Lattice = match right_angles {
+      3 => :orthorhombic_p
+      2 => :monoclinic_p
+      else => :triclinic_p
+    }
+
+    expect found_for(values, p) == expected
+  }
 }
