@@ -9,7 +9,8 @@ import sql { Row }
 import ./cell { Cell }
 import ./geometry { Edges, Indices, Vector }
 
-// How far a cell may be from a shape, in ångströms and in degrees.
+// How far a conventional cell's lengths may be from equal, in ångströms, and each of its angles
+// from the shape's, in degrees.
 const length_tolerance = 0.02
 const angle_tolerance = 0.2
 
@@ -48,7 +49,7 @@ pub Lattice is Row
 pub fn lattice_of(reduced: Cell) -> Lattice {
   settings = settings_of(Edges.of_cell(reduced))
   Lattice.all.first_where(lattice => {
-    settings.any(setting => has_shape(setting.combined(lattice.centring.edges), lattice.shape))
+    settings.any(setting => has_shape(setting.combined(lattice.centring.edges), lattice))
   }) else panic("every cell is at least triclinic")
 }
 
@@ -66,35 +67,41 @@ fn settings_of(edges: Edges) -> List<Edges> {
   settings
 }
 
-fn has_shape(edges: Edges, shape: Shape) -> Bool {
+fn has_shape(edges: Edges, lattice: Lattice) -> Bool {
   Edges { a, b, c } = edges
-  match shape {
+  match lattice.shape {
     :cube => are_equal(a, b) and are_equal(b, c) and are_equal(a, c) and is_box(edges)
-    :hexagonal_prism => are_equal(a, b) and meet_at(a, b, 120.0) and is_normal(c, a, b)
+    :hexagonal_prism => are_equal(a, b) and meet_at(a, b, 120.0) and is_upright(c, a, b)
     :square_prism => are_equal(a, b) and is_box(edges)
     :box => is_box(edges)
-    :leaning_box => is_normal(b, a, c)
+    :leaning_box => are_shortest(a, c, lattice.centring) and is_upright(b, a, c)
     :any_shape => true
   }
 }
 
 fn is_box(edges: Edges) -> Bool {
   Edges { a, b, c } = edges
-  is_normal(a, b, c) and is_normal(b, a, c) and is_normal(c, a, b)
+  meet_at(a, b, 90.0) and is_upright(c, a, b)
 }
 
+fn is_upright(axis: Vector, first: Vector, second: Vector) -> Bool {
+  meet_at(axis, first, 90.0) and meet_at(axis, second, 90.0)
+}
+
+// Whether neither edge of a monoclinic cell could be shortened by adding the other. Two long ones
+// can be nearly parallel, and a tilted b would then be at right angles to both.
+fn are_shortest(a: Vector, c: Vector, centring: Centring) -> Bool {
+  step = if centring == :base { 2.0 } else { 1.0 }  // Only a + 2c keeps the same face centred.
+  2.0 * a.dot(c).abs() <= min(a.dot(a), step * c.dot(c)) + slack
+}
+
+// This keeps the floats' rounding from deciding a tie.
+const slack = 1e-7
+
 fn are_equal(first: Vector, second: Vector) -> Bool {
-  (first.length() - second.length()).abs() <= length_tolerance
+  (first.length() - second.length()).abs() <= length_tolerance + slack
 }
 
 fn meet_at(first: Vector, second: Vector, degrees: F64) -> Bool {
-  (first.cosine_to(second).acos().to_degrees() - degrees).abs() <= angle_tolerance
-}
-
-const cosine_of_tolerance = angle_tolerance.to_radians().cos()
-
-// Whether `axis` stands upright on the plane of the other two. Testing it for two right angles
-// would pass a tilted axis whenever those two are nearly parallel.
-fn is_normal(axis: Vector, first: Vector, second: Vector) -> Bool {
-  axis.cosine_to(first.cross(second)).abs() >= cosine_of_tolerance
+  (first.cosine_to(second).acos().to_degrees() - degrees).abs() <= angle_tolerance + slack
 }
