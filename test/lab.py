@@ -86,15 +86,19 @@ def sql(statement):
     return subprocess.check_output(command, text=True).strip()
 
 
-def import_cells(group, count, embargo_until):
-    """Stores reduced monoclinic cells of 5 to 33 Å, far faster than uploads would."""
+def import_cells(group, count, embargo_until, shortest=5, spread=10):
+    """Stores reduced monoclinic cells, far faster than uploads would.
+
+    `a` is up to `spread` more than `shortest`, and each other length that much more than the last.
+    """
     sql(f"""
         select setseed(0);
         insert into cell ("group", sample, embargo_until, a, b, c, alpha, beta, gamma, volume, lattice)
         select '{group}', 'imported', '{embargo_until}', a, a + more, a + more + most, 90, 93, 90,
           a * (a + more) * (a + more + most) * sind(93), 'monoclinic_p'
-        from (select round((5 + random() * 10)::numeric, 4) as a,
-            round((random() * 8)::numeric, 4) as more, round((random() * 10)::numeric, 4) as most
+        from (select round(({shortest} + random() * {spread})::numeric, 4) as a,
+            round((random() * {spread})::numeric, 4) as more,
+            round((random() * {spread})::numeric, 4) as most
           from generate_series(1, {count})) drawn;
         analyze cell
         """)
