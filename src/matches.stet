@@ -51,10 +51,12 @@ pub fn is_new_among(edit tx: Tx, cells: sql.Rows<Cells>, reduced: Cell) -> Bool 
 }
 
 // A cell whose lengths are near enough. `distance` is the sum of their differences.
-data Candidate is Row { id: Uuid, cell: Cell, distance: Angstroms }
+data Candidate is Row { id: Uuid, distance: Angstroms }
 
-// Few enough to compare within the CPU time that a request may use between two waits.
-const largest_batch = 2000
+// The database goes through all of the candidates to rank each batch, so there have to be few
+// batches. These limits keep to the CPU time that a request may use between two waits.
+const most_ranked_at_once = 100_000
+const most_compared_at_once = 2000
 
 // Returns a page of the matches among `cells`, with the nearest lengths first. The database finds
 // the candidates, and `is_match` decides. A cursor is the id of the page's last match.
@@ -76,12 +78,15 @@ fn find(
   var ids = List<Uuid>(), batch = PageRequest { limit: wanted.limit + 1 }
   while ids.size <= wanted.limit {
     page = tx.page<Candidate>(candidates, "distance, id", batch)
-    for candidate in page.items {
-      if matching.is_match(sought, candidate.cell, tolerance) { ids.push(candidate.id) }
+    for chunk in page.items.chunks(most_compared_at_once) {
+      if ids.size > wanted.limit { break }
+      ids.append(
+        matches_in(edit tx, cells, chunk.map(candidate => candidate.id), sought, tolerance)
+      )
     }
 
     if page.next is none { break }
-    batch = PageRequest { after: page.next, limit: min(batch.limit * 8, largest_batch) }
+    batch = PageRequest { after: page.next, limit: min(batch.limit * 32, most_ranked_at_once) }
   }
 
   shown = ids.first_items(wanted.limit)
@@ -93,6 +98,23 @@ fn find(
   }
 }
 
+data Stored is Row { id: Uuid, cell: Cell }
+
+// Returns those of `ids` that match, in the same order.
+fn matches_in(
+  edit tx: Tx,
+  cells: sql.Rows<Cells>,
+  ids: [Uuid],
+  sought: Cell,
+  tolerance: Tolerance,
+) -> List<Uuid> {
+  stored =
+    tx.all<Stored>("select id, a, b, c, alpha, beta, gamma from {cells} where id = any({ids})")
+  found =
+    Set.of(stored.filter(row => matching.is_match(sought, row.cell, tolerance)).map(row => row.id))
+  ids.filter(id => found.has(id))
+}
+
 fn candidates_among(
   cells: sql.Rows<Cells>,
   sought: Cell,
@@ -100,7 +122,7 @@ fn candidates_among(
 ) -> sql.Rows<Candidate> {
   Cell { a, b, c, .. } = sought
   """
-    select id, a, b, c, alpha, beta, gamma, abs(a - {a}) + abs(b - {b}) + abs(c - {c}) as distance
+    select id, abs(a - {a}) + abs(b - {b}) + abs(c - {c}) as distance
     from {cells}
     where a between {a - tolerance} and {a + tolerance}
       and b between {b - tolerance} and {b + tolerance}
