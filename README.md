@@ -61,11 +61,14 @@ Reduction works on the dot products of a cell's edges, rounded to a millionth of
 
 **Proved, about cells:**
 - A reduced cell has its lengths in nondecreasing order, also once they're floats. Reducing it again
-  returns it unchanged. These stop short of the database and of JSON.
+  returns it unchanged. These stop short of the database and of JSON. A cell that was reduced
+  elsewhere is rounded first, so it may change (see NOTES.md).
 - Reduction always ends. Its dot products then meet all of Niggli's conditions, and give the same
   volume as before. Dot products that meet the conditions already are never changed or refused.
-- Comparing two cells gives the same answer whichever comes first.
-- Two cells match if all six numbers are within the tolerance, and never if a length isn't.
+  That it ends quickly, and keeps the same lattice, is only tested.
+- Comparing two reduced cells gives the same answer whichever comes first.
+- Two cells match if all six reduced numbers are within the tolerance, and never if a reduced length
+  isn't. The numbers as they were uploaded may be within it, and still not match (see NOTES.md).
 - If their lengths are and an angle isn't, they match exactly when one has another setting whose six
   numbers are all within it of the other's. A setting is three of a cell's edges and diagonals that
   enclose the same volume. Its lengths and cosines are worked out in floats, with 1e-10 allowed for
@@ -92,15 +95,18 @@ function in src/access.stet gives the rows that it should, and don't cover one t
 - Another group's unpublished cells make no difference to matches, searches, counts, pages or
   `is_new`. src/privacy.tests runs the server with and without such cells, and compares what's sent
   to another group's member, the admin, a stranger, a key, someone in two other groups and someone
-  who has left. How long a reply takes isn't compared.
+  who has left. How long a reply takes isn't compared, and does depend on those cells.
 - Everyone is shown all that they should be. src/model.tests plays drawn histories of uploads,
   memberships, days and restarts. It compares lists, counts, `/matches` and `is_new` with a plain
   list of all that's stored, and checks that just a group's members and their keys can upload for it.
-- The daily pass publishes every cell that's due, also after a stop or a database outage.
+- The daily pass publishes every cell that's due, also after a stop, a crash or a database outage,
+  and with 100,000 due while uploads go on.
 - A drawn cell comes through floats, JSON and the database, and is unchanged by being sent back.
 - Accounts, when sessions and keys end, and uploads that race or are retried.
-- Turning six numbers into dot products, that every cell of a lattice reduces to the same form, and
-  that only flat cells are refused.
-- That the settings which are tried are enough to find a second measurement of a crystal, and that
-  cells with the same lengths and clearly different volumes don't match.
+- Turning six numbers into dot products, and that only flat cells are refused.
+- That every cell of a lattice reduces to the same form, where its dot products need no rounding.
+- That a second measurement of a crystal is found, for edges of up to 10 Å that are measured to
+  0.005 Å and 0.05°. Cells with the same lengths and clearly different volumes don't match.
+- That a search of 200,000 cells, at any tolerance, doesn't read them over and over. One whose length
+  tolerance takes in all of them still needs several seconds.
 - The lattice type and the volume that are shown.
