@@ -6,23 +6,8 @@
   a reduced length. So with a = b = 100 Å, a gamma of 119.9° matches 120°, but 120.1° reduces to
   a = 99.85 Å, and counts as new. At 10 Å, 120.4° is missed. A wider `length_tolerance` finds them.
   The alternative is to let the length tolerance grow with the cell, which gives more false matches.
-- **Does a reply's time have to hide unpublished cells too?** Here it doesn't. Counting a range of
-  lengths takes longer if it has hidden cells (10 ms for 10,000, and 1.4 ms for none), so a member
-  can estimate how many there are. The alternative is to index each group's cells apart.
-- **Should a cell that's almost on one of Niggli's boundaries count as on it?** Here only rounding
-  to a millionth of a square ångström makes it so. Quartz that's indexed in another setting may be
-  stored with 89.999998°, 89.999998° and 60.000001°. It still matches, but a filter on `gamma` misses it.
-- **Are uploaded cells primitive?** The spec gives a cell as six numbers, with no centring, so each
-  is taken as primitive. A centred cell has to be converted first, or it stands for another lattice.
-- **Who is "everyone"?** Here it's everyone who can sign in. Nothing is open to the public.
 - **Is a length tolerance absolute or relative?** Here it's absolute, in ångströms.
-- **When does an embargo pass?** Here it covers the whole of its date, in UTC.
 - **When is a cell new?** Here, when nothing that its group can see matches it within 0.05 Å and 0.5°.
-- **Is the admin trusted?** Here they are. The role shows no unpublished cells, but the admin decides
-  who is in each group and sets first passwords, and so could get in.
-- **May a cell be withdrawn, or its embargo moved?** The spec has neither, so neither is possible.
-  So a mistyped year can publish a cell that night, and what a leaked key uploads stays for good.
-  The database refuses both, even from psql, so allowing either takes a migration.
 
 ## Rules that must always hold
 1. Another group's unpublished cell never appears in my matches, searches, counts or pages.
@@ -45,15 +30,28 @@
   could later tell others about the group's unpublished cells.
 - A person may be in several groups, and sees the unpublished cells of each. An upload is judged new
   by what its own group can see.
+- An uploaded cell is taken as primitive. A centred cell has to be converted first, or it stands for
+  another lattice.
 - Only the reduced cell is kept. One that was reduced already keeps at least six decimal places of
   its lengths, and four of its angles. But if rounding takes it over one of Niggli's boundaries, as
   from 89.9999999° to 90°, it comes back in another setting. Its volume is rounded to 0.001 Å³.
+- Only rounding, to a millionth of a square ångström, puts a cell on one of Niggli's boundaries. So
+  quartz that's indexed in another setting may be stored with 89.999998°, 89.999998° and 60.000001°.
+  It still matches, but a filter on `gamma` misses it.
 - Lengths are 1 to 5,000 Å. A cell is refused if its angles enclose no volume, or if it has lattice
   points under 1 Å apart.
 - The lattice type is the most symmetric one whose conventional cell fits: lengths that should be
   equal differ by up to 0.02 Å, and each fixed angle is up to 0.2° out. A monoclinic cell is judged
   with its shortest a and c. A cell keeps the type that it was given when it was uploaded.
+- An embargo covers the whole of its date, in UTC.
 - The daily pass is at midnight UTC. A cell whose embargo is already over waits for the next one.
+- A published cell is shown to everyone who can sign in. Nothing is open to the public.
+- A cell can't be withdrawn, and its embargo can't be moved, even from psql. So a mistyped year can
+  publish a cell that night, and what a leaked key uploads stays for good.
+- A reply's time needn't hide unpublished cells. Counting a range of lengths takes longer if it has
+  hidden cells, so a member can estimate how many there are.
+- The admin is trusted. The role shows no unpublished cells, but the admin decides who is in each
+  group and sets first passwords, and so could get in.
 - A cell belongs to its group, and stays when its uploader leaves.
 - An upload that's retried within a day under its `idempotency-key` gets its first reply again, even
   if its sender has since left the group. Nothing more is stored. All of a person's keys share one set
