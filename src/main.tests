@@ -210,6 +210,8 @@ test "an idempotency key doesn't let an outsider, or someone who has left, uploa
 
 // ## Matches
 
+fn hexagonal(a: F64, c: F64, gamma: F64) -> Numbers { [a, a, c, 90.0, 90.0, gamma] }
+
 test "a match is found in any setting, within the tolerance given, and nearest first" {
   with_server(() => {
     Lab { ann, bo, .. } = set_up_lab()
@@ -273,6 +275,19 @@ test "a cell is new unless its own group can see a match" {
     expect admin.put("/groups/proteins/members/{ann_id}", "").status() == 204
     expect samples_at(ann, matches_path(quartz)) == "sand"
     expect is_new(upload(ann, "oxides", "quartz", quartz))
+  })
+}
+
+test "a second measurement isn't new, though an angle past 120° shortens its reduced edge" {
+  with_server(() => {
+    ann = set_up_lab().ann
+    expect is_new(upload(ann, "oxides", "large", hexagonal(100.0, 130.0, 120.0)))
+    expect samples_at(ann, matches_path(hexagonal(100.0, 130.0, 120.5))) == "large"
+    expect samples_at(ann, matches_path(hexagonal(100.0, 130.0, 120.7))) == ""
+    expect not is_new(upload(ann, "oxides", "large again", hexagonal(100.0, 130.0, 120.1)))
+
+    expect is_new(upload(ann, "oxides", "small", hexagonal(26.0, 6.8, 120.1)))
+    expect not is_new(upload(ann, "oxides", "small again", hexagonal(26.0, 6.8, 120.4)))
   })
 }
 
