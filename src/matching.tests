@@ -1,7 +1,7 @@
-import random { Rng }
+import random
 import ./niggli
 import ./parameters
-import ./samples { cell_of, measured, values_of }
+import ./samples { cell_of, measured, special_cell, values_of }
 
 const usual = Tolerance { length: 0.05, angle: 0.5 }
 
@@ -54,26 +54,6 @@ test "equal lengths don't make a match if any one angle is out" (seed: u64) {
       beyond[at] += sign * (most + samples.between(edit rng, 0.0001, 2.0))
       expect is_match(cell_of(values), cell_of(within), tolerance)
       expect not is_match(cell_of(values), cell_of(beyond), tolerance)
-    }
-  }
-}
-
-// Few lengths and special angles put most of these on a boundary where the Niggli form jumps.
-fn special_cell(edit rng: Rng) -> Cell {
-  loop {
-    lengths = List.filled_by(3, _ => [5.0, 5.0, 7.0710678, 10.0][rng.below(4)])
-    angles = List.filled_by(3, _ => [60.0, 75.522488, 90.0, 90.0, 109.47122, 120.0][rng.below(6)])
-    if angles.sum() < 335.0 {
-      if angles.all(angle => 2.0 * angle < angles.sum() - 10.0) {
-        return niggli.reduce(cell_of([
-          lengths[0],
-          lengths[1],
-          lengths[2],
-          angles[0],
-          angles[1],
-          angles[2],
-        ]))
-      }
     }
   }
 }

@@ -1,6 +1,7 @@
 // Makes up crystals and measurements of them, for other tests.
 import random { Rng }
 import ./cell { Angstroms, Cell, Degrees }
+import ./niggli
 
 pub fn cell_of(values: [F64; 6]) -> Cell {
   lengths = values[..3].map(value => Angstroms.from_float(value, :half_even) else panic("finite"))
@@ -51,6 +52,26 @@ fn angle(values: [F64; 6], u: [F64; 3], v: [F64; 3]) -> F64 {
 }
 
 pub fn between(edit rng: Rng, low: F64, high: F64) -> F64 { low + (high - low) * rng.float() }
+
+// Few lengths and special angles put most of these on a boundary where the Niggli form jumps.
+pub fn special_cell(edit rng: Rng) -> Cell {
+  loop {
+    lengths = List.filled_by(3, _ => [5.0, 5.0, 7.0710678, 10.0][rng.below(4)])
+    angles = List.filled_by(3, _ => [60.0, 75.522488, 90.0, 90.0, 109.47122, 120.0][rng.below(6)])
+    if angles.sum() < 335.0 {
+      if angles.all(angle => 2.0 * angle < angles.sum() - 10.0) {
+        return niggli.reduce(cell_of([
+          lengths[0],
+          lengths[1],
+          lengths[2],
+          angles[0],
+          angles[1],
+          angles[2],
+        ]))
+      }
+    }
+  }
+}
 
 // The same lattice, with edges that an indexing program might have picked instead.
 pub fn in_another_setting(edit rng: Rng, values: [F64; 6]) -> [F64; 6] {

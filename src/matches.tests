@@ -1,0 +1,61 @@
+// How large and how rough a second measurement can be, and still be found at the usual tolerance.
+// README.md gives these figures.
+import random { Rng }
+import ./niggli
+import ./samples { between, cell_of, values_of }
+
+const shortest_edge = 3.0
+const longest_edge = 500.0
+
+// Most errors are as large as they may be, since misses come from several of those together.
+fn remeasured(edit rng: Rng, crystal: [F64; 6], angstroms: F64, degrees: F64) -> Cell {
+  var values = crystal
+  for at, edit value in values {
+    share = [-1.0, 1.0, between(edit rng, -1.0, 1.0)][rng.below(3)]
+    value += share * (if at < 3 { angstroms } else { degrees })
+  }
+
+  niggli.reduce(cell_of(samples.in_another_setting(edit rng, values)))
+}
+
+fn is_found_again(edit rng: Rng, crystal: [F64; 6], angstroms: F64, degrees: F64) -> Bool {
+  first = remeasured(edit rng, crystal, angstroms, degrees)
+  second = remeasured(edit rng, crystal, angstroms, degrees)
+  matching.is_match(first, second, usual_tolerance)
+}
+
+// Edges that are equal, or nearly so, can change places in the reduced cell.
+fn edge_beside(edit rng: Rng, edge: F64) -> F64 {
+  ratio = [1.0, between(edit rng, 0.99, 1.01), between(edit rng, 1.0, 10.0)][rng.below(3)]
+  (if rng.below(2) == 0 { edge * ratio } else { edge / ratio }).clamp(shortest_edge, longest_edge)
+}
+
+fn symmetric_crystal(edit rng: Rng) -> [F64; 6] {
+  a = shortest_edge * (longest_edge / shortest_edge).pow(rng.float())
+  (b, c) = (edge_beside(edit rng, a), edge_beside(edit rng, a))
+  match rng.below(6) {
+    0 => [a, a, a, 60.0, 60.0, 60.0]
+    1 => [a, a, a, 109.47122, 109.47122, 109.47122]
+    2 => [a, a, c, 90.0, 90.0, 90.0]
+    3 => [a, b, c, 90.0, 90.0, 90.0]
+    else => [a, a, c, 90.0, 90.0, 120.0]
+  }
+}
+
+test "a cubic, hexagonal or right-angled crystal is found again, if it's good to 0.01 Å and 0.2°" {
+  var rng = random.new(each(0..10))
+  for _ in 0..2000 {
+    crystal = symmetric_crystal(edit rng)
+    expect is_found_again(edit rng, crystal, 0.01, 0.2)
+  }
+}
+
+test "an oblique crystal of any size is found again, if it's good to 0.005 Å and 0.05°" {
+  var rng = random.new(each(0..10))
+  for _ in 0..2000 {
+    var crystal = values_of(samples.special_cell(edit rng))
+    scale = (longest_edge / crystal[2]).pow(rng.float())
+    for at in 0..3 { crystal[at] *= scale }
+    expect is_found_again(edit rng, crystal, 0.005, 0.05)
+  }
+}
