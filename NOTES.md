@@ -1,13 +1,11 @@
 # Notes
 
 ## Open questions about the spec
-- **May two cells match if their reduced lengths are further apart than the tolerance?** Here they
-  never do, and that can miss a second measurement. A small error in an angle of 60° or 120° changes
-  a reduced length. So with a = b = 100 Å, a gamma of 119.9° matches 120°, but 120.1° reduces to
-  a = 99.85 Å, and counts as new. At 10 Å, 120.4° is missed. A wider `length_tolerance` finds them.
-  The alternative is to let the length tolerance grow with the cell, which gives more false matches.
-- **Is a length tolerance absolute or relative?** Here it's absolute, in ångströms.
-- **When is a cell new?** Here, when nothing that its group can see matches it within 0.05 Å and 0.5°.
+- **Should the angle tolerance be wider, or also apply between two unreduced settings?** Here it's 0.5°,
+  and one of the two cells is always in its reduced setting. Reduction can add one angle's error to
+  another's, so a rough measurement of an oblique cell on one of Niggli's boundaries is still missed
+  now and then. (50, 50, 60, 91.2, 97, 120.2) and (50, 50, 60, 91.6, 97.4, 120.2) don't match,
+  though an `angle_tolerance` of 1 finds them. Either change would give more chance matches.
 
 ## Rules that must always hold
 1. Another group's unpublished cell never appears in my matches, searches, counts or pages.
@@ -15,15 +13,18 @@
 3. My group's cell isn't published before its embargo has passed, and is at the next daily pass.
 4. A reduced cell has its three lengths in nondecreasing order.
 5. Reducing a cell that's already reduced gives it back unchanged.
-6. Comparing two reduced cells gives the same answer whichever comes first.
+6. Comparing two reduced cells gives the same answer whichever comes first, at any tolerance and percent.
 7. Only my group's members, and their keys, can add cells in its name.
 8. A stored cell never changes or goes away, except that it's published once, and then stays so.
+9. A search lists every cell that I may see and that matches, whether it's longer or shorter than mine.
 
 ## Other rules
 - Two reduced cells match if their lengths are within the tolerance, and either their angles are too,
   or one has another setting whose six numbers are all within it of the other's. The Niggli form can
   jump on a tiny change, so two matching cells may show angles such as 77° and 103°.
-- A difference of exactly the tolerance is a match.
+- Two lengths are within the tolerance if they differ by no more than its ångströms plus its percent
+  of the shorter, in any setting. A difference of exactly the tolerance is a match.
+- A cell is new when nothing that its group can see matches it within 0.05 Å plus 1%, and 0.5°.
 - Matches are listed by the sum of their three differences in length, smallest first. Cells are
   listed newest first, unless a sort is given.
 - A cell is stored even if it isn't new. Only the upload's reply says whether it was, since that

@@ -211,6 +211,7 @@ test "an idempotency key doesn't let an outsider, or someone who has left, uploa
 // ## Matches
 
 fn hexagonal(a: F64, c: F64, gamma: F64) -> Numbers { [a, a, c, 90.0, 90.0, gamma] }
+fn triclinic(a: F64, gamma: F64 = 105.0) -> Numbers { [a, 12.0, 15.0, 95.0, 100.0, gamma] }
 
 test "a match is found in any setting, within the tolerance given, and nearest first" {
   with_server(() => {
@@ -235,11 +236,33 @@ test "a match is found in any setting, within the tolerance given, and nearest f
     expect samples_at(bo, "{path}&length_tolerance=5000&angle_tolerance=180") == ""
 
     hidden_id = ann.get(path).text_at("items.0.id")
-    for bad in ["length_tolerance=-1", "angle_tolerance=NaN", "after=x", "after={hidden_id}"] {
+    for bad in [
+      "length_tolerance=-1",
+      "length_tolerance=",
+      "angle_tolerance=NaN",
+      "after=x",
+      "after={hidden_id}",
+    ] {
       expect bo.get("{path}&{bad}").status() == 400
     }
 
     expect ann.get("/matches?a=5").status() == 400 and anonymous().get(path).status() == 401
+  })
+}
+
+test "a search that gives no tolerance allows 0.05 Å plus 1% of the shorter length" {
+  with_server(() => {
+    Lab { ann, bo, .. } = set_up_lab()
+    _ = upload(ann, "oxides", "short", triclinic(10.0))
+    expect samples_at(ann, matches_path(triclinic(10.15))) == "short"
+    expect samples_at(ann, matches_path(triclinic(10.151))) == ""
+    expect samples_at(ann, matches_path(triclinic(10.0, gamma: 105.6))) == ""
+    expect samples_at(ann, "{matches_path(triclinic(10.15))}&angle_tolerance=0") == "short"
+    expect samples_at(ann, "{matches_path(triclinic(10.15))}&length_tolerance=0.05") == ""
+
+    _ = upload(bo, "proteins", "long", triclinic(10.15))
+    _ = upload(bo, "proteins", "too long", triclinic(10.151))
+    expect samples_at(bo, matches_path(triclinic(10.0))) == "long"
   })
 }
 
@@ -266,7 +289,7 @@ test "a cell is new unless its own group can see a match" {
     Lab { admin, ann, ann_id, bo } = set_up_lab()
     expect is_new(upload(bo, "proteins", "first", lysozyme))
     expect not is_new(upload(bo, "proteins", "near", [37.95, 79.1, 79.1, 90.5, 90.0, 90.0]))
-    expect is_new(upload(bo, "proteins", "longer", [38.01, 79.1, 79.1, 90.0, 90.0, 90.0]))
+    expect is_new(upload(bo, "proteins", "longer", [38.38, 79.1, 79.1, 90.0, 90.0, 90.0]))
     expect is_new(upload(bo, "proteins", "leaning", [37.9, 79.1, 79.1, 91.01, 90.0, 90.0]))
     expect is_new(upload(ann, "oxides", "stray", lysozyme))
 
@@ -288,6 +311,17 @@ test "a second measurement isn't new, though an angle past 120° shortens its re
 
     expect is_new(upload(ann, "oxides", "small", hexagonal(26.0, 6.8, 120.1)))
     expect not is_new(upload(ann, "oxides", "small again", hexagonal(26.0, 6.8, 120.4)))
+  })
+}
+
+test "a cell that's within the percent of another group's unpublished one is still new" {
+  with_server(() => {
+    Lab { ann, bo, .. } = set_up_lab()
+    dried = [78.5, 78.5, 37.8, 90.0, 90.0, 90.0]
+    _ = upload(bo, "proteins", "lysozyme", lysozyme)
+    expect samples_at(ann, matches_path(dried)) == ""
+    expect is_new(upload(ann, "oxides", "dried", dried))
+    expect not is_new(upload(bo, "proteins", "dried", dried))
   })
 }
 

@@ -16,14 +16,28 @@ import ./parameters { Parameters }
 pub fn add_routes(edit router: http.Router<Text>) { router.query("GET /matches", list_matches) }
 
 // For a request that gives none, and for deciding whether an upload is new.
-const usual_tolerance = Tolerance { length: 0.05, angle: 0.5 }
+const usual_tolerance = Tolerance { length: 0.05, percent: 1, angle: 0.5 }
 
 type SentLengthTolerance = F64 where 0.0 <= it <= 5000.0, "must be 0 to 5000 ångströms"
 type SentAngleTolerance = F64 where 0.0 <= it <= 180.0, "must be 0 to 180 degrees"
 
-data SentTolerance is http.Query {
-  length_tolerance: SentLengthTolerance = F64(usual_tolerance.length),
+data SentTolerance {
+  length_tolerance: SentLengthTolerance? = none,
   angle_tolerance: SentAngleTolerance = F64(usual_tolerance.angle),
+}
+
+SentTolerance is http.Query { null_is_none = false }
+
+fn SentTolerance.to_tolerance(self) -> Tolerance {
+  var tolerance = Tolerance { ..usual_tolerance, angle: parameters.degrees(@angle_tolerance) }
+
+  // Whoever names a tolerance in ångströms gets just that.
+  if @length_tolerance is some(length) {
+    tolerance.length = parameters.angstroms(length)
+    tolerance.percent = 0
+  }
+
+  tolerance
 }
 
 data Matches is Json { reduced: Parameters, items: List<Entry>, next: Text? }
@@ -36,13 +50,8 @@ fn list_matches(
   paging: owned.Wanted<100>,
 ) -> Matches {
   reduced = sought.reduced()
-  tolerance = Tolerance {
-    length: parameters.angstroms(sent.length_tolerance),
-    angle: parameters.degrees(sent.angle_tolerance),
-  }
-
   Page { items, next } =
-    find(edit tx, access.visible_cells(caller), reduced, tolerance, paging.page())
+    find(edit tx, access.visible_cells(caller), reduced, sent.to_tolerance(), paging.page())
   Matches { reduced: Parameters.of_cell(reduced), items, next }
 }
 
@@ -50,7 +59,7 @@ pub fn is_new_among(edit tx: Tx, cells: sql.Rows<Cells>, reduced: Cell) -> Bool 
   find(edit tx, cells, reduced, usual_tolerance, PageRequest { limit: 1 }).items.is_empty()
 }
 
-// A cell whose lengths are near enough. `distance` is the sum of their differences.
+// A cell whose lengths may be near enough. `distance` is the sum of their differences.
 data Candidate is Row { id: Uuid, distance: Angstroms }
 
 // The database goes through all of the candidates to rank each batch, so there have to be few
@@ -67,7 +76,7 @@ fn find(
   tolerance: Tolerance,
   wanted: PageRequest,
 ) -> Page<Entry> {
-  var candidates = candidates_among(cells, sought, tolerance.length)
+  var candidates = candidates_among(cells, sought, tolerance)
   if wanted.after is some(cursor) {
     last = tx.one<Candidate>("select * from {candidates} where id = {uuid.parse(cursor)}")
       else fail error.bad_request("`after` isn't from this search.", code: "bad_cursor")
@@ -118,14 +127,14 @@ fn matches_in(
 fn candidates_among(
   cells: sql.Rows<Cells>,
   sought: Cell,
-  tolerance: Angstroms,
+  tolerance: Tolerance,
 ) -> sql.Rows<Candidate> {
   Cell { a, b, c, .. } = sought
   """
     select id, abs(a - {a}) + abs(b - {b}) + abs(c - {c}) as distance
     from {cells}
-    where a between {a - tolerance} and {a + tolerance}
-      and b between {b - tolerance} and {b + tolerance}
-      and c between {c - tolerance} and {c + tolerance}
+    where a between {a - tolerance.reach(a)} and {a + tolerance.reach(a)}
+      and b between {b - tolerance.reach(b)} and {b + tolerance.reach(b)}
+      and c between {c - tolerance.reach(c)} and {c + tolerance.reach(c)}
     """
 }

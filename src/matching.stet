@@ -11,9 +11,30 @@ import ./geometry { Edges, Indices, Vector }
 
 pub type LengthTolerance = Angstroms where 0 <= it <= 5000
 pub type AngleTolerance = Degrees where 0 <= it <= 180
+pub type Percent = Decimal(16)
+pub type PercentTolerance = Percent where 0 <= it <= 100
 
-// How far each length and each angle may differ. A difference of exactly this much is within it.
-pub data Tolerance { length: LengthTolerance, angle: AngleTolerance }
+// Two lengths may differ by `length` plus `percent` of the shorter, and two angles by `angle`. A
+// difference of exactly that much is within it.
+pub data Tolerance { length: LengthTolerance, percent: PercentTolerance = 0, angle: AngleTolerance }
+
+// The most by which another length can differ from this one, and still agree with it.
+pub fn Tolerance.reach(self, length: Length) -> Angstroms {
+  // A search relies on this to leave out no match, whether it's longer or shorter.
+  claim every other: Length {
+    if length_agrees(length, other, self) { length - result <= other <= length + result }
+  }
+
+  // Rounding down changes no answer, since a difference of lengths has no more places than this.
+  share = Angstroms(length).mul_div_decimal(Percent(@percent), 100, :down)
+  @length + (share else panic("a share is at most the whole length"))
+}
+
+fn Tolerance.admits(self, first: Length, second: Length) -> Bool {
+  claim result == length_agrees(first, second, self)
+
+  (first - second).abs() <= @reach(min(first, second))
+}
 
 pub fn is_match(first: Cell, second: Cell, tolerance: Tolerance) -> Bool {
   claim if lengths_agree(first, second, tolerance) and angles_agree(first, second, tolerance) {
@@ -31,9 +52,9 @@ pub fn is_match(first: Cell, second: Cell, tolerance: Tolerance) -> Bool {
           or agrees_in_some_setting(second, first, tolerance)))
   }
 
-  has_near_lengths = (first.a - second.a).abs() <= tolerance.length
-    and (first.b - second.b).abs() <= tolerance.length
-    and (first.c - second.c).abs() <= tolerance.length
+  has_near_lengths = tolerance.admits(first.a, second.a)
+    and tolerance.admits(first.b, second.b)
+    and tolerance.admits(first.c, second.c)
   if not has_near_lengths { return false }
 
   has_near_angles = (first.alpha - second.alpha).abs() <= tolerance.angle
@@ -55,9 +76,9 @@ fn has_setting_near(cell: Cell, target: Cell, tolerance: Tolerance) -> Bool {
   edges = Edges.of_cell(cell)
 
   // Reversing all three edges leaves the same cell, so `a` needs only one of its directions.
-  for_a = neighbors_near(edges, target.a, tolerance.length).filter(a => a.indices > [0, 0, 0])
-  for_b = neighbors_near(edges, target.b, tolerance.length)
-  for_c = neighbors_near(edges, target.c, tolerance.length)
+  for_a = neighbors_near(edges, target.a, tolerance).filter(a => a.indices > [0, 0, 0])
+  for_b = neighbors_near(edges, target.b, tolerance)
+  for_c = neighbors_near(edges, target.c, tolerance)
   alpha = CosineRange.around(target.alpha, tolerance.angle)
   beta = CosineRange.around(target.beta, tolerance.angle)
   gamma = CosineRange.around(target.gamma, tolerance.angle)
@@ -105,7 +126,7 @@ const slack = 1e-10
 
 data Neighbor { indices: Indices, direction: Vector }
 
-fn neighbors_near(edges: Edges, length: Length, tolerance: LengthTolerance) -> List<Neighbor> {
+fn neighbors_near(edges: Edges, length: Length, tolerance: Tolerance) -> List<Neighbor> {
   claim every near in result { is_near_neighbor(near, edges, length, tolerance) }
   claim every indices: Indices {
     if geometry.neighbors.has(indices) and has_length(edges.vector(indices), length, tolerance) {
@@ -113,9 +134,11 @@ fn neighbors_near(edges: Edges, length: Length, tolerance: LengthTolerance) -> L
     }
   }
 
+  (wanted, fixed, share) = (F64(length), F64(tolerance.length), F64(tolerance.percent) / 100.0)
   geometry.neighbors.filter_map(indices => {
     vector = edges.vector(indices)
-    if (vector.length() - F64(length)).abs() > F64(tolerance) + slack { return none }
+    found = vector.length()
+    if (found - wanted).abs() > fixed + share * min(found, wanted) + slack { return none }
     Neighbor { indices, direction: vector.direction() }
   })
 }

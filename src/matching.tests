@@ -3,7 +3,8 @@ import ./niggli
 import ./parameters
 import ./samples { cell_of, measured, special_cell, values_of }
 
-const usual = Tolerance { length: 0.05, angle: 0.5 }
+const absolute = Tolerance { length: 0.05, angle: 0.5 }
+const usual = Tolerance { ..absolute, percent: 1 }
 
 test "a difference of exactly the tolerance is a match, and any more isn't" {
   cell = Cell { a: 10, b: 12, c: 15, alpha: 95, beta: 100, gamma: 105 }
@@ -11,7 +12,7 @@ test "a difference of exactly the tolerance is a match, and any more isn't" {
   expect is_match(
     cell,
     Cell { a: 10.05, b: 11.95, c: 15.05, alpha: 94.5, beta: 100.5, gamma: 105.5 },
-    usual,
+    absolute,
   )
 
   other = each(
@@ -22,7 +23,31 @@ test "a difference of exactly the tolerance is a match, and any more isn't" {
     Cell { ..cell, beta: 99.4999 },
     Cell { ..cell, gamma: 105.5001 },
   )
-  expect not is_match(cell, other, usual)
+  expect not is_match(cell, other, absolute)
+}
+
+test "the percent is of the shorter length, and adds to the ångströms" {
+  cell = Cell { a: 10, b: 12, c: 15, alpha: 95, beta: 100, gamma: 105 }
+  longer = Cell { ..cell, a: 10.15, b: 12.17, c: 15.2 }
+  expect is_match(cell, longer, usual) and is_match(longer, cell, usual)
+
+  beyond = each(
+    Cell { ..longer, a: 10.150000000001 },
+    Cell { ..longer, b: 12.170000000001 },
+    Cell { ..longer, c: 15.200000000001 },
+  )
+  expect not is_match(cell, beyond, usual) and not is_match(beyond, cell, usual)
+}
+
+test "the percent is the same in another setting, up to an exact tie" {
+  acute = Cell { a: 10, b: 12, c: 15, alpha: 89.99, beta: 77, gamma: 89.99 }
+  obtuse = Cell { a: 10.15, b: 12.17, c: 15.2, alpha: 90.01, beta: 103, gamma: 90.01 }
+  expect is_match(acute, obtuse, usual) and not is_match(acute, obtuse, absolute)
+
+  // is_match would refuse this one by its reduced lengths, before it tried a setting.
+  beyond = Cell { ..obtuse, a: 10.150001 }
+  expect has_setting_near(acute, obtuse, usual) and has_setting_near(obtuse, acute, usual)
+  expect not has_setting_near(acute, beyond, usual) and not has_setting_near(beyond, acute, usual)
 }
 
 test "a monoclinic cell matches itself on either side of a right angle" {
@@ -64,7 +89,7 @@ test "a second measurement of a crystal is never missed, whatever setting it's i
     crystal = values_of(special_cell(edit rng))
     first = measured(edit rng, crystal, 0.005, 0.05)
     second = samples.in_another_setting(edit rng, measured(edit rng, crystal, 0.005, 0.05))
-    expect is_match(niggli.reduce(cell_of(first)), niggli.reduce(cell_of(second)), usual)
+    expect is_match(niggli.reduce(cell_of(first)), niggli.reduce(cell_of(second)), absolute)
   }
 }
 
@@ -90,15 +115,16 @@ test "cells of clearly different volumes never match, though their lengths are t
   expect differing >= 10
 }
 
-fn are_near(first: [F64], second: [F64], most: F64) -> Bool {
-  first.size == second.size
-    and List
-      .filled_by(first.size, at => first[at] - second[at])
-      .all(difference => difference.abs() <= most)
+fn are_near(first: [F64], second: [F64], most: F64, percent: F64 = 0.0) -> Bool {
+  for at, value in first {
+    if (value - second[at]).abs() > most + min(value, second[at]) * percent / 100.0 { return false }
+  }
+
+  true
 }
 
 // The slow, obvious way: it tries every matrix of -1, 0 and 1.
-fn has_setting_near_plainly(cell: [F64; 6], target: [F64; 6]) -> Bool {
+fn has_setting_near_plainly(cell: [F64; 6], target: [F64; 6], percent: F64) -> Bool {
   for number in 0..3.pow(9) {
     var m: samples.Matrix = [[0.0; 3]; 3]
     for at in 0..9 { m[at / 3][at % 3] = F64(number / 3.pow(at) % 3 - 1) }
@@ -110,7 +136,8 @@ fn has_setting_near_plainly(cell: [F64; 6], target: [F64; 6]) -> Bool {
 
     if determinant != 1.0 { continue }
     setting = samples.transformed(cell, m)
-    if are_near(setting[..3], target[..3], 0.05) and are_near(setting[3..], target[3..], 0.5) {
+    if are_near(setting[..3], target[..3], 0.05, percent)
+        and are_near(setting[3..], target[3..], 0.5) {
       return true
     }
   }
@@ -119,15 +146,17 @@ fn has_setting_near_plainly(cell: [F64; 6], target: [F64; 6]) -> Bool {
 }
 
 test "cells near the edge of the tolerance are judged as the plain search judges them" {
+  (tolerance, error) = each((absolute, 0.03), (usual, 0.08))
+  percent = F64(tolerance.percent)
   var rng = random.new(each(0..10)), matches = 0
   for _ in 0..30 {
     crystal = values_of(special_cell(edit rng))
-    first = niggli.reduce(cell_of(measured(edit rng, crystal, 0.03, 0.5)))
-    second = niggli.reduce(cell_of(measured(edit rng, crystal, 0.03, 0.5)))
+    first = niggli.reduce(cell_of(measured(edit rng, crystal, error, 0.5)))
+    second = niggli.reduce(cell_of(measured(edit rng, crystal, error, 0.5)))
     (x, y) = (values_of(first), values_of(second))
-    expected = are_near(x[..3], y[..3], 0.05)
-      and (has_setting_near_plainly(x, y) or has_setting_near_plainly(y, x))
-    expect is_match(first, second, usual) == expected
+    expected = are_near(x[..3], y[..3], 0.05, percent)
+      and (has_setting_near_plainly(x, y, percent) or has_setting_near_plainly(y, x, percent))
+    expect is_match(first, second, tolerance) == expected
     if expected { matches += 1 }
   }
 

@@ -5,10 +5,16 @@ spec fn is_within(first: Int, second: Int, most: Int) -> Bool {
   first - most <= second <= first + most
 }
 
+// What's left of the difference after the fixed part is at most the percent of the shorter length.
+spec fn length_agrees(first: Length, second: Length, most: Tolerance) -> Bool {
+  excess = (first.units - second.units).abs() - most.length.units
+  excess * Percent(100).units <= most.percent.units * min(first.units, second.units)
+}
+
 spec fn lengths_agree(first: Cell, second: Cell, tolerance: Tolerance) -> Bool {
-  is_within(first.a.units, second.a.units, tolerance.length.units)
-    and is_within(first.b.units, second.b.units, tolerance.length.units)
-    and is_within(first.c.units, second.c.units, tolerance.length.units)
+  length_agrees(first.a, second.a, tolerance)
+    and length_agrees(first.b, second.b, tolerance)
+    and length_agrees(first.c, second.c, tolerance)
 }
 
 spec fn angles_agree(first: Cell, second: Cell, tolerance: Tolerance) -> Bool {
@@ -40,18 +46,20 @@ spec fn agrees_in_setting(
   (a, b, c) = (edges.vector(i), edges.vector(j), edges.vector(k))
   i > [0, 0, 0]  // Reversing all three edges gives the same six numbers.
     and geometry.volume_ratio(i, j, k) == 1
-    and has_length(a, target.a, tolerance.length)
-    and has_length(b, target.b, tolerance.length)
-    and has_length(c, target.c, tolerance.length)
+    and has_length(a, target.a, tolerance)
+    and has_length(b, target.b, tolerance)
+    and has_length(c, target.c, tolerance)
     and meet_at(b, c, target.alpha, tolerance.angle)
     and meet_at(a, c, target.beta, tolerance.angle)
     and meet_at(a, b, target.gamma, tolerance.angle)
 }
 
 // These two are in floats, and allow 1e-10 for rounding.
-spec fn has_length(edge: Vector, length: Length, most: LengthTolerance) -> Bool {
+spec fn has_length(edge: Vector, length: Length, most: Tolerance) -> Bool {
   opaque
-  not ((edge.length() - F64(length)).abs() > F64(most) + 1e-10)
+  shorter = min(edge.length(), F64(length))
+  allowed = F64(most.length) + F64(most.percent) / 100.0 * shorter
+  not ((edge.length() - F64(length)).abs() > allowed + 1e-10)
 }
 
 spec fn meet_at(first: Vector, second: Vector, angle: Angle, most: AngleTolerance) -> Bool {
@@ -67,7 +75,7 @@ spec fn is_near_neighbor(
   near: Neighbor,
   edges: Edges,
   length: Length,
-  tolerance: LengthTolerance,
+  tolerance: Tolerance,
 ) -> Bool {
   has_length(edges.vector(near.indices), length, tolerance)
     and identical(near.direction, edges.vector(near.indices).direction())
@@ -95,9 +103,9 @@ proof fn angles_decide(
   tolerance: Tolerance,
 ) {
   require a.indices > [0, 0, 0]
-  require is_near_neighbor(a, Edges.of_cell(cell), target.a, tolerance.length)
-  require is_near_neighbor(b, Edges.of_cell(cell), target.b, tolerance.length)
-  require is_near_neighbor(c, Edges.of_cell(cell), target.c, tolerance.length)
+  require is_near_neighbor(a, Edges.of_cell(cell), target.a, tolerance)
+  require is_near_neighbor(b, Edges.of_cell(cell), target.b, tolerance)
+  require is_near_neighbor(c, Edges.of_cell(cell), target.c, tolerance)
   claim agrees_in_setting(cell, a.indices, b.indices, c.indices, target, tolerance)
     == (CosineRange.around(target.gamma, tolerance.angle).fits(a, b)
       and CosineRange.around(target.alpha, tolerance.angle).fits(b, c)

@@ -75,21 +75,24 @@ const crystals: [Numbers] = [
 fn any_measurement(edit rng: Rng) -> Numbers {
   var crystal = crystals[rng.below(crystals.size)]
   if rng.below(2) == 0 {
-    return samples.in_another_setting(edit rng, samples.measured(edit rng, crystal, 0.04, 0.4))
+    return samples.in_another_setting(edit rng, samples.measured(edit rng, crystal, 0.08, 0.4))
   }
 
-  for at in 0..3 { crystal[at] += 0.05 * F64(rng.below(2)) }
+  for at in 0..3 { crystal[at] += 0.05 * F64(rng.below(4)) }
   crystal
 }
 
-const usual = Tolerance { length: 0.05, angle: 0.5 }
+const usual = Tolerance { length: 0.05, percent: 1, angle: 0.5 }
 
-const tolerances: [Tolerance] = [
-  usual,
-  Tolerance { length: 0, angle: 0 },
-  Tolerance { length: 0.05, angle: 180 },
-  Tolerance { length: 2, angle: 0.3 },
-  Tolerance { length: 5000, angle: 180 },
+// What a search sends, and what that means.
+const tolerances: [(Str, Tolerance)] = [
+  ("", usual),
+  ("&angle_tolerance=180", Tolerance { ..usual, angle: 180 }),
+  ("&length_tolerance=0.05", Tolerance { length: 0.05, angle: 0.5 }),
+  ("&length_tolerance=0&angle_tolerance=0", Tolerance { length: 0, angle: 0 }),
+  ("&length_tolerance=0.05&angle_tolerance=180", Tolerance { length: 0.05, angle: 180 }),
+  ("&length_tolerance=2&angle_tolerance=0.3", Tolerance { length: 2, angle: 0.3 }),
+  ("&length_tolerance=5000&angle_tolerance=180", Tolerance { length: 5000, angle: 180 }),
 ]
 
 // ## Steps
@@ -159,13 +162,13 @@ fn Model.expect_view(self, edit rng: Rng, client: TestClient, groups: Set<Group>
     expect client.get("/cells/{asked.id}").status() == if is_seen { 200 } else { 404 }
   }
 
-  (numbers, tolerance) = (any_measurement(edit rng), tolerances[rng.below(tolerances.size)])
+  numbers = any_measurement(edit rng)
+  (within, tolerance) = tolerances[rng.below(tolerances.size)]
   sought = niggli.reduce(cell_of(numbers))
   expected = seen
     .filter(stored => is_match(sought, stored.cell, tolerance))
     .sorted_by(stored => (distance(sought, stored.cell), stored.id[..]))
-  within = "length_tolerance={tolerance.length}&angle_tolerance={tolerance.angle}"
-  expect samples_at(client, "{matches_path(numbers)}&{within}&limit={rng.between(1, 5)}")
+  expect samples_at(client, "{matches_path(numbers)}{within}&limit={rng.between(1, 5)}")
     == names_of(expected)
 }
 

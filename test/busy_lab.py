@@ -14,7 +14,8 @@ def check_uploads_at_once(sessions, keys):
     rng = random.Random(1)
     work = []
     for crystal in range(CRYSTALS):
-        numbers = [5 + crystal / 5, 30, 40, 90, 100, 90]
+        # Any two differ in `a` or in `c` by more than the usual tolerance.
+        numbers = [5 + crystal / 5, 30, 40 + crystal % 10, 90, 100, 90]
         for group in GROUPS * COPIES:
             work.append((group, crystal, [value + rng.uniform(-0.01, 0.01) for value in numbers]))
 
