@@ -24,7 +24,6 @@
   jump on a tiny change, so two matching cells may show angles such as 77° and 103°.
 - Two lengths are within the tolerance if they differ by no more than its ångströms plus its percent
   of the shorter, in any setting. A difference of exactly the tolerance is a match.
-- A cell is new when nothing that its group can see matches it within 0.05 Å plus 1%, and 0.5°.
 - Matches are listed by the sum of their three differences in length, smallest first. Cells are
   listed newest first, unless a sort is given.
 - A cell is stored even if it isn't new. Only the upload's reply says whether it was, since that

@@ -38,13 +38,24 @@ Lengths are in ångströms and angles in degrees. **Give a primitive cell,** and
 | Route | What it does |
 |-|-|
 | `POST /cells` | Stores a cell, and replies with it and `is_new`. It's the only route that takes a key. Send an `idempotency-key` header to make a retry safe |
-| `GET /matches` | Lists the cells that match `a`, `b`, `c`, `alpha`, `beta` and `gamma`, within `length_tolerance` (0.05) and `angle_tolerance` (0.5) |
+| `GET /matches` | Lists the cells that match `a`, `b`, `c`, `alpha`, `beta` and `gamma`, within `length_tolerance`, `length_percent` and `angle_tolerance` |
 | `GET /cells`, `/cells/count`, `/cells/:id` | Lists, counts or fetches cells. The first two take a `filter`, and the first a `sort` |
 | `POST /login`, `/logout`, `/password` | Starts or ends a session, or changes `old_password` to `new_password` |
 | `POST /keys`, `GET /keys`, `DELETE /keys/:id` | Makes, lists or revokes your keys |
 | `GET /groups` | Lists the groups, and says which are yours |
 | `POST /members`, `GET /members`, `DELETE /members/:id` | For the admin: accounts |
 | `PUT /groups/:group`, `PUT` or `DELETE /groups/:group/members/:id` | For the admin: groups, and who is in them |
+
+Two lengths agree if they differ by no more than `length_tolerance` plus `length_percent` percent of
+the shorter, and two angles if they differ by no more than `angle_tolerance`.
+
+| Parameter | Range | If it's left out |
+|-|-|-|
+| `length_tolerance` | 0 to 5,000 Å | 0.05 |
+| `length_percent` | 0 to 100, and may have decimals | 1, or 0 if the request gives `length_tolerance` |
+| `angle_tolerance` | 0 to 180° | 0.5 |
+
+An upload `is_new` if nothing that its group can see matches it within 0.05 Å plus 1%, and 0.5°.
 
 A list has up to `limit` items (100 at most). If it has a `next`, send that as `after` for the next page.
 

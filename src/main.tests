@@ -266,6 +266,77 @@ test "a search that gives no tolerance allows 0.05 Å plus 1% of the shorter len
   })
 }
 
+test "a search's percent is what it gives, or else 0 if it gives a length tolerance" {
+  with_server(() => {
+    ann = set_up_lab().ann
+    _ = upload(ann, "oxides", "first", hexagonal(100.0, 130.0, 120.0))
+    path = matches_path(hexagonal(100.0, 130.0, 120.1))
+    for (within, expected) in [
+      ("length_tolerance=0.05", ""),
+      ("length_percent=0", ""),
+      ("length_tolerance=0.05&length_percent=0.2", "first"),
+      ("length_percent=0.11", "first"),
+      ("length_tolerance=0&length_percent=0.11", ""),
+      ("length_tolerance=5000&length_percent=100", "first"),
+    ] {
+      expect samples_at(ann, "{path}&{within}") == expected
+    }
+
+    for bad in ["-1", "101", "100.001", "wide", "NaN", "inf", ""] {
+      expect ann.get("{path}&length_percent={bad}").status() == 400
+    }
+  })
+}
+
+test "a search's percent applies in another setting too" {
+  with_server(() => {
+    ann = set_up_lab().ann
+    _ = upload(ann, "oxides", "sucrose", [7.763, 8.711, 10.863, 90.01, 102.94, 90.01])
+    path = matches_path([7.85, 8.8, 10.98, 89.99, 102.94, 90.01])
+    expect ann.get(path).json_at("reduced.beta") == "77.06"
+    expect samples_at(ann, path) == "sucrose"
+    expect samples_at(ann, "{path}&length_percent=0") == ""
+  })
+}
+
+// Each length in turn is as short and as long as it may be, and then 0.001 Å more so.
+test "a search lists the shortest and the longest cells that agree, at any percent" {
+  (within, sought, shortest, longest) = each(
+    ("", [10.15, 101.05, 1010.05], [10.0, 100.0, 1000.0], [10.3015, 102.1105, 1020.2005]),
+    (
+      "&length_tolerance=0&length_percent=0.1",
+      [10.01, 100.1, 1001.0],
+      [10.0, 100.0, 1000.0],
+      [10.02001, 100.2001, 1002.001],
+    ),
+    (
+      "&length_tolerance=2&length_percent=100",
+      [10.0, 100.0, 1000.0],
+      [4.0, 49.0, 499.0],
+      [22.0, 202.0, 2002.0],
+    ),
+  )
+  with_server(() => {
+    ann = set_up_lab().ann
+    numbers = [sought[0], sought[1], sought[2], 90.0, 90.0, 90.0]
+    for at in 0..3 {
+      for (sample, length) in [
+        ("short", shortest[at]),
+        ("long", longest[at]),
+        ("too-short", shortest[at] - 0.001),
+        ("too-long", longest[at] + 0.001),
+      ] {
+        var stored = copy numbers
+        stored[at] = length
+        expect upload(ann, "oxides", sample, stored).status() == 201
+      }
+    }
+
+    expect samples_at(ann, "{matches_path(numbers)}{within}&limit=2")
+      == "short long short long short long"
+  })
+}
+
 test "pages of matches skip and repeat nothing, among ties and long runs that don't match" {
   with_server(() => {
     ann = set_up_lab().ann

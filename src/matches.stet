@@ -10,7 +10,7 @@ import server/verbs { Verbs }
 import ./access { Cells }
 import ./cell { Angstroms, Cell }
 import ./entry { Entry }
-import ./matching { Tolerance }
+import ./matching { Percent, Tolerance }
 import ./parameters { Parameters }
 
 pub fn add_routes(edit router: http.Router<Text>) { router.query("GET /matches", list_matches) }
@@ -19,10 +19,12 @@ pub fn add_routes(edit router: http.Router<Text>) { router.query("GET /matches",
 const usual_tolerance = Tolerance { length: 0.05, percent: 1, angle: 0.5 }
 
 type SentLengthTolerance = F64 where 0.0 <= it <= 5000.0, "must be 0 to 5000 ångströms"
+type SentLengthPercent = F64 where 0.0 <= it <= 100.0, "must be 0 to 100 percent"
 type SentAngleTolerance = F64 where 0.0 <= it <= 180.0, "must be 0 to 180 degrees"
 
 data SentTolerance {
   length_tolerance: SentLengthTolerance? = none,
+  length_percent: SentLengthPercent? = none,
   angle_tolerance: SentAngleTolerance = F64(usual_tolerance.angle),
 }
 
@@ -31,10 +33,15 @@ SentTolerance is http.Query { null_is_none = false }
 fn SentTolerance.to_tolerance(self) -> Tolerance {
   var tolerance = Tolerance { ..usual_tolerance, angle: parameters.degrees(@angle_tolerance) }
 
-  // Whoever names a tolerance in ångströms gets just that.
+  // Whoever names a tolerance in ångströms gets no percent without asking for one.
   if @length_tolerance is some(length) {
     tolerance.length = parameters.angstroms(length)
     tolerance.percent = 0
+  }
+
+  if @length_percent is some(percent) {
+    tolerance.percent =
+      Percent.from_float(percent, :half_even) else panic("its range is checked as it comes in")
   }
 
   tolerance

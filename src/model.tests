@@ -88,6 +88,9 @@ const usual = Tolerance { length: 0.05, percent: 1, angle: 0.5 }
 const tolerances: [(Str, Tolerance)] = [
   ("", usual),
   ("&angle_tolerance=180", Tolerance { ..usual, angle: 180 }),
+  ("&length_percent=0", Tolerance { ..usual, percent: 0 }),
+  ("&length_percent=0.75", Tolerance { ..usual, percent: 0.75 }),
+  ("&length_tolerance=0&length_percent=2", Tolerance { length: 0, percent: 2, angle: 0.5 }),
   ("&length_tolerance=0.05", Tolerance { length: 0.05, angle: 0.5 }),
   ("&length_tolerance=0&angle_tolerance=0", Tolerance { length: 0, angle: 0 }),
   ("&length_tolerance=0.05&angle_tolerance=180", Tolerance { length: 0.05, angle: 180 }),

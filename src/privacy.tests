@@ -33,6 +33,7 @@ test "nothing that Bo is sent depends on whether Ann has an unpublished cell" {
         "{matches_path(quartz)}&limit=1",
         "{matches_path(quartz)}&limit=2",
         "{matches_path(lysozyme)}&length_tolerance=5000&angle_tolerance=180",
+        "{matches_path([4.0, 4.0, 4.5, 90.0, 90.0, 120.0])}&length_percent=100",
         "/cells?sort=volume&limit=3",
         filtered("/cells", `sample = "secret"`),
         filtered("/cells/count", `group = "oxides" and published_at = null`),

@@ -50,6 +50,12 @@ for tolerance in [0.05, 2, 8, 5000]:
         expected = [cell for by, cell in zip(STRETCHES, planted) if by <= tolerance]
         assert matches(length_tolerance=tolerance)["items"] == expected
 
+# The shortest edge is 9 Å, and has the usual 0.05 Å too.
+for percent in [1, 20, 100]:
+    with few_reads(f"a tolerance of {percent}%"):
+        expected = [cell for by, cell in zip(STRETCHES, planted) if by <= 0.05 + 9 * percent / 100]
+        assert matches(length_percent=percent)["items"] == expected
+
 with few_reads("a later page"):
     page = matches(length_tolerance=5000, limit=2, after=planted[3]["id"])
     assert (page["items"], page["next"]) == (planted[4:6], planted[5]["id"])
