@@ -458,6 +458,27 @@ test "cells are sorted, filtered, counted and paged, without another group's" {
   })
 }
 
+test "a filter of more than 5,000 characters is refused, in a message that gives the limit" {
+  with_server(() => {
+    ann = set_up_lab().ann
+    costly = "\"{"a".repeat(14_000)}\" like \"%{"_".repeat(7000)}b%\""
+    for path in ["/cells", "/cells/count"] {
+      reply = ann.get(filtered(path, costly))
+      expect reply.status() == 400 and reply.text_at("error").contains("5000 characters")
+    }
+
+    // It counts characters, and not bytes.
+    for letter in ["a", "é"] {
+      longest = "sample = \"{letter.repeat(4989)}\""
+      too_long = "sample = \"{letter.repeat(4990)}\""
+      expect ann.get(filtered("/cells/count", longest)).int_at("count") == 0
+      expect ann.get(filtered("/cells", longest)).int_at("items.size") == 0
+      expect ann.get(filtered("/cells/count", too_long)).status() == 400
+      expect ann.get(filtered("/cells", too_long)).status() == 400
+    }
+  })
+}
+
 // ## Publishing
 // The clock starts on 2027-03-01, just after 09:00 UTC.
 
