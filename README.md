@@ -63,6 +63,8 @@ A `filter` or a `sort` can name any field of a cell: `id`, `group`, `sample`, th
 `volume`, `lattice`, `uploaded_at`, `embargo_until` and `published_at`. A filter has `=`, `!=`, `<`,
 `<=`, `>`, `>=`, `in (…)`, `contains`, `starts_with`, `and`, `or` and `not`, as in
 `group = "oxides" and uploaded_at >= 2027-01-01`. A sort is a list such as `group,-volume`.
+A filter of more than 5,000 characters gets 400. Any request whose address and headers come to more
+than 32 KB is refused before that, with 414 or 431.
 
 `lattice` is one of `triclinic_p`, `monoclinic_p` or `_c`, `orthorhombic_p`, `_c`, `_i` or `_f`,
 `tetragonal_p` or `_i`, `rhombohedral_r`, `hexagonal_p`, and `cubic_p`, `_i` or `_f`.

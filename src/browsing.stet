@@ -17,7 +17,10 @@ pub fn add_routes(edit router: http.Router<Text>) {
   router.read("GET /cells/:id", show_cell)
 }
 
-data Search is http.Query { filter: Text? = none }
+// Comparing two texts in a filter can take time in proportion to the product of their lengths.
+type SentFilter = Text where it.char_count() <= 5000, "must be at most 5000 characters"
+
+data Search is http.Query { filter: SentFilter? = none }
 data Order is http.Query { sort: Text? = none }
 
 fn list_cells(

@@ -39,9 +39,10 @@ def check_largest_inputs(session):
     assert leaning["a"] == leaning["b"] == 1 and 295 < leaning["c"] < 296
     upload(session, "oxides", [5, 5, 5, 90, 90, 90], "x" * 70_000, status=413)
 
-    terms = [f"volume = {n}" for n in range(499)] + ["volume > 100000000000"]
+    terms = [f"a={6000 + n}" for n in range(499)] + ["a>4999"]
     assert get("/cells/count", session, filter=" or ".join(terms))["count"] == 1
-    get("/cells/count", session, 400, filter=" or ".join(terms * 2))
+    refusal = get("/cells/count", session, 400, filter=" or ".join(["a=1"] * 501))
+    assert "500 comparisons" in refusal["error"]
 
 
 with running_server():
