@@ -1,11 +1,11 @@
 # Notes
 
 ## Open questions about the spec
-- **Should the angle tolerance be wider, or also apply between two unreduced settings?** Here it's 0.5°,
-  and one of the two cells is always in its reduced setting. Reduction can add one angle's error to
-  another's, so a rough measurement of an oblique cell on one of Niggli's boundaries is still missed
-  now and then. (50, 50, 60, 91.2, 97, 120.2) and (50, 50, 60, 91.6, 97.4, 120.2) don't match,
-  though an `angle_tolerance` of 1 finds them. Either change would give more chance matches.
+- **Should the usual angle tolerance be wider?** Here it's 0.5°. Reduction can add one angle's error to
+  another's, so an oblique cell on one of Niggli's boundaries is still missed now and then, if it's
+  only measured to 0.2°. (50, 50, 60, 91.2, 97, 120.2) and (50, 50, 60, 91.6, 97.4, 120.2) don't
+  match, since their reduced betas are 0.8° apart. An `angle_tolerance` of 1 finds them, but would
+  give more chance matches.
 
 ## Rules that must always hold
 1. Another group's unpublished cell never appears in my matches, searches, counts or pages.

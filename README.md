@@ -79,13 +79,15 @@ Reduction works on the dot products of a cell's edges, rounded to a millionth of
 - Reduction always ends. Its dot products then meet all of Niggli's conditions, and give the same
   volume as before. Dot products that meet the conditions already are never changed or refused.
   That it ends quickly, and keeps the same lattice, is only tested.
-- Comparing two reduced cells gives the same answer whichever comes first.
+- Comparing two reduced cells gives the same answer whichever comes first, at any tolerance and percent.
 - Two cells match if all six reduced numbers are within the tolerance, and never if a reduced length
   isn't. The numbers as they were uploaded may be within it, and still not match (see NOTES.md).
 - If their lengths are and an angle isn't, they match exactly when one has another setting whose six
   numbers are all within it of the other's. A setting is three of a cell's edges and diagonals that
   enclose the same volume. Its lengths and cosines are worked out in floats, with 1e-10 allowed for
   rounding, and that arithmetic is only tested.
+- The range that a search works out for each length takes in every length that agrees with it, longer
+  or shorter. That the search then lists every match in those ranges is only tested.
 
 **Proved, about who reaches which cells.** A proof can't see what SQL does. So these trust that each
 function in src/access.stet gives the rows that it should, and don't cover one that's added there.
@@ -118,8 +120,15 @@ function in src/access.stet gives the rows that it should, and don't cover one t
 - Accounts, when sessions and keys end, and uploads that race or are retried.
 - Turning six numbers into dot products, and that only flat cells are refused.
 - That every cell of a lattice reduces to the same form, where its dot products need no rounding.
-- That a second measurement of a crystal is found, for edges of up to 10 Å that are measured to
-  0.005 Å and 0.05°. Cells with the same lengths and clearly different volumes don't match.
+- That a second measurement of a crystal is found at the usual tolerance, in whatever setting it's
+  given. src/matches.tests draws 20,000 pairs of each of these kinds:
+  - Cubic, hexagonal, and primitive tetragonal or orthorhombic cells, with edges of 3 to 500 Å that
+    differ up to tenfold, if each measurement is good to 0.01 Å and 0.2°.
+  - Oblique cells on Niggli's boundaries, with edges of about 5 to 500 Å, if each is good to 0.005 Å
+    and 0.05°. A rougher measurement of one of these is sometimes missed (see NOTES.md).
+- That cells with the same lengths and clearly different volumes don't match.
+- The defaults of a search's tolerances, and the limit on a filter's length. The costliest filters
+  that we know of are answered at that length.
 - That a search of 200,000 cells, at any tolerance, doesn't read them over and over. One whose length
   tolerance takes in all of them still needs several seconds.
 - The lattice type and the volume that are shown.
