@@ -1,14 +1,10 @@
 # Notes
 
 ## Open questions about the spec
-- **Should the usual angle tolerance be wider?** Here it's 0.5°. Reduction can add one angle's error to
-  another's, so an oblique cell on one of Niggli's boundaries is still missed now and then, if it's
-  only measured to 0.2°. (50, 50, 60, 91.2, 97, 120.2) and (50, 50, 60, 91.6, 97.4, 120.2) don't
-  match, since their reduced betas are 0.8° apart. An `angle_tolerance` of 1 finds them, but would
-  give more chance matches.
+None.
 
 ## Rules that must always hold
-1. Another group's unpublished cell never appears in my matches, searches, counts or pages.
+1. Another group's unpublished cell never appears in my matches, searches, counts or pages, in any form.
 2. Another group's unpublished cell never decides whether my cell counts as new.
 3. My group's cell isn't published before its embargo has passed, and is at the next daily pass.
 4. A reduced cell has its three lengths in nondecreasing order.
@@ -16,7 +12,10 @@
 6. Comparing two reduced cells gives the same answer whichever comes first, at any tolerance and percent.
 7. Only my group's members, and their keys, can add cells in its name.
 8. A stored cell never changes or goes away, except that it's published once, and then stays so.
+   That includes what was sent.
 9. A search lists every cell that I may see and that matches, whether it's longer or shorter than mine.
+10. A cell as sent, its reduced cell and its conventional cell all describe the same lattice, but for
+    rounding.
 
 ## Other rules
 - Two reduced cells match if their lengths are within the tolerance, and either their angles are too,
@@ -24,25 +23,35 @@
   jump on a tiny change, so two matching cells may show angles such as 77° and 103°.
 - Two lengths are within the tolerance if they differ by no more than its ångströms plus its percent
   of the shorter, in any setting. A difference of exactly the tolerance is a match.
+- The usual angle tolerance is 0.5°. Reduction can add one angle's error to another's, so an oblique
+  cell on one of Niggli's boundaries is missed now and then, if it's only measured to 0.2°.
+  (50, 50, 60, 91.2, 97, 120.2) and (50, 50, 60, 91.6, 97.4, 120.2) don't match, since their reduced
+  betas are 0.8° apart. An `angle_tolerance` of 1 finds them.
+- `/matches` refuses a parameter that it doesn't know, and names it.
 - Matches are listed by the sum of their three differences in length, smallest first. Cells are
   listed newest first, unless a sort is given.
 - A cell is stored even if it isn't new. Only the upload's reply says whether it was, since that
   could later tell others about the group's unpublished cells.
 - A person may be in several groups, and sees the unpublished cells of each. An upload is judged new
   by what its own group can see.
-- An uploaded cell is taken as primitive. A centred cell has to be converted first, or it stands for
-  another lattice.
-- Only the reduced cell is kept. One that was reduced already keeps at least six decimal places of
-  its lengths, and four of its angles. But if rounding takes it over one of Niggli's boundaries, as
-  from 89.9999999° to 90°, it comes back in another setting. Its volume is rounded to 0.001 Å³.
+- A cell stands for its whole lattice, with the points that its centring adds. Its reduced cell,
+  volume, type and matches, and whether it's new, are that lattice's.
+- A primitive cell that was reduced already keeps at least six decimal places of its lengths, and
+  four of its angles. But if rounding takes it over one of Niggli's boundaries, as from 89.9999999°
+  to 90°, it comes back in another setting. Its volume is rounded to 0.001 Å³.
+- A centred cell is rounded a little more, by some millionths of a square ångström. So an edge of
+  4.955 Å may be 4.9549999 in the reduced cell, where a filter for exactly 4.955 misses it.
 - Only rounding, to a millionth of a square ångström, puts a cell on one of Niggli's boundaries. So
   quartz that's indexed in another setting may be stored with 89.999998°, 89.999998° and 60.000001°.
   It still matches, but a filter on `gamma` misses it.
-- Lengths are 1 to 5,000 Å. A cell is refused if its angles enclose no volume, or if it has lattice
-  points under 1 Å apart.
+- Lengths are 1 to 5,000 Å as sent. A cell is refused if its angles enclose no volume, or if it has
+  lattice points under 1 Å apart, counting those that its centring adds.
 - The lattice type is the most symmetric one whose conventional cell fits: lengths that should be
   equal differ by up to 0.02 Å, and each fixed angle is up to 0.2° out. A monoclinic cell is judged
   with its shortest a and c. A cell keeps the type that it was given when it was uploaded.
+- The conventional cell follows from the reduced cell and its type. If several settings fit the type,
+  it's the one that fits best, and a stored cell always shows the same one. If none does, as for a
+  cell whose type was given under an earlier rule, it's the one that comes nearest.
 - An embargo covers the whole of its date, in UTC.
 - The daily pass is at midnight UTC. A cell whose embargo is already over waits for the next one.
 - A published cell is shown to everyone who can sign in. Nothing is open to the public.
