@@ -43,6 +43,41 @@ pub fn Metric.to_cell(self) -> Cell {
   }
 }
 
+// Twice the dot product of two vectors, which are given as multiples of a, b and c.
+pub fn Metric.twice_dot(self, u: [Int; 3], v: [Int; 3]) -> Int {
+  2 * (u[0] * v[0] * @aa + u[1] * v[1] * @bb + u[2] * v[2] * @cc)
+    + (u[1] * v[2] + u[2] * v[1]) * @xi
+    + (u[0] * v[2] + u[2] * v[0]) * @eta
+    + (u[0] * v[1] + u[1] * v[0]) * @zeta
+}
+
+// Rounds so that halves of the edges have whole dot products. Rounding those afterward would break
+// the ties of a symmetric cell, and its Niggli form could jump.
+pub fn Metric.divisible_by_four(self) -> Metric {
+  Metric {
+    aa: nearest_four(@aa),
+    bb: nearest_four(@bb),
+    cc: nearest_four(@cc),
+    xi: nearest_four(@xi),
+    eta: nearest_four(@eta),
+    zeta: nearest_four(@zeta),
+  }
+}
+
+// Division rounds toward 0, so reversing an edge makes no difference.
+fn nearest_four(value: Int) -> Int { (value + value.sign()) / 4 * 4 }
+
+// Reverses an edge, if that makes a + b + c shorter.
+pub fn Metric.with_shortest_diagonal(self) -> Metric {
+  choices = [
+    self,
+    Metric { ..self, eta: -@eta, zeta: -@zeta },
+    Metric { ..self, xi: -@xi, zeta: -@zeta },
+    Metric { ..self, xi: -@xi, eta: -@eta },
+  ]
+  choices.min_by(choice => choice.xi + choice.eta + choice.zeta) else panic("there are four")
+}
+
 // A length's units are 10^-12 Å, so their square has 18 more places than a Square.
 const extra_places = 1_000_000_000_000_000_000
 

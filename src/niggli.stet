@@ -2,30 +2,32 @@
 // and Gruber (Acta Cryst. A32, 297), on exact integers.
 
 import ./cell { Cell }
+import ./centring { Centring }
 import ./metric { Metric, Product, Square, max_square }
 
 // The cell is so flat that two of its lattice points are under 1 Å apart.
 pub data TooFlat {}
 
-pub fn reduce(cell: Cell) -> Cell {
+// Returns the reduced cell of the whole lattice, with the points that `centring` adds.
+pub fn reduce(cell: Cell, centring: Centring = :p) -> Cell {
   claim if succeeds { result.a <= result.b <= result.c }
   claim if succeeds { is_niggli(Metric.of_cell(result)) }
-  claim if succeeds {
+  claim if succeeds and centring == :p {
     volume_term(Metric.of_cell(result)) == volume_term(Metric.of_cell(cell))
   }
 
-  claim if is_niggli(Metric.of_cell(cell)) {
+  claim if centring == :p and is_niggli(Metric.of_cell(cell)) {
     succeeds and Metric.of_cell(result) == Metric.of_cell(cell)
   }
 
-  reduce_metric(Metric.of_cell(cell)).to_cell()
+  reduce_metric(primitive(Metric.of_cell(cell), centring)).to_cell()
 }
 
 // Reducing a reduced cell returns it unchanged, to the last digit.
-pub fn is_unchanged_by_reducing_again(cell: Cell) -> Bool {
+pub fn is_unchanged_by_reducing_again(cell: Cell, centring: Centring) -> Bool {
   claim succeeds and result
 
-  reduced = reduce(cell) catch _ { return true }
+  reduced = reduce(cell, centring) catch _ { return true }
   reduce(reduced) == reduced
 }
 
@@ -56,6 +58,28 @@ spec fn is_niggli(metric: Metric) -> Bool {
 spec fn volume_term(metric: Metric) -> Int {
   Metric { aa, bb, cc, xi, eta, zeta } = metric
   4 * aa * bb * cc + xi * eta * zeta - aa * xi * xi - bb * eta * eta - cc * zeta * zeta
+}
+
+// Changes to three edges that reach every lattice point of a centred cell.
+fn primitive(sent: Metric, centring: Centring) -> Metric {
+  if centring == :p { return sent }
+
+  var metric = if centring.parts == 2 { sent.divisible_by_four() } else { sent }
+
+  // Half of the longest diagonal can be over the limit on a length, but half of the shortest can't.
+  if centring == :i { metric = metric.with_shortest_diagonal() }
+
+  // Only thirds are rounded here, in the directions that can't take an edge of 1 Å under that.
+  [u, v, w] = centring.edges
+  scale = centring.parts * centring.parts
+  checked(
+    metric.twice_dot(u, u).ceil_div(2 * scale),
+    metric.twice_dot(v, v).ceil_div(2 * scale),
+    metric.twice_dot(w, w).ceil_div(2 * scale),
+    metric.twice_dot(v, w).floor_div(scale),
+    metric.twice_dot(u, w).floor_div(scale),
+    metric.twice_dot(u, v).floor_div(scale),
+  )
 }
 
 fn reduce_metric(start: Metric) -> Metric {

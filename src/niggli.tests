@@ -1,7 +1,7 @@
 import random { Rng }
 import ./cell { cosine }
 import ./parameters
-import ./samples { Matrix, between }
+import ./samples { Matrix, between, cell_of, values_of }
 
 fn in_square_angstroms(values: [Int; 6]) -> Metric {
   var scaled = values
@@ -50,8 +50,11 @@ test "a long edge that leans far over is stood upright" {
   expect reduce(leaning) == Cell { a: 1, b: 1, c: 3000, alpha: 90, beta: 90, gamma: 90 }
 }
 
-test "any cell is either refused, or reduces to one that's far from flat" (cell: Cell) {
-  reduced = reduce(cell) catch _ { return }
+test "any cell is either refused, or reduces to one that's far from flat" (
+  cell: Cell,
+  centring: Centring,
+) {
+  reduced = reduce(cell, centring) catch _ { return }
   (x, y, z) = (cosine(reduced.alpha), cosine(reduced.beta), cosine(reduced.gamma))
   expect 1.0 - x * x - y * y - z * z + 2.0 * x * y * z > 0.49  // It's 0.5 for the closest packing.
   expect reduce(reduced) == reduced
@@ -131,7 +134,7 @@ fn any_skewed_cell(edit rng: Rng) -> Cell? {
 
   [alpha, beta, gamma] =
     values[3..].map(angle => parameters.degrees(angle)) else panic("there are three angles")
-  if cell.encloses_volume(alpha, beta, gamma) { samples.cell_of(values) } else { none }
+  if cell.encloses_volume(alpha, beta, gamma) { cell_of(values) } else { none }
 }
 
 // An edge of 5,000 Å may have one of 1 Å taken from it 5,000 times, and the signs set after each.
@@ -157,4 +160,86 @@ test "no cell takes many more steps than the longest edge has ångströms" {
   }
 
   expect refused >= 100 and reduced >= 100
+}
+
+// ## Centred cells
+
+test "a centred cell of any shape reduces to a cell of the same lattice" {
+  centring = each(Centring.all)
+  var rng = random.new(Int(centring))
+  for _ in 0..200 {
+    var sent = [0.0; 6]
+    for at, edit value in sent {
+      value = if at < 3 { between(edit rng, 6.0, 20.0) } else { between(edit rng, 60.0, 115.0) }
+    }
+
+    reduced = reduce(cell_of(sent), centring)
+    expect samples.is_same_lattice(reduced, sent, centring, 0.0001)
+
+    share = samples.volume_of(sent) / samples.volume_of(values_of(reduced))
+    expect (share - F64(samples.points_of(centring).size)).abs() < 0.00001
+  }
+}
+
+// Their squares leave every remainder, so some can't be halved exactly.
+test "a centred cube of any size keeps its ties" {
+  for thousandths in 2000..2100 {
+    a = F64(thousandths) / 1000.0 + 0.0003
+    cube = cell_of([a, a, a, 90.0, 90.0, 90.0])
+    faces = reduce(cube, :f)
+    expect faces == Cell { a: faces.a, b: faces.a, c: faces.a, alpha: 60, beta: 60, gamma: 60 }
+
+    body = reduce(cube, :i)
+    expect body.a == body.c and body.alpha == body.beta == body.gamma
+    expect (body.alpha - 109.4712).abs() < 0.0001
+  }
+}
+
+test "a rhombohedral cell keeps its a as it was written, and its ties" {
+  reduced = reduce(Cell { a: 4.9896, b: 4.9896, c: 17.061, alpha: 90, beta: 90, gamma: 120 }, :r)
+  expect reduced.a == 4.9896 and reduced.b == 4.9896
+  expect reduced.alpha == reduced.beta and reduced.gamma == 60
+}
+
+test "it makes no difference which face is the centred one" {
+  var rng = random.new(1)
+  for _ in 0..200 {
+    (x, y, z) = (any_size(edit rng, 3.0, 90.0), any_size(edit rng, 3.0, 90.0), 7.0)
+    beta = between(edit rng, 90.0, 125.0)
+    reduced = reduce(cell_of([x, y, z, 90.0, beta, 90.0]), :c)
+    expect reduce(cell_of([z, x, y, 90.0, 90.0, beta]), :a) == reduced
+    expect reduce(cell_of([y, z, x, 180.0 - beta, 90.0, 90.0]), :b) == reduced
+  }
+}
+
+test "the points that a centring adds have to be 1 Å apart too" {
+  expect reduce(cell_of([1.4, 1.4, 1.4, 90.0, 90.0, 90.0]), :f) fails TooFlat {}
+  expect reduce(cell_of([1.42, 1.42, 1.42, 90.0, 90.0, 90.0]), :f).a > 1
+  expect reduce(cell_of([1.2, 1.599, 5.0, 90.0, 90.0, 90.0]), :c) fails TooFlat {}
+  expect reduce(cell_of([1.2, 1.6, 5.0, 90.0, 90.0, 90.0]), :c).a == 1
+}
+
+test "rounding doesn't refuse a centred cell for an edge of exactly 1 Å" {
+  (centring, short) = (each(Centring.all), each(0..3))
+  var rng = random.new(short)
+  for _ in 0..200 {
+    var sent = samples.measured(edit rng, [9.0, 9.0, 9.0, 90.0, 90.0, 120.0], 3.0, 1.0)
+    sent[short] = 1.0
+    expect reduce(cell_of(sent), centring).a < 1.00001
+  }
+}
+
+test "the longest edges take any centring, even if a diagonal is far over the limit" {
+  centring = each(Centring.all)
+  angles = [50.0, 60.0, 90.0, 115.0, 130.0]
+  for alpha in angles {
+    for beta in angles {
+      for gamma in angles {
+        sent = [5000.0, 5000.0, 5000.0, alpha, beta, gamma]
+        is_hexagonal = alpha == 90.0 and beta == 90.0 and gamma == 115.0
+        if not samples.volume_of(sent) > 1e10 or (centring == :r and not is_hexagonal) { continue }
+        expect samples.is_same_lattice(reduce(cell_of(sent), centring), sent, centring, 0.0001)
+      }
+    }
+  }
 }

@@ -1,6 +1,7 @@
 // Makes up crystals and measurements of them, for other tests.
 import random { Rng }
 import ./cell { Angstroms, Cell, Degrees }
+import ./centring { Centring }
 import ./niggli
 
 pub fn cell_of(values: [F64; 6]) -> Cell {
@@ -93,4 +94,68 @@ pub fn measured(edit rng: Rng, values: [F64; 6], angstroms: F64, degrees: F64) -
   }
 
   moved
+}
+
+// ## Centred cells
+
+// The lattice points of one cell, as fractions of its edges.
+pub fn points_of(centring: Centring) -> List<[F64; 3]> {
+  (corner, on_a, on_b, on_c) = ([0.0; 3], [0.0, 0.5, 0.5], [0.5, 0.0, 0.5], [0.5, 0.5, 0.0])
+  match centring {
+    :p => [corner]
+    :a => [corner, on_a]
+    :b => [corner, on_b]
+    :c => [corner, on_c]
+    :i => [corner, [0.5, 0.5, 0.5]]
+    :f => [corner, on_a, on_b, on_c]
+    :r => [corner, [2.0 / 3.0, 1.0 / 3.0, 1.0 / 3.0], [1.0 / 3.0, 2.0 / 3.0, 2.0 / 3.0]]
+  }
+}
+
+pub fn volume_of(values: [F64; 6]) -> F64 {
+  [a, b, c, alpha, beta, gamma] = values
+  (x, y, z) = (alpha.to_radians().cos(), beta.to_radians().cos(), gamma.to_radians().cos())
+  a * b * c * (1.0 - x * x - y * y - z * z + 2.0 * x * y * z).sqrt()
+}
+
+// The distance to every lattice point within `radius` of a corner, in order. These don't depend on
+// the setting, and all of them together determine the lattice.
+pub fn distances(values: [F64; 6], centring: Centring, radius: F64) -> List<F64> {
+  reach = List.filled_by(3, at => {
+    face = values[(at + 1) % 3] * values[(at + 2) % 3] * values[3 + at].to_radians().sin()
+    (radius * face / volume_of(values) + 1.0).to_int() else panic("the cell isn't flat")
+  })
+
+  var found = List<F64>()
+  for [x, y, z] in points_of(centring) {
+    for i in -reach[0]..=reach[0] {
+      for j in -reach[1]..=reach[1] {
+        for k in -reach[2]..=reach[2] {
+          point = [x + F64(i), y + F64(j), z + F64(k)]
+          distance = dot(values, point, point).sqrt()
+          if distance <= radius { found.push(distance) }
+        }
+      }
+    }
+  }
+
+  found.sorted_by(distance => distance)
+}
+
+// Compares the distances out to well past the reduced cell's longest edge.
+pub fn is_same_lattice(reduced: Cell, values: [F64; 6], centring: Centring, error: F64) -> Bool {
+  radius = 1.5 * F64(reduced.c)
+  (ours, theirs) = (distances(values_of(reduced), :p, radius), distances(values, centring, radius))
+  begins(ours, theirs, radius, error) and begins(theirs, ours, radius, error)
+}
+
+// A point that's on the radius may be in just one of the lists.
+fn begins(first: [F64], second: [F64], radius: F64, error: F64) -> Bool {
+  for at, distance in first {
+    if distance < radius - error and ((second.get(at) else return false) - distance).abs() > error {
+      return false
+    }
+  }
+
+  true
 }
