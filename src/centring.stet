@@ -1,6 +1,7 @@
 // The letter that says which lattice points a cell has besides its corners.
 
 import json { Json }
+import server/http
 
 // Each row is a new edge, as multiples of a, b and c.
 pub type Rows = [[Int; 3]; 3]
@@ -17,3 +18,4 @@ pub table Centring | parts: Int | edges: Rows {
 }
 
 pub Centring is Json { casing = :upper }
+pub Centring is http.Query { casing = :upper }

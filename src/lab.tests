@@ -65,10 +65,12 @@ pub fn upload(
   sample: Str,
   numbers: Numbers,
   embargo_until: Str = "2030-01-01",
+  centring: Str? = none,
 ) -> Reply {
   var body =
     json.object().put("group", group).put("sample", sample).put("embargo_until", embargo_until)
   for at, name in parameter_names { body = body.put(name, numbers[at]) }
+  if centring is some(letter) { body = body.put("centring", letter) }
   client.post("/cells", body.finish())
 }
 
@@ -86,8 +88,10 @@ pub fn is_new(reply: Reply) -> Bool {
   reply.json_at("is_new") == "true"
 }
 
-pub fn matches_path(numbers: Numbers) -> Text {
-  "/matches?{List.filled_by(6, at => "{parameter_names[at]}={numbers[at]}").join("&")}"
+pub fn matches_path(numbers: Numbers, centring: Str? = none) -> Text {
+  var query = List.filled_by(6, at => "{parameter_names[at]}={numbers[at]}")
+  if centring is some(letter) { query.push("centring={letter}") }
+  "/matches?{query.join("&")}"
 }
 
 pub fn filtered(path: Str, filter: Str) -> Text { "{path}?filter={filter.percent_encode()}" }

@@ -11,7 +11,7 @@ import ./access { Cells }
 import ./cell { Angstroms, Cell }
 import ./entry { Entry }
 import ./matching { Percent, Tolerance }
-import ./parameters { Parameters }
+import ./parameters { Parameters, SentCell }
 
 pub fn add_routes(edit router: http.Router<Text>) { router.query("GET /matches", list_matches) }
 
@@ -52,7 +52,7 @@ data Matches is Json { reduced: Parameters, items: List<Entry>, next: Text? }
 fn list_matches(
   caller: SignedIn<Text>,
   edit tx: Tx,
-  sought: Parameters,
+  sought: SentCell,
   sent: SentTolerance,
   paging: owned.Wanted<100>,
 ) -> Matches {

@@ -2,10 +2,12 @@
 // it has, and a reply has no trailing zeros.
 
 import error
+import format { Flat }
 import json { Json }
 import sql { Row }
 import server/http
 import ./cell { Angstroms, Cell, Degrees }
+import ./centring { Centring }
 import ./niggli
 
 type SentLength = F64 where 1.0 <= it <= 5000.0, "must be 1 to 5000 ångströms"
@@ -54,10 +56,26 @@ fn Parameters.to_cell(self) -> Cell {
   Cell { a: angstroms(@a), b: angstroms(@b), c: angstroms(@c), alpha, beta, gamma }
 }
 
-pub fn Parameters.reduced(self) -> Cell {
+// A cell as it's uploaded or searched for.
+pub data SentCell { numbers: Flat<Parameters>, centring: Centring = :p }
+
+pub SentCell is Json
+pub SentCell is http.Query
+
+pub fn SentCell.reduced(self) -> Cell {
   claim if succeeds { result.a <= result.b <= result.c }
 
-  niggli.reduce(@to_cell()) catch niggli.TooFlat(_) {
+  if @centring == :r and not @numbers.value.has_hexagonal_angles() {
+    fail error.bad_request(
+      "R needs hexagonal axes, with angles within 1° of 90, 90 and 120. Send rhombohedral axes as P."
+    )
+  }
+
+  niggli.reduce(@numbers.value.to_cell(), @centring) catch niggli.TooFlat(_) {
     fail error.bad_request("This cell has lattice points under 1 Å apart.", code: "flat_cell")
   }
+}
+
+fn Parameters.has_hexagonal_angles(self) -> Bool {
+  89.0 <= @alpha <= 91.0 and 89.0 <= @beta <= 91.0 and 119.0 <= @gamma <= 121.0
 }

@@ -6,7 +6,7 @@ fn through_json(cell: Cell) -> Parameters {
 }
 
 test "any cell that's sent is refused with 400, or its reply is ordered and comes back unchanged" (
-  sent: Parameters,
+  sent: SentCell,
 ) {
   reduced = sent.reduced() catch refusal {
     expect refusal.status == 400
@@ -15,7 +15,7 @@ test "any cell that's sent is refused with 400, or its reply is ordered and come
 
   shown = through_json(reduced)
   expect shown.a <= shown.b <= shown.c
-  expect shown.reduced() == reduced
+  expect SentCell { numbers: Flat(shown) }.reduced() == reduced
 }
 
 // A float has the least to spare here: its steps are 0.91 of a length's last place.

@@ -12,7 +12,7 @@ import ./geometry { Edges }
 import ./groups { GroupName }
 import ./lattice
 import ./matches
-import ./parameters { Parameters }
+import ./parameters { SentCell }
 
 pub fn add_routes(edit router: http.Router<Text>) {
   // This is the one route that takes a key, as well as a session.
@@ -29,7 +29,7 @@ data Upload is Json {
   group: GroupName,
   sample: SampleName,
   embargo_until: Date,
-  cell: Flat<Parameters>,
+  cell: Flat<SentCell>,
 }
 
 data Uploaded is Json { is_new: Bool, cell: Entry }

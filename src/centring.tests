@@ -1,0 +1,141 @@
+// Uploads and searches for centred cells, on the real server.
+import server/scenarios { Reply, TestClient, becomes_true, move_clock }
+import ./lab { Lab, Numbers, is_new, matches_path, numbers_in, samples_at, set_up_lab, upload }
+import ./main { with_server }
+
+with main
+
+fn box(a: F64, b: F64, c: F64) -> Numbers { [a, b, c, 90.0, 90.0, 90.0] }
+fn cube(a: F64) -> Numbers { box(a, a, a) }
+fn rhombohedron(a: F64, angle: F64) -> Numbers { [a, a, a, angle, angle, angle] }
+
+fn send(client: TestClient, numbers: Numbers, centring: Str? = none, sample: Str = "x") -> Reply {
+  upload(client, "oxides", sample, numbers, centring: centring)
+}
+
+fn type_and_volume(reply: Reply) -> Text {
+  "{reply.text_at("cell.lattice")} {reply.json_at("cell.volume")}"
+}
+
+test "silicon as it's published is the same as its primitive cell" {
+  with_server(() => {
+    ann = set_up_lab().ann
+    published = send(ann, cube(5.431), "F", "published")
+    expect is_new(published) and type_and_volume(published) == "cubic_f 40.048"
+    expect numbers_in(published).map(number => number.to_fixed(4)).join(" ")
+      == "3.8403 3.8403 3.8403 60.0000 60.0000 60.0000"
+
+    primitive = send(ann, rhombohedron(3.8403, 60.0), sample: "primitive")
+    expect not is_new(primitive)
+
+    uncentred = send(ann, cube(5.431), sample: "uncentred")
+    expect is_new(uncentred) and uncentred.text_at("cell.lattice") == "cubic_p"
+
+    expect samples_at(ann, matches_path(cube(5.431), "F")) == "published primitive"
+    expect samples_at(ann, matches_path(cube(5.431), "P")) == "uncentred"
+    expect samples_at(ann, matches_path(cube(5.431))) == "uncentred"
+  })
+}
+
+test "a monoclinic cell is the same with C as in its setting with I" {
+  with_server(() => {
+    ann = set_up_lab().ann
+    with_c = send(ann, [20.5, 7.43, 15.02, 90.0, 123.4, 90.0], "C")
+    expect type_and_volume(with_c) == "monoclinic_c 954.97"
+
+    other_setting = [15.02, 7.43, 17.517, 90.0, 102.312, 90.0]
+    with_i = send(ann, other_setting, "I")
+    expect not is_new(with_i)
+    expect is_new(send(ann, other_setting, "C"))
+  })
+}
+
+const calcite: Numbers = [4.989, 4.989, 17.062, 90.0, 90.0, 120.0]
+
+test "a cell on hexagonal axes with R is found by its rhombohedral axes with P" {
+  with_server(() => {
+    ann = set_up_lab().ann
+    uploaded = send(ann, calcite, "R", "calcite")
+    expect type_and_volume(uploaded) == "rhombohedral_r 122.593"
+
+    axes = rhombohedron(6.375, 46.07)
+    expect samples_at(ann, matches_path(axes)) == "calcite"
+    for refused in [ann.get(matches_path(axes, "R")), send(ann, axes, "R")] {
+      expect refused.status() == 400 and refused.contains("Send rhombohedral axes as P.")
+    }
+  })
+}
+
+test "R needs each angle to be within 1° of 90, 90 and 120, and the other letters don't" {
+  with_server(() => {
+    ann = set_up_lab().ann
+    for at in 3..6 {
+      for (error, is_taken) in [(-1.1, false), (-1.0, true), (1.0, true), (1.1, false)] {
+        var numbers = calcite
+        numbers[at] += error
+        expect send(ann, numbers, "R").status() == if is_taken { 201 } else { 400 }
+        expect ann.get(matches_path(numbers, "R")).status() == if is_taken { 200 } else { 400 }
+      }
+    }
+
+    for letter in ["P", "A", "B", "C", "I", "F"] {
+      expect is_new(send(ann, [7.0, 9.0, 12.0, 71.0, 83.0, 104.0], letter))
+    }
+  })
+}
+
+test "A, B and C each centre their own face" {
+  with_server(() => {
+    ann = set_up_lab().ann
+    replies = [
+      send(ann, box(7.0, 9.0, 5.0), "A"),
+      send(ann, box(5.0, 7.0, 9.0), "B"),
+      send(ann, box(9.0, 5.0, 7.0), "C"),
+    ]
+    for at, reply in replies {
+      expect is_new(reply) == (at == 0) and type_and_volume(reply) == "orthorhombic_c 157.5"
+    }
+
+    expect is_new(send(ann, box(5.0, 7.0, 9.0), "C"))
+  })
+}
+
+test "a bad centring is refused, and so is one that puts points under 1 Å apart" {
+  with_server(() => {
+    ann = set_up_lab().ann
+    for letter in ["f", "p", "H", "", " F", "FF", "null"] {
+      expect send(ann, cube(5.431), letter).status() == 400
+      expect ann.get(matches_path(cube(5.431), letter.percent_encode())).status() == 400
+    }
+
+    start = `{"group":"oxides","sample":"x","embargo_until":"2030-01-01",`
+      + `"a":5,"b":5,"c":5,"alpha":90,"beta":90,"gamma":90,`
+    for end in [`"centring":null}`, `"centring":5}`, `"centring":{"F":[]}}`, `"centering":"F"}`] {
+      expect ann.post("/cells", start + end).status() == 400
+    }
+
+    for flat in [send(ann, cube(1.4), "F"), ann.get(matches_path(cube(1.4), "F"))] {
+      expect flat.status() == 400 and flat.text_at("code") == "flat_cell"
+    }
+
+    // Its primitive edges would be under the limit, but that's on the lengths as they're sent.
+    expect send(ann, cube(5000.1), "F").status() == 400
+    expect ann.get("/cells/count").int_at("count") == 0
+
+    expect send(ann, cube(1.42), "F").status() == 201
+    expect ann.post("/cells", start + `"centring":"F"}`).status() == 201
+  })
+}
+
+test "another group finds a centred cell in neither form until it's published" {
+  with_server(() => {
+    Lab { ann, bo, .. } = set_up_lab()
+    _ = upload(ann, "oxides", "iron", cube(2.8665), "2027-03-01", "I")
+    paths = [matches_path(cube(2.8665), "I"), matches_path(rhombohedron(2.4825, 109.47))]
+    for path in paths { expect samples_at(bo, path) == "" }
+
+    move_clock(16h)
+    expect becomes_true(1m, () => samples_at(bo, "/cells?sort=") == "iron")
+    for path in paths { expect samples_at(bo, path) == "iron" }
+  })
+}
