@@ -250,6 +250,34 @@ test "a match is found in any setting, within the tolerance given, and nearest f
   })
 }
 
+test "a search refuses a parameter that it doesn't know, and names it" {
+  with_server(() => {
+    ann = set_up_lab().ann
+    path = matches_path(quartz)
+    for (query, name) in [
+      ("centering=F", "centering"),
+      ("length_tolerence=0.1", "length_tolerence"),
+      ("limit=1&sort=volume", "sort"),
+      ("Centring=F", "Centring"),
+      ("numbers=1", "numbers"),
+      ("centering=", "centering"),
+      ("centering", "centering"),
+      ("%CE%B1=90", "α"),
+    ] {
+      reply = ann.get("{path}&{query}")
+      expect reply.status() == 400 and reply.text_at("field") == name
+      expect reply.text_at("error").contains(name)
+    }
+
+    expect ann.get(path.replace("gamma", "gama")).text_at("field") == "gama"
+    expect anonymous().get("{path}&centering=F").status() == 401
+
+    all = "%63entring=P&length_tolerance=1&length_percent=1&angle_tolerance=1&limit=1&after=&"
+    expect ann.get("{path}&{all}").status() == 200
+    expect ann.get("/cells?centering=F").status() == 200
+  })
+}
+
 test "a search that gives no tolerance allows 0.05 Å plus 1% of the shorter length" {
   with_server(() => {
     Lab { ann, bo, .. } = set_up_lab()

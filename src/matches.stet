@@ -1,7 +1,9 @@
 // Finds the stored cells that match a given one.
 import error
+import format { Flat }
 import json { Json }
 import sql { Row }
+import url
 import uuid { Uuid }
 import server/db { Page, PageRequest, Tx }
 import server/http { SignedIn }
@@ -47,18 +49,44 @@ fn SentTolerance.to_tolerance(self) -> Tolerance {
   tolerance
 }
 
+data MatchQuery is http.Query {
+  sought: Flat<SentCell>,
+  tolerance: Flat<SentTolerance>,
+  paging: Flat<owned.Wanted<100>>,
+}
+
+const known_parameters = format.names_of<MatchQuery, http.InQuery>()
+
+// Ignoring one such as `centering` would quietly search for another lattice.
+fn refuse_unknown_parameters(request: http.Request) {
+  (_, query) = request.target().cut('?')
+  for parameter in url.parse_query(query else "") {
+    if not known_parameters.has(parameter.name) {
+      fail error.with_field(error.bad_request("isn't a known parameter"), parameter.name)
+    }
+  }
+}
+
 data Matches is Json { reduced: Parameters, items: List<Entry>, next: Text? }
 
 fn list_matches(
   caller: SignedIn<Text>,
   edit tx: Tx,
-  sought: SentCell,
-  sent: SentTolerance,
-  paging: owned.Wanted<100>,
+  request: http.Request,
+  query: http.Later<MatchQuery>,
 ) -> Matches {
-  reduced = sought.reduced()
-  Page { items, next } =
-    find(edit tx, access.visible_cells(caller), reduced, sent.to_tolerance(), paging.page())
+  // This comes first, so that a misspelled `gamma` is named, and not just reported as missing.
+  refuse_unknown_parameters(request)
+
+  MatchQuery { sought, tolerance, paging } = query.read()
+  reduced = sought.value.reduced()
+  Page { items, next } = find(
+    edit tx,
+    access.visible_cells(caller),
+    reduced,
+    tolerance.value.to_tolerance(),
+    paging.value.page(),
+  )
   Matches { reduced: Parameters.of_cell(reduced), items, next }
 }
 
