@@ -23,6 +23,10 @@ type SentFilter = Text where it.char_count() <= 5000, "must be at most 5000 char
 data Search is http.Query { filter: SentFilter? = none }
 data Order is http.Query { sort: Text? = none }
 
+fn Search.to_filter(self) -> filters.Filter {
+  if @filter is some(text) { filters.parse(text) } else { filters.everything() }
+}
+
 fn list_cells(
   caller: SignedIn<Text>,
   search: Search,
@@ -30,13 +34,18 @@ fn list_cells(
   paging: owned.Wanted<100>,
 ) -> Page<Entry> {
   sort = filters.parse_sort(order.sort else "-uploaded_at")
-  query_for(caller, search, sort).page<Entry>(paging.page())
+  filter = search.to_filter()
+
+  // A page only has fields that its query could name. So a query without `sent` is built first, to
+  // refuse a filter or a sort that names it.
+  _ = query_for(caller, filter, sort)
+  query_for(caller, filter, sort, with_sent: true).page<Entry>(paging.page())
 }
 
 data Count is Json { count: Int }
 
 fn count_cells(caller: SignedIn<Text>, search: Search) -> Count {
-  Count { count: query_for(caller, search, []).count() }
+  Count { count: query_for(caller, search.to_filter(), []).count() }
 }
 
 // A hidden cell gets the same 404 as one that doesn't exist.
@@ -44,13 +53,17 @@ fn show_cell(caller: SignedIn<Text>, id: Id<Cells>) -> Entry {
   error.found(db.one<Entry>("select * from {access.visible_cells(caller)} where id = {id}"))
 }
 
-fn query_for(caller: SignedIn<Text>, search: Search, sort: [filters.Sort]) -> db_query.Query {
-  filter = if search.filter is some(text) { filters.parse(text) } else { filters.everything() }
-  db_query.build("cells", filter, sort, _ => table_for(caller))
+fn query_for(
+  caller: SignedIn<Text>,
+  filter: filters.Filter,
+  sort: [filters.Sort],
+  with_sent: Bool = false,
+) -> db_query.Query {
+  db_query.build("cells", filter, sort, _ => table_for(caller, with_sent))
 }
 
 // The rows already leave out what the caller may not see, so there's no second copy of that rule.
-fn table_for(caller: SignedIn<Text>) -> db_query.Table {
+fn table_for(caller: SignedIn<Text>, with_sent: Bool) -> db_query.Table {
   from constants
 
   db_query.table(
@@ -70,6 +83,7 @@ fn table_for(caller: SignedIn<Text>) -> db_query.Table {
       column("uploaded_at", :time),
       column("embargo_until", :date),
       column("published_at", :time),
+      column("sent", :text, is_hidden: not with_sent),
     ],
     rule: filters.everything(),
   )

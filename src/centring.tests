@@ -1,6 +1,8 @@
 // Uploads and searches for centred cells, on the real server.
 import server/scenarios { Reply, TestClient, becomes_true, move_clock }
-import ./lab { Lab, Numbers, is_new, matches_path, numbers_in, samples_at, set_up_lab, upload }
+import ./lab {
+  Lab, Numbers, cell_at, is_new, matches_path, numbers_in, samples_at, set_up_lab, upload,
+}
 import ./main { with_server }
 
 with main
@@ -24,9 +26,12 @@ test "silicon as it's published is the same as its primitive cell" {
     expect is_new(published) and type_and_volume(published) == "cubic_f 40.048"
     expect numbers_in(published).map(number => number.to_fixed(4)).join(" ")
       == "3.8403 3.8403 3.8403 60.0000 60.0000 60.0000"
+    expect published.json_at("cell.sent")
+      == `{"a":5.431,"b":5.431,"c":5.431,"alpha":90,"beta":90,"gamma":90,"centring":"F"}`
 
     primitive = send(ann, rhombohedron(3.8403, 60.0), sample: "primitive")
     expect not is_new(primitive)
+    expect cell_at(primitive, "cell.sent") == "3.8403 3.8403 3.8403 60 60 60 P"
 
     uncentred = send(ann, cube(5.431), sample: "uncentred")
     expect is_new(uncentred) and uncentred.text_at("cell.lattice") == "cubic_p"
@@ -130,12 +135,15 @@ test "a bad centring is refused, and so is one that puts points under 1 Å apart
 test "another group finds a centred cell in neither form until it's published" {
   with_server(() => {
     Lab { ann, bo, .. } = set_up_lab()
-    _ = upload(ann, "oxides", "iron", cube(2.8665), "2027-03-01", "I")
+    uploaded = upload(ann, "oxides", "iron", cube(2.8665), "2027-03-01", "I")
     paths = [matches_path(cube(2.8665), "I"), matches_path(rhombohedron(2.4825, 109.47))]
     for path in paths { expect samples_at(bo, path) == "" }
 
     move_clock(16h)
     expect becomes_true(1m, () => samples_at(bo, "/cells?sort=") == "iron")
-    for path in paths { expect samples_at(bo, path) == "iron" }
+    for path in paths {
+      expect samples_at(bo, path) == "iron"
+      expect bo.get(path).json_at("items.0.sent") == uploaded.json_at("cell.sent")
+    }
   })
 }

@@ -88,5 +88,9 @@ pub Migrations is db.Schema {
         """,
     ).ignorable(),
     db_rules.on_delete("cell_is_never_removed", "cell", "false").ignorable(),
+    // It's null in the cells that were stored before this, or by an older build.
+    db.step("add_cell_sent", "alter table cell add column sent jsonb").ignorable(),
+    db_rules.on_update("cell_keeps_what_was_sent", "cell", "new.sent is not distinct from old.sent")
+      .ignorable(),
   ]
 }

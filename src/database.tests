@@ -2,9 +2,10 @@
 // The clock starts on 2027-03-01, just after 09:00 UTC.
 import sql
 import server/db { Schema }
+import server/scenarios { becomes_true, move_clock }
 import server/test_db
-import ./lab { quartz, set_up_lab, upload }
-import ./main { with_server }
+import ./lab { Lab, matches_path, quartz, samples_at, set_up_lab, upload }
+import ./main { with_old_cells, with_server }
 
 with main
 
@@ -60,10 +61,29 @@ test "no column of a stored cell can change, even as it's published" {
         == broke("cell_keeps_its_values")
     }
 
-    // If this fails, a column has been added, and needs a rule too. The odd one is published_at.
+    changes_to_sent: List<sql.Fragment<Change>> = [
+      "sent = null",
+      "sent = sent || jsonb_build_object('centring', 'F')",
+    ]
+    for change in changes_to_sent {
+      expect outcome_of("update cell set published_at = now(), {change} where sample = 'due'")
+        == broke("cell_keeps_what_was_sent")
+    }
+
+    // Nor can it be filled in later.
+    expect outcome_of("""
+      insert into cell ("group", sample, a, b, c, alpha, beta, gamma, volume, lattice, embargo_until)
+      values ('oxides', 'old', 5, 5, 5, 90, 90, 90, 125, 'cubic_p', '2027-01-01')
+      """)
+      == "saved"
+    expect outcome_of("update cell set published_at = now(), sent = '\{}' where sample = 'old'")
+      == broke("cell_keeps_what_was_sent")
+
+    // If this fails, a column has been added, and needs a rule too. The odd ones are published_at
+    // and sent.
     columns =
       test_db.rows("select column_name from information_schema.columns where table_name = 'cell'")
-    expect columns.size == changes.size + 1
+    expect columns.size == changes.size + 2
   })
 }
 
@@ -108,5 +128,34 @@ test "a cell can't be stored with its lengths out of order" {
         """)
         == broke_a_check
     }
+  })
+}
+
+// ## Cells that an earlier build stored
+
+const old_silicon: Sql = """
+  insert into cell
+    (id, "group", sample, a, b, c, alpha, beta, gamma, volume, lattice, uploaded_at, embargo_until)
+  values ('5e1f0c9a-3b7d-4c2e-9a41-0d6f8b2c7e35', 'oxides', 'silicon',
+    3.8403, 3.8403, 3.8403, 60, 60, 60, 40.048, 'cubic_f', '2027-01-05 12:00Z', '2027-03-01')
+  """
+
+test "a cell from before centring keeps all that it has, and is still found and published" {
+  with_old_cells(old_silicon, () => {
+    Lab { ann, bo, .. } = set_up_lab()
+    path = "/cells/5e1f0c9a-3b7d-4c2e-9a41-0d6f8b2c7e35"
+    expect ann.get(path).body
+      == `{"id":"5e1f0c9a-3b7d-4c2e-9a41-0d6f8b2c7e35","group":"oxides","sample":"silicon",`
+        + `"a":3.8403,"b":3.8403,"c":3.8403,"alpha":60,"beta":60,"gamma":60,"volume":40.048,`
+        + `"lattice":"cubic_f","uploaded_at":"2027-01-05T12:00:00.000Z","embargo_until":"2027-03-01",`
+        + `"published_at":null,"sent":null}`
+    expect ann.get("/cells").json_at("items.0") == ann.get(path).body
+
+    search = matches_path([5.431, 5.431, 5.431, 90.0, 90.0, 90.0], "F")
+    expect samples_at(ann, search) == "silicon" and samples_at(bo, search) == ""
+
+    move_clock(16h)
+    expect becomes_true(1m, () => samples_at(bo, search) == "silicon")
+    expect bo.get(path).json_at("sent") == "null"
   })
 }

@@ -6,7 +6,7 @@ import time { Date }
 import server/row_ids { Id }
 import ./access { Cells }
 import ./lattice { Lattice }
-import ./parameters { Parameters }
+import ./parameters { Parameters, SentCell }
 
 // Other groups see all of this once it's published. So it mustn't have anything that depends on
 // the group's other cells, such as whether it was new.
@@ -20,6 +20,7 @@ pub data Entry {
   uploaded_at: Moment,
   embargo_until: Date,
   published_at: Moment?,
+  sent: json.AsText<SentCell>?,  // The earliest cells were stored without it.
 }
 
 pub Entry is Json { writes_null = true }

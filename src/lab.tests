@@ -83,6 +83,12 @@ pub fn numbers_in(reply: Reply, field: Str = "cell") -> Numbers {
   numbers
 }
 
+// A cell's six numbers and its centring, as in "5.431 5.431 5.431 90 90 90 F".
+pub fn cell_at(reply: Reply, field: Str) -> Text {
+  numbers = parameter_names.map(name => reply.json_at("{field}.{name}"))
+  "{numbers.join(" ")} {reply.text_at("{field}.centring")}"
+}
+
 pub fn is_new(reply: Reply) -> Bool {
   expect reply.status() == 201
   reply.json_at("is_new") == "true"

@@ -1,5 +1,6 @@
 // Starts the real server beside an empty database, on a simulated network and clock.
 import keys { FakeKeys }
+import sql
 import server/db { Schema }
 import server/scenarios
 import server/test_db
@@ -10,7 +11,21 @@ with scenarios
 // The test database accepts any client, so its password is empty.
 with Keys, KeyChecks = FakeKeys.with_keys([("DATABASE_URL", "".bytes)])
 
+fn admin_settings() -> List<Text> {
+  ["ADMIN_NAME=admin", "ADMIN_PASSWORD={password_of("admin")}"]
+}
+
 pub fn with_server(scene: fn()) {
-  admin_settings: List<Text> = ["ADMIN_NAME=admin", "ADMIN_PASSWORD={password_of("admin")}"]
-  test_db.run(main, database.Migrations.steps, settings: admin_settings, scene)
+  test_db.run(main, database.Migrations.steps, settings: admin_settings(), scene)
+}
+
+// Starts on the tables as they were before `sent` was added, with some cells of the group "oxides".
+pub fn with_old_cells(insert: Sql, scene: fn()) {
+  test_db.run(
+    main,
+    database.Migrations.steps[..16],
+    settings: admin_settings(),
+    inserts: ["insert into research_group values ('oxides')", insert],
+    scene,
+  )
 }

@@ -140,6 +140,7 @@ test "any cell comes through the database in order, and is unchanged by being se
       shown = numbers_in(reply)
       expect shown[0] <= shown[1] <= shown[2]
       expect shown == values_of(niggli.reduce(cell_of(sent)))
+      expect numbers_in(reply, "cell.sent") == sent
       expect ann.get("/cells/{reply.text_at("cell.id")}").body == reply.json_at("cell")
 
       again = upload(ann, "oxides", "again", shown)
@@ -483,6 +484,23 @@ test "cells are sorted, filtered, counted and paged, without another group's" {
 
     expect ann.get("/cells?sort=color").status() == 400
       and anonymous().get("/cells").status() == 401
+  })
+}
+
+test "a list shows what was sent, but a filter or a sort can't name that" {
+  with_server(() => {
+    ann = set_up_lab().ann
+    uploaded = upload(ann, "oxides", "lysozyme", lysozyme, centring: "I")
+    expect ann.get("/cells").json_at("items.0") == uploaded.json_at("cell")
+
+    // Each is refused just as a name that means nothing is.
+    for name in ["sent", "sent.a", "centring", "conventional", "conventional.volume"] {
+      for path in ["/cells?sort=X", "/cells?filter=X!%3Dnull", "/cells/count?filter=X%3Dnull"] {
+        reply = ann.get(path.replace("X", name))
+        unknown = ann.get(path.replace("X", "zz{name}"))
+        expect reply.status() == 400 and reply.body == unknown.body.replace("zz", "")
+      }
+    }
   })
 }
 

@@ -59,7 +59,7 @@ fn Parameters.to_cell(self) -> Cell {
 // A cell as it's uploaded or searched for.
 pub data SentCell { numbers: Flat<Parameters>, centring: Centring = :p }
 
-pub SentCell is Json
+pub SentCell is Json { is_saved = true }
 pub SentCell is http.Query
 
 pub fn SentCell.reduced(self) -> Cell {
