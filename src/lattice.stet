@@ -47,24 +47,75 @@ pub Lattice is Json
 pub Lattice is Row
 
 pub fn lattice_of(reduced: Cell) -> Lattice {
-  settings = settings_of(Edges.of_cell(reduced))
+  edges = Edges.of_cell(reduced)
   Lattice.all.first_where(lattice => {
-    settings.any(setting => has_shape(setting.combined(lattice.centring.edges), lattice))
+    settings[Int(lattice)].any(setting => has_shape(in_setting(edges, setting, lattice), lattice))
   }) else panic("every cell is at least triclinic")
 }
 
-fn settings_of(edges: Edges) -> List<Edges> {
-  var settings = List<Edges>()
+// The edges of a primitive cell, as sums of the reduced cell's.
+type Setting = [Indices; 3]
+
+fn in_setting(reduced: Edges, setting: Setting, lattice: Lattice) -> Edges {
+  reduced.combined(setting).combined(lattice.centring.edges)
+}
+
+// The settings to try for each lattice. Most only reverse or reorder the conventional edges of an
+// earlier one, and are left out.
+const settings = Lattice.all.map(lattice => distinct_settings(lattice))
+
+fn distinct_settings(lattice: Lattice) -> List<Setting> {
+  var seen = Set<[Line; 4]>(), found = List<Setting>()
+  for setting in all_settings {
+    if seen.add(shape_key(setting, lattice)) { found.push(setting) }
+  }
+
+  found
+}
+
+const all_settings = list_settings()
+
+fn list_settings() -> List<Setting> {
+  var found = List<Setting>()
   for a in geometry.neighbors {
-    if a < [0, 0, 0] { continue }  // Reversing all three edges leaves the same shape.
+    if a > [0, 0, 0] { continue }  // Reversing all three edges leaves the same shape.
     for b in geometry.neighbors {
       for c in geometry.neighbors {
-        if geometry.spans_lattice(a, b, c) { settings.push(edges.combined([a, b, c])) }
+        if geometry.spans_lattice(a, b, c) { found.push([a, b, c]) }
       }
     }
   }
 
-  settings
+  found
+}
+
+// Two settings that have the same key fit the lattice's shape equally well, in every cell.
+fn shape_key(setting: Setting, lattice: Lattice) -> [Line; 4] {
+  [a, b, c] = lattice.centring.edges
+  var key = [line_of(a, setting), line_of(b, setting), line_of(c, setting), [0, 0, 0]]
+  match lattice.shape {
+    :cube | :box | :any_shape if lattice.centring != :base => key[..3].sort()
+    :leaning_box => if lattice.centring != :base and key[0] > key[2] { key.swap(0, 2) }
+    else => key[..2].sort()
+  }
+
+  // Reversing just one of a and b turns 120° into 60°, and changes this diagonal.
+  if lattice.shape == :hexagonal_prism {
+    key[3] = line_of([a[0] + b[0], a[1] + b[1], a[2] + b[2]], setting)
+  }
+
+  key
+}
+
+// A sum of the reduced cell's edges, which is the same for a vector and its reverse.
+type Line = [Int; 3]
+
+fn line_of(sums: Indices, setting: Setting) -> Line {
+  [u, v, w] = setting
+  x = sums[0] * u[0] + sums[1] * v[0] + sums[2] * w[0]
+  y = sums[0] * u[1] + sums[1] * v[1] + sums[2] * w[1]
+  z = sums[0] * u[2] + sums[1] * v[2] + sums[2] * w[2]
+  if (x, y, z) > (0, 0, 0) { [x, y, z] } else { [-x, -y, -z] }
 }
 
 fn has_shape(edges: Edges, lattice: Lattice) -> Bool {

@@ -143,3 +143,22 @@ test "an angle that's over 0.2° out is never taken for a right angle" {
     expect found_for(values, p) == expected
   }
 }
+
+test "the settings that are left out would make no difference" {
+  var rng = random.new(each(0..4))
+  for lattice in Lattice.all {
+    for _ in 0..5 {
+      (ideal, centring) = random_crystal(edit rng, lattice)
+      measured = samples.measured(edit rng, ideal, 0.015, 0.25)
+      edges = Edges.of_cell(niggli.reduce(cell_of(samples.transformed(measured, centring))))
+      for tried in Lattice.all {
+        expect fits_in_any(settings[Int(tried)], edges, tried)
+          == fits_in_any(all_settings, edges, tried)
+      }
+    }
+  }
+}
+
+fn fits_in_any(choices: [Setting], edges: Edges, lattice: Lattice) -> Bool {
+  choices.any(setting => has_shape(in_setting(edges, setting, lattice), lattice))
+}
