@@ -51,7 +51,7 @@ None.
   with its shortest a and c. A cell keeps the type that it was given when it was uploaded.
 - The conventional cell follows from the reduced cell and its type. If several settings fit the type,
   it's the one that fits best, and a stored cell always shows the same one. If none does, as for a
-  cell whose type was given under an earlier rule, it's the one that comes nearest.
+  row that was imported with the wrong type, it's the one that comes nearest.
 - An embargo covers the whole of its date, in UTC.
 - The daily pass is at midnight UTC. A cell whose embargo is already over waits for the next one.
 - A published cell is shown to everyone who can sign in. Nothing is open to the public.

@@ -25,6 +25,10 @@ pub fn Vector.cosine_to(self, other: Vector) -> F64 {
   @dot(other) / (@dot(self) * other.dot(other)).sqrt()
 }
 
+pub fn Vector.degrees_to(self, other: Vector) -> F64 { @cosine_to(other).acos().to_degrees() }
+
+pub fn Vector.reversed(self) -> Vector { Vector { x: -@x, y: -@y, z: -@z } }
+
 // How many of each of three edges add up to a vector.
 pub type Indices = [Index; 3]
 pub type Index = Int where -1 <= it <= 1

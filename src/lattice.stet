@@ -7,6 +7,7 @@
 import json { Json }
 import sql { Row }
 import ./cell { Cell }
+import ./centring { Centring }
 import ./geometry { Edges, Indices, Vector }
 
 // How far a conventional cell's lengths may be from equal, in ångströms, and each of its angles
@@ -17,16 +18,16 @@ const angle_tolerance = 0.2
 type Shape = cube | hexagonal_prism | square_prism | box | leaning_box | any_shape
 
 // The edges of a conventional cell, as sums of the edges of a primitive one.
-table Centring | edges: [Indices; 3] {
-  primitive    | [[1, 0, 0], [0, 1, 0], [0, 0, 1]]
-  base         | [[1, 1, 0], [-1, 1, 0], [0, 0, 1]]
-  body         | [[0, 1, 1], [1, 0, 1], [1, 1, 0]]
-  faces        | [[-1, 1, 1], [1, -1, 1], [1, 1, -1]]
-  rhombohedral | [[1, -1, 0], [0, 1, -1], [1, 1, 1]]
+table CentringType | letter: Centring | edges: [Indices; 3] {
+  primitive        | :p               | [[1, 0, 0], [0, 1, 0], [0, 0, 1]]
+  base             | :c               | [[1, 1, 0], [-1, 1, 0], [0, 0, 1]]
+  body             | :i               | [[0, 1, 1], [1, 0, 1], [1, 1, 0]]
+  faces            | :f               | [[-1, 1, 1], [1, -1, 1], [1, 1, -1]]
+  rhombohedral     | :r               | [[1, -1, 0], [0, 1, -1], [1, 1, 1]]
 }
 
 // The most symmetric come first, since a cell also fits the shapes that have less symmetry.
-pub table Lattice | shape: Shape     | centring: Centring {
+pub table Lattice | shape: Shape     | centring: CentringType {
   cubic_p         | :cube            | :primitive
   cubic_i         | :cube            | :body
   cubic_f         | :cube            | :faces
@@ -46,6 +47,8 @@ pub table Lattice | shape: Shape     | centring: Centring {
 pub Lattice is Json
 pub Lattice is Row
 
+pub fn Lattice.letter(self) -> Centring { @centring.letter }
+
 pub fn lattice_of(reduced: Cell) -> Lattice {
   edges = Edges.of_cell(reduced)
   Lattice.all.first_where(lattice => {
@@ -61,7 +64,8 @@ fn in_setting(reduced: Edges, setting: Setting, lattice: Lattice) -> Edges {
 }
 
 // The settings to try for each lattice. Most only reverse or reorder the conventional edges of an
-// earlier one, and are left out.
+// earlier one, and are left out. Their order decides which of those a stored cell is shown in, so
+// it mustn't change.
 const settings = Lattice.all.map(lattice => distinct_settings(lattice))
 
 fn distinct_settings(lattice: Lattice) -> List<Setting> {
@@ -141,7 +145,7 @@ fn is_upright(axis: Vector, first: Vector, second: Vector) -> Bool {
 
 // Whether neither edge of a monoclinic cell could be shortened by adding the other. Two long ones
 // can be nearly parallel, and a tilted b would then be at right angles to both.
-fn are_shortest(a: Vector, c: Vector, centring: Centring) -> Bool {
+fn are_shortest(a: Vector, c: Vector, centring: CentringType) -> Bool {
   step = if centring == :base { 2.0 } else { 1.0 }  // Only a + 2c keeps the same face centred.
   2.0 * a.dot(c).abs() <= min(a.dot(a), step * c.dot(c)) + slack
 }
@@ -154,5 +158,62 @@ fn are_equal(first: Vector, second: Vector) -> Bool {
 }
 
 fn meet_at(first: Vector, second: Vector, degrees: F64) -> Bool {
-  (first.cosine_to(second).acos().to_degrees() - degrees).abs() <= angle_tolerance + slack
+  (first.degrees_to(second) - degrees).abs() <= angle_tolerance + slack
+}
+
+// ## The conventional cell
+
+// Returns the conventional edges that fit `lattice` best, or come nearest if none fit.
+pub fn conventional_edges(reduced: Cell, lattice: Lattice) -> Edges {
+  edges = Edges.of_cell(reduced)
+  if lattice == :triclinic_p { return edges }
+
+  all = settings[Int(lattice)]
+  fitting = all.filter(setting => has_shape(in_setting(edges, setting, lattice), lattice))
+  best = (if fitting.is_empty() { all[..] } else { fitting[..] }).min_by(
+    setting => misfit(in_setting(edges, setting, lattice), lattice)
+  )
+  in_standard_order(in_setting(edges, best else panic("a cell has settings"), lattice), lattice)
+}
+
+// The sum of the squares of the errors, each as a share of its tolerance.
+fn misfit(edges: Edges, lattice: Lattice) -> F64 {
+  Edges { a, b, c } = edges
+  (alpha, beta) = (angle_misfit(b, c, 90.0), angle_misfit(a, c, 90.0))
+  gamma = angle_misfit(a, b, if lattice.shape == :hexagonal_prism { 120.0 } else { 90.0 })
+  match lattice.shape {
+    :cube => alpha + beta + gamma + length_misfit(a, b) + length_misfit(b, c) + length_misfit(a, c)
+    :hexagonal_prism | :square_prism => alpha + beta + gamma + length_misfit(a, b)
+    :box => alpha + beta + gamma
+    :leaning_box => if are_shortest(a, c, lattice.centring) {
+      alpha + gamma
+    } else {
+      F64.infinity()
+    }
+    :any_shape => 0.0
+  }
+}
+
+fn length_misfit(first: Vector, second: Vector) -> F64 {
+  ((first.length() - second.length()) / length_tolerance).powi(2)
+}
+
+fn angle_misfit(first: Vector, second: Vector, degrees: F64) -> F64 {
+  ((first.degrees_to(second) - degrees) / angle_tolerance).powi(2)
+}
+
+// These changes keep the shape, and the points that the centring adds.
+fn in_standard_order(edges: Edges, lattice: Lattice) -> Edges {
+  var axes = [edges.a, edges.b, edges.c]
+  match lattice.shape {
+    :cube | :box if lattice.centring != :base => axes.sort_by(axis => axis.length())
+    :cube | :box | :square_prism => axes[..2].sort_by(axis => axis.length())
+    :leaning_box => {
+      if lattice.centring != :base and edges.a.length() > edges.c.length() { axes.swap(0, 2) }
+      if edges.a.dot(edges.c) > 0.0 { axes[2] = axes[2].reversed() }
+    }
+    :hexagonal_prism | :any_shape => {}
+  }
+
+  Edges { a: axes[0], b: axes[1], c: axes[2] }
 }
