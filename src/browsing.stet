@@ -9,7 +9,7 @@ import server/owned
 import server/row_ids { Id }
 import server/verbs { Verbs }
 import ./access { Cells }
-import ./entry { Entry }
+import ./entry { Entry, ShownEntry }
 
 pub fn add_routes(edit router: http.Router<Text>) {
   router.read("GET /cells", list_cells)
@@ -32,14 +32,15 @@ fn list_cells(
   search: Search,
   order: Order,
   paging: owned.Wanted<100>,
-) -> Page<Entry> {
+) -> Page<ShownEntry> {
   sort = filters.parse_sort(order.sort else "-uploaded_at")
   filter = search.to_filter()
 
   // A page only has fields that its query could name. So a query without `sent` is built first, to
   // refuse a filter or a sort that names it.
   _ = query_for(caller, filter, sort)
-  query_for(caller, filter, sort, with_sent: true).page<Entry>(paging.page())
+  Page { items, next } = query_for(caller, filter, sort, with_sent: true).page<Entry>(paging.page())
+  Page { items: items.map(item => item.shown()), next }
 }
 
 data Count is Json { count: Int }
@@ -49,8 +50,8 @@ fn count_cells(caller: SignedIn<Text>, search: Search) -> Count {
 }
 
 // A hidden cell gets the same 404 as one that doesn't exist.
-fn show_cell(caller: SignedIn<Text>, id: Id<Cells>) -> Entry {
-  error.found(db.one<Entry>("select * from {access.visible_cells(caller)} where id = {id}"))
+fn show_cell(caller: SignedIn<Text>, id: Id<Cells>) -> ShownEntry {
+  error.found(db.one<Entry>("select * from {access.visible_cells(caller)} where id = {id}")).shown()
 }
 
 fn query_for(

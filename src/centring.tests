@@ -19,6 +19,8 @@ fn type_and_volume(reply: Reply) -> Text {
   "{reply.text_at("cell.lattice")} {reply.json_at("cell.volume")}"
 }
 
+fn conventional_of(reply: Reply) -> Text { cell_at(reply, "cell.conventional") }
+
 test "silicon as it's published is the same as its primitive cell" {
   with_server(() => {
     ann = set_up_lab().ann
@@ -28,10 +30,14 @@ test "silicon as it's published is the same as its primitive cell" {
       == "3.8403 3.8403 3.8403 60.0000 60.0000 60.0000"
     expect published.json_at("cell.sent")
       == `{"a":5.431,"b":5.431,"c":5.431,"alpha":90,"beta":90,"gamma":90,"centring":"F"}`
+    expect conventional_of(published) == "5.431 5.431 5.431 90 90 90 F"
 
     primitive = send(ann, rhombohedron(3.8403, 60.0), sample: "primitive")
     expect not is_new(primitive)
     expect cell_at(primitive, "cell.sent") == "3.8403 3.8403 3.8403 60 60 60 P"
+    expect primitive.json_at("cell.conventional")
+      == `{"a":5.431,"b":5.431,"c":5.431,"alpha":90,"beta":90,"gamma":90,"centring":"F",`
+        + `"volume":160.192}`
 
     uncentred = send(ann, cube(5.431), sample: "uncentred")
     expect is_new(uncentred) and uncentred.text_at("cell.lattice") == "cubic_p"
@@ -47,10 +53,12 @@ test "a monoclinic cell is the same with C as in its setting with I" {
     ann = set_up_lab().ann
     with_c = send(ann, [20.5, 7.43, 15.02, 90.0, 123.4, 90.0], "C")
     expect type_and_volume(with_c) == "monoclinic_c 954.97"
+    expect conventional_of(with_c) == "20.5 7.43 15.02 90 123.4 90 C"
+    expect with_c.json_at("cell.conventional.volume") == "1909.941"
 
     other_setting = [15.02, 7.43, 17.517, 90.0, 102.312, 90.0]
     with_i = send(ann, other_setting, "I")
-    expect not is_new(with_i)
+    expect not is_new(with_i) and conventional_of(with_i) == "20.4997 7.43 15.02 90 123.4 90 C"
     expect is_new(send(ann, other_setting, "C"))
   })
 }
@@ -62,9 +70,14 @@ test "a cell on hexagonal axes with R is found by its rhombohedral axes with P" 
     ann = set_up_lab().ann
     uploaded = send(ann, calcite, "R", "calcite")
     expect type_and_volume(uploaded) == "rhombohedral_r 122.593"
+    expect conventional_of(uploaded) == "4.989 4.989 17.062 90 90 120 R"
 
     axes = rhombohedron(6.375, 46.07)
     expect samples_at(ann, matches_path(axes)) == "calcite"
+    found = ann.get(matches_path(axes))
+    expect found.text_at("lattice") == "rhombohedral_r"
+    expect cell_at(found, "conventional") == "4.989 4.989 17.0615 90 90 120 R"
+
     for refused in [ann.get(matches_path(axes, "R")), send(ann, axes, "R")] {
       expect refused.status() == 400 and refused.contains("Send rhombohedral axes as P.")
     }
@@ -99,6 +112,8 @@ test "A, B and C each centre their own face" {
     ]
     for at, reply in replies {
       expect is_new(reply) == (at == 0) and type_and_volume(reply) == "orthorhombic_c 157.5"
+      expect conventional_of(reply) == "5 9 7 90 90 90 C"
+      expect reply.json_at("cell.conventional.volume") == "315"
     }
 
     expect is_new(send(ann, box(5.0, 7.0, 9.0), "C"))
@@ -143,7 +158,26 @@ test "another group finds a centred cell in neither form until it's published" {
     expect becomes_true(1m, () => samples_at(bo, "/cells?sort=") == "iron")
     for path in paths {
       expect samples_at(bo, path) == "iron"
-      expect bo.get(path).json_at("items.0.sent") == uploaded.json_at("cell.sent")
+      for field in ["sent", "conventional"] {
+        expect bo.get(path).json_at("items.0.{field}") == uploaded.json_at("cell.{field}")
+      }
     }
+  })
+}
+
+test "every route shows the same conventional cell, even one that's longer than 5,000 Å" {
+  with_server(() => {
+    ann = set_up_lab().ann
+    largest = rhombohedron(5000.0, 60.0)
+    uploaded = send(ann, largest)
+    expect conventional_of(uploaded) == "7071.0678 7071.0678 7071.0678 90 90 90 F"
+
+    shown = uploaded.json_at("cell")
+    expect ann.get("/cells/{uploaded.text_at("cell.id")}").body == shown
+    expect ann.get("/cells").json_at("items.0") == shown
+
+    found = ann.get(matches_path(largest))
+    expect found.json_at("items.0") == shown
+    expect found.json_at("conventional") == uploaded.json_at("cell.conventional")
   })
 }

@@ -1,10 +1,11 @@
-// A stored cell, as every route shows it.
+// A stored cell, and how every route shows it.
 import format { Flat }
 import json { Json }
 import sql { Row }
 import time { Date }
 import server/row_ids { Id }
 import ./access { Cells }
+import ./conventional { Conventional }
 import ./lattice { Lattice }
 import ./parameters { Parameters, SentCell }
 
@@ -25,3 +26,14 @@ pub data Entry {
 
 pub Entry is Json { writes_null = true }
 pub Entry is Row
+
+pub data ShownEntry { entry: Flat<Entry>, conventional: Conventional }
+
+pub ShownEntry is Json
+
+// The conventional cell isn't stored, so the earliest cells have one too.
+pub fn Entry.shown(take self) -> ShownEntry {
+  reduced = @reduced.value.to_cell() catch _ { panic("a stored cell encloses a volume") }
+  conventional = Conventional.of_cell(reduced, @lattice)
+  ShownEntry { entry: Flat(self), conventional }
+}

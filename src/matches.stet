@@ -11,7 +11,9 @@ import server/owned
 import server/verbs { Verbs }
 import ./access { Cells }
 import ./cell { Angstroms, Cell }
-import ./entry { Entry }
+import ./conventional { Conventional }
+import ./entry { Entry, ShownEntry }
+import ./lattice { Lattice }
 import ./matching { Percent, Tolerance }
 import ./parameters { Parameters, SentCell }
 
@@ -67,7 +69,14 @@ fn refuse_unknown_parameters(request: http.Request) {
   }
 }
 
-data Matches is Json { reduced: Parameters, items: List<Entry>, next: Text? }
+// The first three describe the cell that's sought.
+data Matches is Json {
+  reduced: Parameters,
+  lattice: Lattice,
+  conventional: Conventional,
+  items: List<ShownEntry>,
+  next: Text?,
+}
 
 fn list_matches(
   caller: SignedIn<Text>,
@@ -87,7 +96,14 @@ fn list_matches(
     tolerance.value.to_tolerance(),
     paging.value.page(),
   )
-  Matches { reduced: Parameters.of_cell(reduced), items, next }
+  kind = lattice.lattice_of(reduced)
+  Matches {
+    reduced: Parameters.of_cell(reduced),
+    lattice: kind,
+    conventional: Conventional.of_cell(reduced, kind),
+    items: items.map(item => item.shown()),
+    next,
+  }
 }
 
 pub fn is_new_among(edit tx: Tx, cells: sql.Rows<Cells>, reduced: Cell) -> Bool {

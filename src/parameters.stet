@@ -47,7 +47,7 @@ pub fn degrees(value: F64) -> Degrees {
   Degrees.from_float(value, :half_even) else panic("an angle's range is checked as it comes in")
 }
 
-fn Parameters.to_cell(self) -> Cell {
+pub fn Parameters.to_cell(self) -> Cell {
   (alpha, beta, gamma) = (degrees(@alpha), degrees(@beta), degrees(@gamma))
   if not cell.encloses_volume(alpha, beta, gamma) {
     fail error.bad_request("These angles enclose no volume.", code: "flat_cell")

@@ -7,7 +7,7 @@ import server/http { Created, SignedIn }
 import server/row
 import server/verbs { Verbs }
 import ./access
-import ./entry { Entry }
+import ./entry { Entry, ShownEntry }
 import ./geometry { Edges }
 import ./groups { GroupName }
 import ./lattice
@@ -32,7 +32,7 @@ data Upload is Json {
   cell: Flat<SentCell>,
 }
 
-data Uploaded is Json { is_new: Bool, cell: Entry }
+data Uploaded is Json { is_new: Bool, cell: ShownEntry }
 
 // A cell is stored whether or not it's new, since each sample is a record of its own.
 fn upload(caller: SignedIn<Text>, edit tx: Tx, sent: Upload) -> Created<Uploaded> {
@@ -58,5 +58,5 @@ fn upload(caller: SignedIn<Text>, edit tx: Tx, sent: Upload) -> Created<Uploaded
       {volume}, {lattice.lattice_of(reduced)}, {json.AsText(sent.cell.value)})
     returning *
     """))
-  Created(Uploaded { is_new, cell })
+  Created(Uploaded { is_new, cell: cell.shown() })
 }
