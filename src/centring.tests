@@ -154,8 +154,11 @@ test "another group finds a centred cell in neither form until it's published" {
     paths = [matches_path(cube(2.8665), "I"), matches_path(rhombohedron(2.4825, 109.47))]
     for path in paths { expect samples_at(bo, path) == "" }
 
+    _ = upload(ann, "oxides", "silicon", cube(5.431), centring: "F")
+    expect is_new(upload(bo, "proteins", "sand", rhombohedron(3.8403, 60.0)))
+
     move_clock(16h)
-    expect becomes_true(1m, () => samples_at(bo, "/cells?sort=") == "iron")
+    expect becomes_true(1m, () => samples_at(bo, "/cells?sort=sample") == "iron sand")
     for path in paths {
       expect samples_at(bo, path) == "iron"
       for field in ["sent", "conventional"] {

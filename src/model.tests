@@ -5,14 +5,15 @@ import random { Rng }
 import sim
 import server/scenarios { TestClient, day, kill, move_clock, start, wait }
 import ./cell { Angstroms, Cell }
+import ./centring { Centring }
 import ./lab {
-  Numbers, add_key, add_person, filtered, is_new, log_in, matches_path, password_of, samples_at,
-  script_with, upload,
+  Numbers, add_key, add_person, filtered, is_new, log_in, matches_path, numbers_in, password_of,
+  samples_at, script_with, upload,
 }
 import ./main { with_server }
 import ./matching { Tolerance, is_match }
 import ./niggli
-import ./samples { cell_of }
+import ./samples { Matrix, cell_of }
 
 with main
 
@@ -25,6 +26,8 @@ data Stored {
   id: Text,
   sample: Text,
   group: Group,
+  sent: (Numbers, Centring),
+  conventional: Text,
   cell: Cell,
   embargo_day: Int,
   is_published: Bool = false,
@@ -82,6 +85,23 @@ fn any_measurement(edit rng: Rng) -> Numbers {
   crystal
 }
 
+// Some are the same crystals, given as a larger cell with a centring.
+fn any_cell(edit rng: Rng) -> (Numbers, Centring) {
+  numbers = any_measurement(edit rng)
+  (edges, centring): (Matrix, Centring) = match rng.below(10) {
+    0 => ([[1.0, 0.0, 0.0], [0.0, 1.0, 0.0], [0.0, -1.0, 2.0]], :a)
+    1 => ([[1.0, 0.0, 0.0], [0.0, 1.0, 0.0], [-1.0, 0.0, 2.0]], :b)
+    2 => ([[1.0, 1.0, 0.0], [-1.0, 1.0, 0.0], [0.0, 0.0, 1.0]], :c)
+    3 => ([[0.0, 1.0, 1.0], [1.0, 0.0, 1.0], [1.0, 1.0, 0.0]], :i)
+    4 => ([[-1.0, 1.0, 1.0], [1.0, -1.0, 1.0], [1.0, 1.0, -1.0]], :f)
+    else => return (numbers, :p)
+  }
+
+  (samples.transformed(numbers, edges), centring)
+}
+
+fn letter_of(centring: Centring) -> Text { centring.name.upper_ascii() }
+
 const usual = Tolerance { length: 0.05, percent: 1, angle: 0.5 }
 
 // What a search sends, and what that means.
@@ -110,18 +130,28 @@ fn Model.upload_one(edit self, edit rng: Rng) {
     own[rng.below(own.size)]
   }
 
-  (numbers, embargo_day) = (any_measurement(edit rng), max(@today + rng.between(-1, 3), 1))
+  (numbers, centring) = any_cell(edit rng)
+  embargo_day = max(@today + rng.between(-1, 3), 1)
   sample = @cells.size.zero_pad(2)
-  reply = upload(sender, group.name, sample, numbers, "2027-03-{embargo_day.zero_pad(2)}")
+  embargo_until = "2027-03-{embargo_day.zero_pad(2)}"
+  reply = upload(sender, group.name, sample, numbers, embargo_until, letter_of(centring))
   if not member.groups.has(group) {
     expect reply.status() == 403
     return
   }
 
-  reduced = niggli.reduce(cell_of(numbers))
+  reduced = niggli.reduce(cell_of(numbers), centring)
   has_match = @seen_by(Set.of([group])).any(stored => is_match(reduced, stored.cell, usual))
   expect is_new(reply) == not has_match
-  @cells.push(Stored { id: reply.text_at("cell.id"), sample, group, cell: reduced, embargo_day })
+  @cells.push(Stored {
+    id: reply.text_at("cell.id"),
+    sample,
+    group,
+    sent: (numbers, centring),
+    conventional: reply.json_at("cell.conventional"),
+    cell: reduced,
+    embargo_day,
+  })
 }
 
 fn Model.join_or_leave(edit self, edit rng: Rng) {
@@ -162,17 +192,25 @@ fn Model.expect_view(self, edit rng: Rng, client: TestClient, groups: Set<Group>
 
   if rng.choice(@cells) is some(asked) {
     is_seen = seen.any(stored => stored.id == asked.id)
-    expect client.get("/cells/{asked.id}").status() == if is_seen { 200 } else { 404 }
+    reply = client.get("/cells/{asked.id}")
+    expect reply.status() == if is_seen { 200 } else { 404 }
+    if is_seen {
+      expect numbers_in(reply, "sent") == asked.sent.0
+      expect reply.text_at("sent.centring") == letter_of(asked.sent.1)
+      expect reply.json_at("conventional") == asked.conventional
+    }
   }
 
-  numbers = any_measurement(edit rng)
+  (numbers, centring) = any_cell(edit rng)
   (within, tolerance) = tolerances[rng.below(tolerances.size)]
-  sought = niggli.reduce(cell_of(numbers))
+  sought = niggli.reduce(cell_of(numbers), centring)
   expected = seen
     .filter(stored => is_match(sought, stored.cell, tolerance))
     .sorted_by(stored => (distance(sought, stored.cell), stored.id[..]))
-  expect samples_at(client, "{matches_path(numbers)}{within}&limit={rng.between(1, 5)}")
-    == names_of(expected)
+  expect samples_at(
+    client,
+    "{matches_path(numbers, letter_of(centring))}{within}&limit={rng.between(1, 5)}",
+  ) == names_of(expected)
 }
 
 test "the server agrees with a plain list of cells" (seed: sim.Seed) {

@@ -44,6 +44,7 @@ test "nothing that Bo is sent depends on whether Ann has an unpublished cell" {
 }
 
 const smallest: Numbers = [3.0, 3.0, 3.0, 60.0, 60.0, 60.0]
+const centred_smallest: Numbers = [4.2426, 4.2426, 4.2426, 90.0, 90.0, 90.0]
 const largest: Numbers = [90.0, 91.0, 92.0, 80.0, 81.0, 82.0]
 const sand: Numbers = [4.92, 4.92, 5.41, 90.0, 90.0, 120.0]
 
@@ -74,6 +75,7 @@ test "a key, someone in two other groups and someone who has left can't tell of 
 
     _ = worlds.secretly(owner: ann, outsiders: [cy, dee.client, dees_script], () => {
       _ = upload(ann, "oxides", "a secret", smallest, "2027-03-02")
+      _ = upload(ann, "oxides", "centred secret", centred_smallest, "2027-03-02", "F")
       _ = upload(ann, "oxides", "z secret", largest, "9999-12-31")
       _ = upload(ann, "oxides", "secret", sand, "2027-03-02")
       upload(anns_script, "oxides", "secret", quartz, "2027-03-02")
@@ -92,6 +94,7 @@ test "a key, someone in two other groups and someone who has left can't tell of 
     _ = upload(cy, "metals", "open", smallest)
     _ = upload(dee.client, "proteins", "open", smallest)
     worlds.also_get([
+      matches_path(centred_smallest, "F"),
       "{matches_path(quartz)}&limit=1",
       "{matches_path(quartz)}&length_tolerance=5000&angle_tolerance=180&limit=4",
       "/cells?sort=sample&limit=1",

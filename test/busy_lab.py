@@ -45,6 +45,23 @@ def check_largest_inputs(session):
     assert "500 comparisons" in refusal["error"]
 
 
+def check_largest_centred_cells(session):
+    """Fills a page with them, since each cell that's shown has its conventional cell worked out."""
+    for letter, points in zip("PABCIFR" * 15, [1, 2, 2, 2, 2, 4, 3] * 15):
+        numbers = [5000, 5000, 5000, *([90, 90, 120] if letter == "R" else [60, 60, 60])]
+        cell = upload(session, "proteins", numbers, "centred", centring=letter)["cell"]
+        assert cell["sent"] == dict(zip(NAMES, numbers), centring=letter)
+        assert abs(cell["volume"] * points / 5000**3 - (0.75 if letter == "R" else 0.5) ** 0.5) < 1e-9
+
+    widest = dict(cell["sent"], length_tolerance=5000, angle_tolerance=180)
+    found = get("/matches", session, **widest)
+    assert len(found["items"]) == 100 and found["conventional"] == cell["conventional"]
+    assert len(get("/cells", session, filter='sample = "centred"')["items"]) == 100
+
+    long_name = "x" * 30_000
+    assert get("/matches", session, 400, **widest, **{long_name: 1})["field"].startswith("xxx")
+
+
 with running_server():
     admin = log_in("admin")
     sessions, keys = {}, {}
@@ -52,3 +69,4 @@ with running_server():
         sessions[name], keys[name] = set_up_group(admin, name)
     check_uploads_at_once(sessions, keys)
     check_largest_inputs(sessions["oxides"])
+    check_largest_centred_cells(sessions["proteins"])

@@ -44,8 +44,8 @@ def log_in(name):
     return call("POST", "/login", body={"name": name, "password": PASSWORD})["token"]
 
 
-def upload(token, group, numbers, sample="sample", status=201, embargo_until="9999-12-31"):
-    body = {"group": group, "sample": sample, "embargo_until": embargo_until}
+def upload(token, group, numbers, sample="sample", status=201, embargo_until="9999-12-31", **more):
+    body = {"group": group, "sample": sample, "embargo_until": embargo_until, **more}
     return call("POST", "/cells", token, body | dict(zip(NAMES, numbers)), status)
 
 
