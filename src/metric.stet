@@ -54,6 +54,13 @@ pub fn Metric.twice_dot(self, u: [Int; 3], v: [Int; 3]) -> Int {
 // Rounds so that halves of the edges have whole dot products. Rounding those afterward would break
 // the ties of a symmetric cell, and its Niggli form could jump.
 pub fn Metric.divisible_by_four(self) -> Metric {
+  claim (result.aa - @aa).abs() <= 2
+    and (result.bb - @bb).abs() <= 2
+    and (result.cc - @cc).abs() <= 2
+  claim (result.xi - @xi).abs() <= 2
+    and (result.eta - @eta).abs() <= 2
+    and (result.zeta - @zeta).abs() <= 2
+
   Metric {
     aa: nearest_four(@aa),
     bb: nearest_four(@bb),

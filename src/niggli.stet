@@ -16,6 +16,12 @@ pub fn reduce(cell: Cell, centring: Centring = :p) -> Cell {
     volume_term(Metric.of_cell(result)) == volume_term(Metric.of_cell(cell))
   }
 
+  // A centred cell holds two or four of its reduced cells. R's thirds are rounded, so aren't exact.
+  claim if succeeds and centring is :a | :b | :c | :i | :f {
+    volume_term(Metric.of_cell(result)) * (if centring == :f { 16 } else { 4 })
+      == volume_term(Metric.of_cell(cell).divisible_by_four())
+  }
+
   claim if centring == :p and is_niggli(Metric.of_cell(cell)) {
     succeeds and Metric.of_cell(result) == Metric.of_cell(cell)
   }
@@ -62,6 +68,12 @@ spec fn volume_term(metric: Metric) -> Int {
 
 // Changes to three edges that reach every lattice point of a centred cell.
 fn primitive(sent: Metric, centring: Centring) -> Metric {
+  claim if centring == :p { succeeds and result == sent }
+  claim if succeeds and centring is :a | :b | :c | :i | :f {
+    volume_term(result) * (if centring == :f { 16 } else { 4 })
+      == volume_term(sent.divisible_by_four())
+  }
+
   if centring == :p { return sent }
 
   var metric = if centring.parts == 2 { sent.divisible_by_four() } else { sent }
@@ -72,7 +84,7 @@ fn primitive(sent: Metric, centring: Centring) -> Metric {
   // Only thirds are rounded here, in the directions that can't take an edge of 1 Å under that.
   [u, v, w] = centring.edges
   scale = centring.parts * centring.parts
-  checked(
+  changed = checked(
     metric.twice_dot(u, u).ceil_div(2 * scale),
     metric.twice_dot(v, v).ceil_div(2 * scale),
     metric.twice_dot(w, w).ceil_div(2 * scale),
@@ -80,6 +92,28 @@ fn primitive(sent: Metric, centring: Centring) -> Metric {
     metric.twice_dot(u, w).floor_div(scale),
     metric.twice_dot(u, v).floor_div(scale),
   )
+  prove if centring.parts == 2 { volume_term(metric) == volume_term(sent.divisible_by_four()) }
+  prove if centring.parts == 2 { is_exact_half(metric, centring, changed) } by { cases centring }
+  proof halves_share_volume(metric, centring, changed)
+  changed
+}
+
+spec fn is_exact_half(whole: Metric, centring: Centring, half: Metric) -> Bool {
+  [u, v, w] = centring.edges
+  8 * half.aa == whole.twice_dot(u, u)
+    and 8 * half.bb == whole.twice_dot(v, v)
+    and 8 * half.cc == whole.twice_dot(w, w)
+    and 4 * half.xi == whole.twice_dot(v, w)
+    and 4 * half.eta == whole.twice_dot(u, w)
+    and 4 * half.zeta == whole.twice_dot(u, v)
+}
+
+proof fn halves_share_volume(whole: Metric, centring: Centring, half: Metric) {
+  claim if centring.parts == 2 and is_exact_half(whole, centring, half) {
+    volume_term(half) * (if centring == :f { 16 } else { 4 }) == volume_term(whole)
+  } by {
+    cases centring
+  }
 }
 
 fn reduce_metric(start: Metric) -> Metric {
