@@ -93,7 +93,7 @@ fn primitive(sent: Metric, centring: Centring) -> Metric {
     metric.twice_dot(u, v).floor_div(scale),
   )
   prove if centring.parts == 2 { volume_term(metric) == volume_term(sent.divisible_by_four()) }
-  prove if centring.parts == 2 { is_exact_half(metric, centring, changed) } by { cases centring }
+  prove if centring.parts == 2 { is_exact_half(metric, centring, changed) }
   proof halves_share_volume(metric, centring, changed)
   changed
 }
@@ -111,8 +111,6 @@ spec fn is_exact_half(whole: Metric, centring: Centring, half: Metric) -> Bool {
 proof fn halves_share_volume(whole: Metric, centring: Centring, half: Metric) {
   claim if centring.parts == 2 and is_exact_half(whole, centring, half) {
     volume_term(half) * (if centring == :f { 16 } else { 4 }) == volume_term(whole)
-  } by {
-    cases centring
   }
 }
 
