@@ -52,6 +52,8 @@ None.
 - The conventional cell follows from the reduced cell and its type. If several settings fit the type,
   it's the one that fits best, and a stored cell always shows the same one. If none does, as for a
   row that was imported with the wrong type, it's the one that comes nearest.
+- The reduced cell doesn't say which way the edges that were sent pointed. So an angle that was sent
+  as 89.9° may be 90.1° in the conventional cell.
 - An embargo covers the whole of its date, in UTC.
 - The daily pass is at midnight UTC. A cell whose embargo is already over waits for the next one.
 - A published cell is shown to everyone who can sign in. Nothing is open to the public.

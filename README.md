@@ -1,8 +1,8 @@
 # Group Cell Registry
 
 An HTTP service, on Postgres, where a lab's research groups store unit cells and look for matches.
-Each cell is stored in its Niggli-reduced form. Only its group sees it until its embargo is over,
-and a daily pass then shows it to the whole lab.
+Each cell is stored as it was sent and in its Niggli-reduced form. Only its group sees it until its
+embargo is over, and a daily pass then shows it to the whole lab.
 
 ## Running it
 Postgres 14 or later has to be installed. This serves http://127.0.0.1:8080 on a development database:
@@ -27,24 +27,46 @@ and if you need them HOST, PORT and HOSTS (the names that it answers to).
     key=$(api $ann /keys --json '{"label": "D8", "password": "quartz and calcite"}' | field key)
     api $key /cells --json '{"group": "oxides", "sample": "quartz", "embargo_until": "2030-01-01",
       "a": 5.4052, "b": 4.9134, "c": 4.9134, "alpha": 60, "beta": 90, "gamma": 90}'
+    api $key /cells --json '{"group": "oxides", "sample": "silicon", "embargo_until": "2030-01-01",
+      "a": 5.431, "b": 5.431, "c": 5.431, "alpha": 90, "beta": 90, "gamma": 90, "centring": "F"}'
 
     # She looks for a match, and browses.
     api $ann '/matches?a=4.91&b=4.92&c=5.4&alpha=90.1&beta=89.9&gamma=120&length_tolerance=0.02'
     api $ann /cells -G -d sort=-volume --data-urlencode 'filter=lattice = "hexagonal_p" and volume < 500'
 
 ## Routes
-Lengths are in ångströms and angles in degrees. **Give a primitive cell,** and not a centred one.
+Lengths are in ångströms and angles in degrees.
 
 | Route | What it does |
 |-|-|
 | `POST /cells` | Stores a cell, and replies with it and `is_new`. It's the only route that takes a key. Send an `idempotency-key` header to make a retry safe |
-| `GET /matches` | Lists the cells that match `a`, `b`, `c`, `alpha`, `beta` and `gamma`, within `length_tolerance`, `length_percent` and `angle_tolerance` |
+| `GET /matches` | Lists the cells that match `a`, `b`, `c`, `alpha`, `beta`, `gamma` and `centring`, within `length_tolerance`, `length_percent` and `angle_tolerance`. It also gives the `reduced` cell, `lattice` and `conventional` cell of the one that's sought. A parameter that it doesn't know gets 400 |
 | `GET /cells`, `/cells/count`, `/cells/:id` | Lists, counts or fetches cells. The first two take a `filter`, and the first a `sort` |
 | `POST /login`, `/logout`, `/password` | Starts or ends a session, or changes `old_password` to `new_password` |
 | `POST /keys`, `GET /keys`, `DELETE /keys/:id` | Makes, lists or revokes your keys |
 | `GET /groups` | Lists the groups, and says which are yours |
 | `POST /members`, `GET /members`, `DELETE /members/:id` | For the admin: accounts |
 | `PUT /groups/:group`, `PUT` or `DELETE /groups/:group/members/:id` | For the admin: groups, and who is in them |
+
+An upload or a search may give a `centring`: P (the default), A, B, C, I, F or R. R means hexagonal
+axes in the obverse setting, so its angles have to be within 1° of 90, 90 and 120. Send rhombohedral
+axes as P.
+
+A stored cell's six numbers, `volume` and `lattice` are those of the reduced cell of its whole
+lattice. It's also shown in two other forms:
+
+- `sent` has the six numbers and the `centring` as they were uploaded. It's null for a cell that was
+  stored before those were kept.
+- `conventional` has six numbers, a `centring` and a `volume`, in the setting below. They're as
+  measured, and rounded to 0.0001 Å, 0.001° and 0.001 Å³.
+
+| Type | Conventional edges |
+|-|-|
+| Cubic | The cube's |
+| Tetragonal, hexagonal, rhombohedral | c is the unique axis. The last two have gamma near 120° |
+| Orthorhombic | a ≤ b ≤ c. With C, a and b span the centred face, and only a ≤ b |
+| Monoclinic | b is the unique axis, a and c are the shortest that give the centring, and beta is at least 90°. With P, a ≤ c |
+| Triclinic | The reduced cell's |
 
 Two lengths agree if they differ by no more than `length_tolerance` plus `length_percent` percent of
 the shorter, and two angles if they differ by no more than `angle_tolerance`.
@@ -59,7 +81,7 @@ An upload `is_new` if nothing that its group can see matches it within 0.05 Å p
 
 A list has up to `limit` items (100 at most). If it has a `next`, send that as `after` for the next page.
 
-A `filter` or a `sort` can name any field of a cell: `id`, `group`, `sample`, the six reduced numbers,
+A `filter` or a `sort` can name these fields of a cell: `id`, `group`, `sample`, the six reduced numbers,
 `volume`, `lattice`, `uploaded_at`, `embargo_until` and `published_at`. A filter has `=`, `!=`, `<`,
 `<=`, `>`, `>=`, `in (…)`, `contains`, `starts_with`, `and`, `or` and `not`, as in
 `group = "oxides" and uploaded_at >= 2027-01-01`. A sort is a list such as `group,-volume`.
@@ -76,9 +98,12 @@ Reduction works on the dot products of a cell's edges, rounded to a millionth of
 - A reduced cell has its lengths in nondecreasing order, also once they're floats. Reducing it again
   returns it unchanged. These stop short of the database and of JSON. A cell that was reduced
   elsewhere is rounded first, so it may change (see NOTES.md).
-- Reduction always ends. Its dot products then meet all of Niggli's conditions, and give the same
-  volume as before. Dot products that meet the conditions already are never changed or refused.
+- Reduction always ends, and its dot products then meet all of Niggli's conditions. With P they give
+  the same volume as before, and are never changed or refused if they meet the conditions already.
   That it ends quickly, and keeps the same lattice, is only tested.
+- With A, B, C or I they give half the volume of the cell that was sent, and with F a quarter, once
+  its dot products have been moved by up to two millionths. R's third is only tested, and so is
+  which points each letter adds.
 - Comparing two reduced cells gives the same answer whichever comes first, at any tolerance and percent.
 - Two cells match if all six reduced numbers are within the tolerance, and never if a reduced length
   isn't. The numbers as they were uploaded may be within it, and still not match (see NOTES.md).
@@ -104,7 +129,7 @@ function in src/access.stet gives the rows that it should, and don't cover one t
   - store lengths that are out of order
   - publish a cell before its embargo is over, or add one that's already published
   - unpublish a cell, or change when it was published
-  - change anything else about a cell, or delete it
+  - change anything else about a cell, including what was sent, or delete it
 
 **Only tested:**
 - Another group's unpublished cells make no difference to matches, searches, counts, pages or
@@ -132,3 +157,9 @@ function in src/access.stet gives the rows that it should, and don't cover one t
 - That a search of 200,000 cells, at any tolerance, doesn't read them over and over. One whose length
   tolerance takes in all of them still needs several seconds.
 - The lattice type and the volume that are shown.
+- That a cell as sent, its reduced cell and its conventional cell are of one lattice.
+  src/conventional.tests draws measured cells of every type, and compares the distances to their
+  nearby lattice points. It also holds each conventional cell to the table above.
+- That `sent` is what was uploaded, that a cell always shows the same conventional cell, and that
+  cells which were stored without `sent` keep all that they had.
+- The refusal of a bad centring, of R on other axes, and of a search's unknown parameters.
