@@ -1,7 +1,10 @@
 # Notes
 
 ## Open questions about the spec
-None.
+- Should other groups see whether a published cell was new? The ticket gives `is_new` wherever a cell
+  is shown, but that clashes with rule 1. If a published cell shows false and matches nothing else
+  that I can see, I learn that its group has an unpublished cell just like it. Hiding only those
+  answers would point them out just as well. So outside the cell's group it's always null.
 
 ## Rules that must always hold
 1. Another group's unpublished cell never appears in my matches, searches, counts or pages, in any form.
@@ -12,10 +15,11 @@ None.
 6. Comparing two reduced cells gives the same answer whichever comes first, at any tolerance and percent.
 7. Only my group's members, and their keys, can add cells in its name.
 8. A stored cell never changes or goes away, except that it's published once, and then stays so.
-   That includes what was sent.
+   That includes what was sent, and whether it was new.
 9. A search lists every cell that I may see and that matches, whether it's longer or shorter than mine.
 10. A cell as sent, its reduced cell and its conventional cell all describe the same lattice, but for
     rounding.
+11. A group's members see, on each of its cells, the answer that its upload got about being new.
 
 ## Other rules
 - Two reduced cells match if their lengths are within the tolerance, and either their angles are too,
@@ -30,8 +34,10 @@ None.
 - `/matches` refuses a parameter that it doesn't know, and names it.
 - Matches are listed by the sum of their three differences in length, smallest first. Cells are
   listed newest first, unless a sort is given.
-- A cell is stored even if it isn't new. Only the upload's reply says whether it was, since that
-  could later tell others about the group's unpublished cells.
+- A cell is stored even if it isn't new.
+- A cell's `is_new` is shown to whoever is in its group now, including those who joined later. For
+  everyone else it's null, also in filters, counts and sorts, and even once the cell is published.
+- A cell that was stored without `is_new` keeps null for good. It can't be filled in, even from psql.
 - A person may be in several groups, and sees the unpublished cells of each. An upload is judged new
   by what its own group can see.
 - A cell stands for its whole lattice, with the points that its centring adds. Its reduced cell,
