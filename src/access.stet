@@ -58,7 +58,7 @@ Cells is tables.Shared {
   name = "cell"
   fixed = [
     "id", "group", "sample", "a", "b", "c", "alpha", "beta", "gamma", "volume", "lattice",
-    "uploaded_at", "embargo_until", "sent",
+    "uploaded_at", "embargo_until", "sent", "is_new",
   ]
 }
 

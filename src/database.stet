@@ -92,5 +92,12 @@ pub Migrations is db.Schema {
     db.step("add_cell_sent", "alter table cell add column sent jsonb").ignorable(),
     db_rules.on_update("cell_keeps_what_was_sent", "cell", "new.sent is not distinct from old.sent")
       .ignorable(),
+    // This too is null in the cells that were stored before it, or by an older build.
+    db.step("add_cell_is_new", "alter table cell add column is_new boolean").ignorable(),
+    db_rules.on_update(
+      "cell_keeps_whether_it_was_new",
+      "cell",
+      "new.is_new is not distinct from old.is_new",
+    ).ignorable(),
   ]
 }

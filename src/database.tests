@@ -70,7 +70,13 @@ test "no column of a stored cell can change, even as it's published" {
         == broke("cell_keeps_what_was_sent")
     }
 
-    // Nor can it be filled in later.
+    changes_to_is_new: List<sql.Fragment<Change>> = ["is_new = null", "is_new = not is_new"]
+    for change in changes_to_is_new {
+      expect outcome_of("update cell set published_at = now(), {change} where sample = 'due'")
+        == broke("cell_keeps_whether_it_was_new")
+    }
+
+    // Nor can those be filled in later.
     expect outcome_of("""
       insert into cell ("group", sample, a, b, c, alpha, beta, gamma, volume, lattice, embargo_until)
       values ('oxides', 'old', 5, 5, 5, 90, 90, 90, 125, 'cubic_p', '2027-01-01')
@@ -78,12 +84,14 @@ test "no column of a stored cell can change, even as it's published" {
       == "saved"
     expect outcome_of("update cell set published_at = now(), sent = '\{}' where sample = 'old'")
       == broke("cell_keeps_what_was_sent")
+    expect outcome_of("update cell set published_at = now(), is_new = true where sample = 'old'")
+      == broke("cell_keeps_whether_it_was_new")
 
-    // If this fails, a column has been added, and needs a rule too. The odd ones are published_at
-    // and sent.
+    // If this fails, a column has been added, and needs a rule too. The odd ones are published_at,
+    // sent and is_new.
     columns =
       test_db.rows("select column_name from information_schema.columns where table_name = 'cell'")
-    expect columns.size == changes.size + 2
+    expect columns.size == changes.size + 3
   })
 }
 

@@ -432,6 +432,8 @@ test "when several people upload one cell at once, it's new once for each group"
     senders = [(ann, "oxides"), (cy, "oxides"), (ann, "oxides"), (bo, "proteins"), (bo, "proteins")]
     were_new = tasks.map_index(5, at => is_new(upload(senders[at].0, senders[at].1, "x", quartz)))
     expect were_new[..3].count(it => it) == 1 and were_new[3..].count(it => it) == 1
+    expect test_db.rows("select id from cell where is_new").size == 2
+    expect test_db.rows("select id from cell where not is_new").size == 3
   })
 }
 

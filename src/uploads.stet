@@ -51,11 +51,11 @@ fn upload(caller: SignedIn<Text>, edit tx: Tx, sent: Upload) -> Created<Uploaded
   volume = (Edges.of_cell(reduced).volume() * 1000.0).round() / 1000.0
   cell = row.required(tx.execute_one<Entry>("""
     insert into {seat.own_cells()}
-      ("group", sample, embargo_until, a, b, c, alpha, beta, gamma, volume, lattice, sent)
+      ("group", sample, embargo_until, a, b, c, alpha, beta, gamma, volume, lattice, sent, is_new)
     values (
       {sent.group}, {sent.sample}, {sent.embargo_until},
       {reduced.a}, {reduced.b}, {reduced.c}, {reduced.alpha}, {reduced.beta}, {reduced.gamma},
-      {volume}, {lattice.lattice_of(reduced)}, {json.AsText(sent.cell.value)})
+      {volume}, {lattice.lattice_of(reduced)}, {json.AsText(sent.cell.value)}, {is_new})
     returning *
     """))
   Created(Uploaded { is_new, cell: cell.shown() })
