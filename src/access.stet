@@ -11,6 +11,7 @@ import server/http { SignedIn, Staff }
 import server/members_sql
 import server/row_ids
 import server/tables
+import ./entry { Entry }
 
 // ## Callers
 
@@ -68,13 +69,19 @@ pub Cells is row_ids.Table {
 }
 
 // The one rule for reading: a cell is published, or it belongs to one of these groups.
-fn cells_seen_through(memberships: sql.Rows<Memberships>) -> sql.Rows<Cells> {
-  Cells.rows().read_only().where("""
-    (published_at is not null or "group" in (select group_name from {memberships}))
-    """)
+// Whether it was new can depend on its group's unpublished cells, so that's never published. It's
+// made null here, before a filter, a sort or a page's cursor can read it.
+fn cells_seen_through(memberships: sql.Rows<Memberships>) -> sql.Rows<Entry> {
+  """
+    select id, "group", sample, a, b, c, alpha, beta, gamma, volume, lattice,
+      uploaded_at, embargo_until, published_at, sent,
+      case when "group" in (select group_name from {memberships}) then is_new end as is_new
+    from {Cells.rows().read_only()}
+    where published_at is not null or "group" in (select group_name from {memberships})
+    """
 }
 
-pub fn visible_cells(caller: SignedIn<Text>) -> sql.Rows<Cells> {
+pub fn visible_cells(caller: SignedIn<Text>) -> sql.Rows<Entry> {
   cells_seen_through(own_memberships(caller))
 }
 
@@ -99,7 +106,7 @@ pub fn Seat.own_cells(self) -> sql.Writable<Cells, sql.Everyone> {
 }
 
 // What the group itself may see, which leaves out the caller's other groups.
-pub fn Seat.visible_cells(self) -> sql.Rows<Cells> {
+pub fn Seat.visible_cells(self) -> sql.Rows<Entry> {
   cells_seen_through(Memberships.rows().read_only().where("group_name = {@group}"))
 }
 

@@ -84,6 +84,7 @@ fn table_for(caller: SignedIn<Text>, with_sent: Bool) -> db_query.Table {
       column("uploaded_at", :time),
       column("embargo_until", :date),
       column("published_at", :time),
+      column("is_new", :bool),
       column("sent", :text, is_hidden: not with_sent),
     ],
     rule: filters.everything(),

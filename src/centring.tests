@@ -1,14 +1,13 @@
 // Uploads and searches for centred cells, on the real server.
 import server/scenarios { Reply, TestClient, becomes_true, move_clock }
 import ./lab {
-  Lab, Numbers, cell_at, is_new, matches_path, numbers_in, samples_at, set_up_lab, upload,
+  Lab, Numbers, cell_at, cube, is_new, matches_path, numbers_in, samples_at, set_up_lab, upload,
 }
 import ./main { with_server }
 
 with main
 
 fn box(a: F64, b: F64, c: F64) -> Numbers { [a, b, c, 90.0, 90.0, 90.0] }
-fn cube(a: F64) -> Numbers { box(a, a, a) }
 fn rhombohedron(a: F64, angle: F64) -> Numbers { [a, a, a, angle, angle, angle] }
 
 fn send(client: TestClient, numbers: Numbers, centring: Str? = none, sample: Str = "x") -> Reply {

@@ -156,8 +156,8 @@ test "a cell from before centring keeps all that it has, and is still found and 
       == `{"id":"5e1f0c9a-3b7d-4c2e-9a41-0d6f8b2c7e35","group":"oxides","sample":"silicon",`
         + `"a":3.8403,"b":3.8403,"c":3.8403,"alpha":60,"beta":60,"gamma":60,"volume":40.048,`
         + `"lattice":"cubic_f","uploaded_at":"2027-01-05T12:00:00.000Z","embargo_until":"2027-03-01",`
-        + `"published_at":null,"sent":null,"conventional":{"a":5.431,"b":5.431,"c":5.431,`
-        + `"alpha":90,"beta":90,"gamma":90,"centring":"F","volume":160.192}}`
+        + `"published_at":null,"sent":null,"is_new":null,"conventional":{"a":5.431,"b":5.431,`
+        + `"c":5.431,"alpha":90,"beta":90,"gamma":90,"centring":"F","volume":160.192}}`
     expect ann.get("/cells").json_at("items.0") == ann.get(path).body
 
     search = matches_path([5.431, 5.431, 5.431, 90.0, 90.0, 90.0], "F")

@@ -9,8 +9,8 @@ import ./conventional { Conventional }
 import ./lattice { Lattice }
 import ./parameters { Parameters, SentCell }
 
-// Other groups see all of this once it's published. So it mustn't have anything that depends on
-// the group's other cells, such as whether it was new.
+// Other groups see this once it's published. So access.stet has to hide from them anything that
+// depends on the group's other cells.
 pub data Entry {
   id: Id<Cells>,
   group: Text,
@@ -22,6 +22,7 @@ pub data Entry {
   embargo_until: Date,
   published_at: Moment?,
   sent: json.AsText<SentCell>?,  // The earliest cells were stored without it.
+  is_new: Bool?,  // It's none outside the cell's group, and for cells that were stored without it.
 }
 
 pub Entry is Json { writes_null = true }

@@ -59,6 +59,8 @@ pub const parameter_names: [Str] = ["a", "b", "c", "alpha", "beta", "gamma"]
 pub const quartz: Numbers = [4.9134, 4.9134, 5.4052, 90.0, 90.0, 120.0]
 pub const lysozyme: Numbers = [79.1, 79.1, 37.9, 90.0, 90.0, 90.0]
 
+pub fn cube(a: F64) -> Numbers { [a, a, a, 90.0, 90.0, 90.0] }
+
 pub fn upload(
   client: TestClient,
   group: Str,
@@ -89,8 +91,9 @@ pub fn cell_at(reply: Reply, field: Str) -> Text {
   "{numbers.join(" ")} {reply.text_at("{field}.centring")}"
 }
 
+// An upload's reply has its answer both beside the cell and in it.
 pub fn is_new(reply: Reply) -> Bool {
-  expect reply.status() == 201
+  expect reply.status() == 201 and reply.json_at("cell.is_new") == reply.json_at("is_new")
   reply.json_at("is_new") == "true"
 }
 

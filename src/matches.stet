@@ -9,7 +9,7 @@ import server/db { Page, PageRequest, Tx }
 import server/http { SignedIn }
 import server/owned
 import server/verbs { Verbs }
-import ./access { Cells }
+import ./access
 import ./cell { Angstroms, Cell }
 import ./conventional { Conventional }
 import ./entry { Entry, ShownEntry }
@@ -106,7 +106,7 @@ fn list_matches(
   }
 }
 
-pub fn is_new_among(edit tx: Tx, cells: sql.Rows<Cells>, reduced: Cell) -> Bool {
+pub fn is_new_among(edit tx: Tx, cells: sql.Rows<Entry>, reduced: Cell) -> Bool {
   find(edit tx, cells, reduced, usual_tolerance, PageRequest { limit: 1 }).items.is_empty()
 }
 
@@ -122,7 +122,7 @@ const most_compared_at_once = 2000
 // the candidates, and `is_match` decides. A cursor is the id of the page's last match.
 fn find(
   edit tx: Tx,
-  cells: sql.Rows<Cells>,
+  cells: sql.Rows<Entry>,
   sought: Cell,
   tolerance: Tolerance,
   wanted: PageRequest,
@@ -163,7 +163,7 @@ data Stored is Row { id: Uuid, cell: Cell }
 // Returns those of `ids` that match, in the same order.
 fn matches_in(
   edit tx: Tx,
-  cells: sql.Rows<Cells>,
+  cells: sql.Rows<Entry>,
   ids: [Uuid],
   sought: Cell,
   tolerance: Tolerance,
@@ -176,7 +176,7 @@ fn matches_in(
 }
 
 fn candidates_among(
-  cells: sql.Rows<Cells>,
+  cells: sql.Rows<Entry>,
   sought: Cell,
   tolerance: Tolerance,
 ) -> sql.Rows<Candidate> {
