@@ -5,7 +5,7 @@ import server/db { Schema }
 import server/scenarios { becomes_true, move_clock }
 import server/test_db
 import ./lab { Lab, cell_at, matches_path, quartz, samples_at, set_up_lab, upload }
-import ./main { with_old_cells, with_server }
+import ./main { before_sent, with_old_cells, with_server }
 
 with main
 
@@ -149,7 +149,7 @@ const old_silicon: Sql = """
   """
 
 test "a cell from before centring keeps all that it has, and is still found and published" {
-  with_old_cells(old_silicon, () => {
+  with_old_cells(before_sent, old_silicon, () => {
     Lab { ann, bo, .. } = set_up_lab()
     path = "/cells/5e1f0c9a-3b7d-4c2e-9a41-0d6f8b2c7e35"
     expect ann.get(path).body
@@ -175,7 +175,7 @@ const old_cube: Sql = """
   """
 
 test "a conventional cell is of the type that was stored, even if another would be given today" {
-  with_old_cells(old_cube, () => {
+  with_old_cells(before_sent, old_cube, () => {
     reply = set_up_lab().ann.get("/cells")
     expect reply.text_at("items.0.lattice") == "rhombohedral_r"
     expect cell_at(reply, "items.0.conventional") == "3.8403 3.8403 9.4068 90 90 120 R"

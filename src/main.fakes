@@ -19,11 +19,15 @@ pub fn with_server(scene: fn()) {
   test_db.run(main, database.Migrations.steps, settings: admin_settings(), scene)
 }
 
-// Starts on the tables as they were before `sent` was added, with some cells of the group "oxides".
-pub fn with_old_cells(insert: Sql, scene: fn()) {
+// How many migrations an earlier build had.
+pub const before_sent = 16
+pub const before_is_new = 18
+
+// Starts on the tables of an earlier build, with some cells of the group "oxides".
+pub fn with_old_cells(migrations: Size, insert: Sql, scene: fn()) {
   test_db.run(
     main,
-    database.Migrations.steps[..16],
+    database.Migrations.steps[..migrations],
     settings: admin_settings(),
     inserts: ["insert into research_group values ('oxides')", insert],
     scene,

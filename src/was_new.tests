@@ -1,10 +1,11 @@
 // Whether a stored cell was new, as the real server shows it to its group and to others.
+import sql
 import server/scenarios { Reply, TestClient, becomes_true, kill, move_clock, start }
 import ./lab {
   Lab, add_key, add_person, cube, filtered, is_new, lysozyme, matches_path, password_of, quartz,
   samples_at, script_with, set_up_lab, upload,
 }
-import ./main { with_server }
+import ./main { before_is_new, with_old_cells, with_server }
 
 with main
 
@@ -132,6 +133,45 @@ test "an upload can't say whether it's new" {
 
     expect ann.get("/cells/count").int_at("count") == 0
     expect is_new(ann.post("/cells", "\{{fields}}"))
+  })
+}
+
+// ## Cells that an earlier build stored
+
+const old_quartz: Sql = """
+  insert into cell (id, "group", sample, a, b, c, alpha, beta, gamma, volume, lattice,
+    uploaded_at, embargo_until, sent)
+  values ('0b6c1d52-7e0a-4f83-8c19-a4d2e95f3b67', 'oxides', 'old',
+    4.9134, 4.9134, 5.4052, 90, 90, 120, 113.007, 'hexagonal_p', '2027-01-05 12:00Z', '2027-03-01',
+    jsonb_build_object('a', 4.9134, 'b', 4.9134, 'c', 5.4052, 'alpha', 90, 'beta', 90, 'gamma', 120,
+      'centring', 'P'))
+  """
+
+test "a cell from before answers were kept shows null, which sorts after false and true" {
+  with_old_cells(before_is_new, old_quartz, () => {
+    Lab { ann, bo, .. } = set_up_lab()
+    numbers = `"a":4.9134,"b":4.9134,"c":5.4052,"alpha":90,"beta":90,"gamma":120`
+    expect ann.get("/cells").json_at("items.0")
+      == `{"id":"0b6c1d52-7e0a-4f83-8c19-a4d2e95f3b67","group":"oxides","sample":"old",`
+        + numbers
+        + `,"volume":113.007,"lattice":"hexagonal_p","uploaded_at":"2027-01-05T12:00:00.000Z",`
+        + `"embargo_until":"2027-03-01","published_at":null,"sent":{`
+        + numbers
+        + `,"centring":"P"},"is_new":null,"conventional":{`
+        + numbers
+        + `,"centring":"P","volume":113.007}}`
+
+    _ = upload(ann, "oxides", "again", quartz)
+    _ = upload(ann, "oxides", "cube", cube(10.0))
+    expect count_of(ann, "is_new = null") == 1 and count_of(ann, "is_new != true") == 2
+    for limit in [1, 100] {
+      expect samples_at(ann, "/cells?sort=is_new&limit={limit}") == "again cube old"
+      expect samples_at(ann, "/cells?sort=-is_new&limit={limit}") == "old cube again"
+    }
+
+    move_clock(16h)
+    expect becomes_true(1m, () => samples_at(bo, "/cells?sort=") == "old")
+    expect answers_at(ann, "/cells?sort=is_new") == "again:false cube:true old:null"
   })
 }
 
