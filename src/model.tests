@@ -30,6 +30,7 @@ data Stored {
   conventional: Text,
   cell: Cell,
   embargo_day: Int,
+  was_new: Bool,
   is_published: Bool = false,
 }
 
@@ -151,6 +152,7 @@ fn Model.upload_one(edit self, edit rng: Rng) {
     conventional: reply.json_at("cell.conventional"),
     cell: reduced,
     embargo_day,
+    was_new: not has_match,
   })
 }
 
@@ -180,6 +182,13 @@ fn Model.pass_a_day(edit self) {
 
 fn names_of(cells: [Stored]) -> Text { cells.map(stored => stored.sample).join(" ") }
 
+// In the order in which they sort.
+const answers: [Str] = ["false", "true", "null"]
+
+fn Stored.answer_for(self, groups: Set<Group>) -> Text {
+  if groups.has(@group) { "{@was_new}" } else { "null" }
+}
+
 fn distance(first: Cell, second: Cell) -> Angstroms {
   (first.a - second.a).abs() + (first.b - second.b).abs() + (first.c - second.c).abs()
 }
@@ -190,6 +199,13 @@ fn Model.expect_view(self, edit rng: Rng, client: TestClient, groups: Set<Group>
   expect client.get(filtered("/cells/count", "published_at = null")).int_at("count")
     == seen.count(stored => not stored.is_published)
 
+  by_answer = answers.flat_map(answer => seen.filter(stored => stored.answer_for(groups) == answer))
+  expect samples_at(client, "/cells?sort=is_new,sample&limit={rng.between(4, 20)}")
+    == names_of(by_answer)
+  counted = answers[rng.below(answers.size)]
+  expect client.get(filtered("/cells/count", "is_new = {counted}")).int_at("count")
+    == seen.count(stored => stored.answer_for(groups) == counted)
+
   if rng.choice(@cells) is some(asked) {
     is_seen = seen.any(stored => stored.id == asked.id)
     reply = client.get("/cells/{asked.id}")
@@ -198,6 +214,7 @@ fn Model.expect_view(self, edit rng: Rng, client: TestClient, groups: Set<Group>
       expect numbers_in(reply, "sent") == asked.sent.0
       expect reply.text_at("sent.centring") == letter_of(asked.sent.1)
       expect reply.json_at("conventional") == asked.conventional
+      expect reply.json_at("is_new") == asked.answer_for(groups)
     }
   }
 

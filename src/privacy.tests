@@ -100,6 +100,8 @@ test "a key, someone in two other groups and someone who has left can't tell of 
       "/cells?sort=sample&limit=1",
       "/cells?sort=-volume&limit=2",
       "/cells?sort=group&limit=4",
+      "/cells?sort=is_new&limit=1",
+      filtered("/cells/count", "is_new = false"),
       filtered("/cells", `sample contains "secret" or group = "oxides"`),
       filtered("/cells/count", "not published_at >= 2027-01-01"),
     ])
