@@ -31,6 +31,11 @@ def check_uploads_at_once(sessions, keys):
         assert sorted(cell["id"] for cell in every_page("/cells", session, sort="-volume")) == own
         assert sorted(cell["id"] for cell in every_page("/matches", session, **widest)) == own
 
+        told = {reply["cell"]["id"]: reply["is_new"] for reply in replies}
+        shown = [(cell["id"], cell["is_new"]) for cell in every_page("/cells", session, sort="is_new")]
+        assert shown == sorted(((id, told[id]) for id in own), key=lambda pair: (pair[1], pair[0]))
+        assert get("/cells/count", session, filter="is_new = true")["count"] == CRYSTALS
+
 
 def check_largest_inputs(session):
     largest = upload(session, "oxides", [5000, 5000, 5000, 90, 90, 90], "\U0001f48e" * 200)["cell"]

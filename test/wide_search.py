@@ -60,5 +60,11 @@ with few_reads("a later page"):
     page = matches(length_tolerance=5000, limit=2, after=planted[3]["id"])
     assert (page["items"], page["next"]) == (planted[4:6], planted[5]["id"])
 
+# The imported cells have no answer. Each planted one is far enough from the others to be new.
+with few_reads("a count and a sort by whether cells were new"):
+    assert get("/cells/count", session, filter="is_new = null")["count"] == CELLS
+    page = get("/cells", session, sort="is_new,volume", limit=len(planted))
+    assert page["items"] == planted
+
 with few_reads("an upload with the same lengths as half of the cells"):
     assert upload(session, "oxides", [40, 40.01, 40.02, *ANGLES])["is_new"]
