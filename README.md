@@ -34,6 +34,11 @@ and if you need them HOST, PORT and HOSTS (the names that it answers to).
     api $ann '/matches?a=4.91&b=4.92&c=5.4&alpha=90.1&beta=89.9&gamma=120&length_tolerance=0.02'
     api $ann /cells -G -d sort=-volume --data-urlencode 'filter=lattice = "hexagonal_p" and volume < 500'
 
+    # She lists the new cells that her group has found since a date, and counts them.
+    new='filter=group = "oxides" and is_new = true and uploaded_at >= 2027-01-01'
+    api $ann /cells -G --data-urlencode "$new"
+    api $ann /cells/count -G --data-urlencode "$new"
+
 ## Routes
 Lengths are in ångströms and angles in degrees.
 
@@ -78,13 +83,17 @@ the shorter, and two angles if they differ by no more than `angle_tolerance`.
 | `angle_tolerance` | 0 to 180° | 0.5 |
 
 An upload `is_new` if nothing that its group can see matches it within 0.05 Å plus 1%, and 0.5°.
+The stored cell keeps that answer as its own `is_new`, which never changes, and which an upload can't
+set. It's null for a cell that was stored before answers were kept. It's also null for anyone outside
+the cell's group, even once the cell is published, since it could tell of unpublished ones.
 
 A list has up to `limit` items (100 at most). If it has a `next`, send that as `after` for the next page.
 
 A `filter` or a `sort` can name these fields of a cell: `id`, `group`, `sample`, the six reduced numbers,
-`volume`, `lattice`, `uploaded_at`, `embargo_until` and `published_at`. A filter has `=`, `!=`, `<`,
-`<=`, `>`, `>=`, `in (…)`, `contains`, `starts_with`, `and`, `or` and `not`, as in
-`group = "oxides" and uploaded_at >= 2027-01-01`. A sort is a list such as `group,-volume`.
+`volume`, `lattice`, `uploaded_at`, `embargo_until`, `published_at` and `is_new`. A filter has `=`, `!=`,
+`<`, `<=`, `>`, `>=`, `in (…)`, `contains`, `starts_with`, `and`, `or` and `not`, as in
+`group = "oxides" and uploaded_at >= 2027-01-01`. A null is found by `is_new = null`, and also by
+`is_new != true`. A sort is a list such as `group,-volume`. False sorts before true, and null after both.
 A filter of more than 5,000 characters gets 400. Any request whose address and headers come to more
 than 32 KB is refused before that, with 414 or 431.
 
@@ -118,8 +127,9 @@ Reduction works on the dot products of a cell's edges, rounded to a millionth of
 function in src/access.stet gives the rows that it should, and don't cover one that's added there.
 - Every route, including any that's added later, is handed a group's cells to write only in a
   transaction where the database has found the caller's membership of that group.
-- An upload checks its own caller, in the group that it names. Its `is_new` is the answer of a search
-  that's given that group's view of the cells, and never the caller's wider one.
+- An upload checks its own caller, in the group that it names. The `is_new` beside `cell` in its reply
+  is the answer of a search that's given that group's view of the cells, and never the caller's wider
+  one. That the stored cell has the same answer is only tested.
 - Only the daily pass is handed every group's unpublished cells.
 
 **Checked at run time:**
@@ -129,7 +139,7 @@ function in src/access.stet gives the rows that it should, and don't cover one t
   - store lengths that are out of order
   - publish a cell before its embargo is over, or add one that's already published
   - unpublish a cell, or change when it was published
-  - change anything else about a cell, including what was sent, or delete it
+  - change anything else about a cell, including what was sent and whether it was new, or delete it
 
 **Only tested:**
 - Another group's unpublished cells make no difference to matches, searches, counts, pages or
@@ -139,6 +149,9 @@ function in src/access.stet gives the rows that it should, and don't cover one t
 - Everyone is shown all that they should be. src/model.tests plays drawn histories of uploads,
   memberships, days and restarts. It compares lists, counts, `/matches` and `is_new` with a plain
   list of all that's stored, and checks that just a group's members and their keys can upload for it.
+- A group's members see the answer that each of its uploads got, after later uploads, daily passes and
+  restarts. Everyone else sees null, also in filters, counts and sorts. src/was_new.tests has examples,
+  and both of the tests above cover it. Cells that were stored without an answer show null.
 - The daily pass publishes every cell that's due, also after a stop, a crash or a database outage,
   and with 100,000 due while uploads go on.
 - A drawn cell comes through floats, JSON and the database, and is unchanged by being sent back.
