@@ -102,34 +102,41 @@ than 32 KB is refused before that, with 414 or 431.
 
 ## How it's checked
 Reduction works on the dot products of a cell's edges, rounded to a millionth of a square ångström.
+The proofs about cells cover reducing and comparing them. Reading a request's numbers, centring and
+tolerances, storing a cell and writing the reply are only tested.
 
 **Proved, about cells:**
-- A reduced cell has its lengths in nondecreasing order, also once they're floats. Reducing it again
-  returns it unchanged. These stop short of the database and of JSON. A cell that was reduced
-  elsewhere is rounded first, so it may change (see NOTES.md).
-- Reduction always ends, and its dot products then meet all of Niggli's conditions. With P they give
-  the same volume as before, and are never changed or refused if they meet the conditions already.
-  That it ends quickly, and keeps the same lattice, is only tested.
-- With A, B, C or I they give half the volume of the cell that was sent, and with F a quarter, once
-  its dot products have been moved by up to two millionths. R's third is only tested, and so is
-  which points each letter adds.
+- A reduced cell has its lengths in nondecreasing order, and reducing it again returns it unchanged.
+  A cell that another program reduced is rounded first, so it may change (see NOTES.md).
+- Reduction always ends, and its result meets all of Niggli's conditions. That it ends quickly, and
+  keeps the same lattice, is only tested.
+- A P cell keeps its volume. If its rounded dot products meet Niggli's conditions already, it isn't
+  refused, and they don't change.
+- An A, B, C or I cell reduces to half its volume, and an F cell to a quarter, but for rounding each
+  dot product by up to two millionths more. R's third is only tested, and so is which points each
+  letter adds.
 - Comparing two reduced cells gives the same answer whichever comes first, at any tolerance and percent.
 - Two cells match if all six reduced numbers are within the tolerance, and never if a reduced length
-  isn't. The numbers as they were uploaded may be within it, and still not match (see NOTES.md).
-- If their lengths are and an angle isn't, they match exactly when one has another setting whose six
-  numbers are all within it of the other's. A setting is three of a cell's edges and diagonals that
-  enclose the same volume. Its lengths and cosines are worked out in floats, with 1e-10 allowed for
-  rounding, and that arithmetic is only tested.
-- The range that a search works out for each length takes in every length that agrees with it, longer
-  or shorter. That the search then lists every match in those ranges is only tested.
+  isn't. The numbers as they were sent may all be within it, and still not match. At the usual
+  tolerance, (80, 80, 100, 90, 90, 90) I misses (80.6, 80.6, 99.5, 90, 90, 90) I, since a reduced
+  angle differs by 0.7°. NOTES.md has an oblique example.
+- If the reduced lengths are within the tolerance and an angle isn't, two cells match exactly when one
+  has another setting whose six numbers are all within it of the other's. A setting is three of a
+  cell's edges and diagonals that enclose the same volume. Working out its lengths and angles is only
+  tested.
+- The margin that's worked out for a sought length takes in every length that agrees with it, longer
+  or shorter. That a search uses those margins, and lists every match, is only tested.
 
-**Proved, about who reaches which cells.** A proof can't see what SQL does. So these trust that each
-function in src/access.stet gives the rows that it should, and don't cover one that's added there.
-- Every route, including any that's added later, is handed a group's cells to write only in a
-  transaction where the database has found the caller's membership of that group.
-- An upload checks its own caller, in the group that it names. The `is_new` beside `cell` in its reply
-  is the answer of a search that's given that group's view of the cells, and never the caller's wider
-  one. That the stored cell has the same answer is only tested.
+**Proved, about who reaches which cells.** A proof can't see what SQL does, so **that other groups
+can't see your unpublished cells is only tested.** These proofs say which functions in src/access.stet
+get called. They trust that each one finds the right memberships or cells, and don't cover one that's
+added there.
+- A route can write a group's cells only after a check for membership of that group has passed, in
+  the same transaction. That includes any route that's added later.
+- An upload makes that check for its own caller, and the group that it names.
+- The `is_new` beside `cell` in an upload's reply comes from a search that's given only what that
+  group can see, even if the caller is in other groups too. That the answer is right, and that the
+  stored cell has the same one, is only tested.
 - Only the daily pass is handed every group's unpublished cells.
 
 **Checked at run time:**
@@ -158,8 +165,9 @@ function in src/access.stet gives the rows that it should, and don't cover one t
 - Accounts, when sessions and keys end, and uploads that race or are retried.
 - Turning six numbers into dot products, and that only flat cells are refused.
 - That every cell of a lattice reduces to the same form, where its dot products need no rounding.
-- That a second measurement of a crystal is found at the usual tolerance, in whatever setting it's
-  given. src/matches.tests draws 20,000 pairs of each of these kinds:
+- That a second measurement of a crystal is found at the usual tolerance. src/matches.tests draws
+  20,000 pairs of each kind below. It adds the errors to a primitive cell with the shortest edges, and
+  then changes the setting. The same errors on skewed axes can cause a miss.
   - Cubic, hexagonal, and primitive tetragonal or orthorhombic cells, with edges of 3 to 500 Å that
     differ up to tenfold, if each measurement is good to 0.01 Å and 0.2°.
   - Oblique cells on Niggli's boundaries, with edges of about 5 to 500 Å, if each is good to 0.005 Å
