@@ -183,3 +183,31 @@ test "every route shows the same conventional cell, even one that's longer than 
     expect found.json_at("conventional") == uploaded.json_at("cell.conventional")
   })
 }
+
+// ## A second measurement
+
+test "a second measurement of a centred cell is found, though a reduced angle has moved" {
+  with_server(() => {
+    ann = set_up_lab().ann
+    (first, second) = (box(80.0, 80.0, 100.0), box(80.6, 80.6, 99.5))
+    expect is_new(send(ann, first, "I", "first"))
+
+    less_symmetric = matches_path(box(80.6, 80.5, 99.5), "I")
+    expect ann.get(less_symmetric).text_at("lattice") == "orthorhombic_i"
+    for (path, expected) in [
+      (matches_path(second, "I"), "first"),
+      (less_symmetric, "first"),
+      (matches_path([75.6521, 75.6521, 75.6521, 115.6237, 115.6237, 97.7635], "P"), "first"),
+      ("{matches_path(second, "I")}&length_tolerance=0.6", "first"),
+      ("{matches_path(second, "I")}&length_tolerance=0.5", ""),
+      (matches_path(box(80.9, 80.9, 99.5), "I"), ""),
+      (matches_path(first, "P"), ""),
+      (matches_path(first, "F"), ""),
+    ] {
+      expect samples_at(ann, path) == expected
+    }
+
+    expect not is_new(send(ann, second, "I", "second"))
+    expect samples_at(ann, matches_path(first, "I")) == "first second"
+  })
+}
