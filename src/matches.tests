@@ -18,10 +18,12 @@ fn remeasured(edit rng: Rng, crystal: [F64; 6], angstroms: F64, degrees: F64) ->
   niggli.reduce(cell_of(samples.in_another_setting(edit rng, values)))
 }
 
+fn finds(sought: Cell, stored: Cell) -> Bool { matching.is_match(sought, stored, usual_tolerance) }
+
 fn is_found_again(edit rng: Rng, crystal: [F64; 6], angstroms: F64, degrees: F64) -> Bool {
   first = remeasured(edit rng, crystal, angstroms, degrees)
   second = remeasured(edit rng, crystal, angstroms, degrees)
-  matching.is_match(first, second, usual_tolerance)
+  finds(first, second)
 }
 
 // Edges that are equal, or nearly so, can change places in the reduced cell.
@@ -57,5 +59,37 @@ test "an oblique crystal of any size is found again, if it's good to 0.005 Å an
     scale = (longest_edge / crystal[2]).pow(rng.float())
     for at in 0..3 { crystal[at] *= scale }
     expect is_found_again(edit rng, crystal, 0.005, 0.05)
+  }
+}
+
+// A protein's conventional cell. Its edges are too unlike to change places or to gain symmetry.
+fn centred_crystal(edit rng: Rng, kind: Lattice) -> [F64; 6] {
+  a = between(edit rng, 30.0, 150.0)
+  b = a * between(edit rng, 1.05, 1.35)
+  c = a * between(edit rng, 1.5, 1.65)
+  match kind {
+    :tetragonal_i => [a, a, [b, c, a * a / c][rng.below(3)], 90.0, 90.0, 90.0]
+    :rhombohedral_r => [a, a, [c, 2.0 * c, a * a / b][rng.below(3)], 90.0, 90.0, 120.0]
+    :monoclinic_c => [c, a, b, 90.0, between(edit rng, 92.0, 115.0), 90.0]
+    else => [a, b, c, 90.0, 90.0, 90.0]
+  }
+}
+
+test "a centred crystal is found again in any setting, if its lengths have changed by up to 0.9%" {
+  kind: Lattice = each(
+    :tetragonal_i, :rhombohedral_r, :orthorhombic_c, :orthorhombic_i, :orthorhombic_f,
+    :monoclinic_c,
+  )
+  var rng = random.new(Int(kind))
+  for _ in 0..500 {
+    crystal = centred_crystal(edit rng, kind)
+    var swollen = copy crystal
+    for at in 0..3 { swollen[at] *= 1.0 + between(edit rng, -0.009, 0.009) }
+    if crystal[0] == crystal[1] { swollen[1] = swollen[0] }
+
+    first = niggli.reduce(cell_of(crystal), kind.letter())
+    primitive = values_of(niggli.reduce(cell_of(swollen), kind.letter()))
+    second = niggli.reduce(cell_of(samples.in_another_setting(edit rng, primitive)))
+    expect finds(first, second) and finds(second, first)
   }
 }

@@ -1,17 +1,19 @@
 // Plays a drawn history of the lab on the server, and on a plain list of cells. After each step,
 // all that anyone is shown has to be what the list says. The list knows the rules of NOTES.md, and
-// shares only `reduce` and `is_match` with the server.
+// shares only `reduce` and `is_match` with the server. It takes conventional cells from the
+// replies.
+import json
 import random { Rng }
 import sim
 import server/scenarios { TestClient, day, kill, move_clock, start, wait }
-import ./cell { Angstroms, Cell }
+import ./cell { Angstroms, Cell, Degrees }
 import ./centring { Centring }
 import ./lab {
   Numbers, add_key, add_person, filtered, is_new, log_in, matches_path, numbers_in, password_of,
   samples_at, script_with, upload,
 }
 import ./main { with_server }
-import ./matching { Tolerance, is_match }
+import ./matching { Percent, Tolerance, is_match }
 import ./niggli
 import ./samples { Matrix, cell_of }
 
@@ -66,6 +68,38 @@ fn Model.seen_by(self, groups: Set<Group>) -> List<Stored> {
   @cells.filter(stored => stored.is_published or groups.has(stored.group))
 }
 
+// ## Matching
+
+data Shown is json.Json {
+  a: Angstroms,
+  b: Angstroms,
+  c: Angstroms,
+  alpha: Degrees,
+  beta: Degrees,
+  gamma: Degrees,
+  centring: Text,
+}
+
+fn lengths_are_near(pairs: [(Angstroms, Angstroms)], most: Tolerance) -> Bool {
+  pairs.all(((x, y)) => {
+    excess = i128(((x - y).abs() - most.length).units)
+    excess * Percent(100).units <= i128(min(x, y).units) * most.percent.units
+  })
+}
+
+fn Stored.matches(self, reduced: Cell, conventional: Str, most: Tolerance) -> Bool {
+  (x, y) = (json.decode<Shown>(@conventional), json.decode<Shown>(conventional))
+  is_match(reduced, @cell, most)
+    or (x.centring == y.centring
+      and x.centring != "P"
+      and lengths_are_near([(x.a, y.a), (x.b, y.b), (x.c, y.c)], most)
+      and [x.alpha - y.alpha, x.beta - y.beta, x.gamma - y.gamma].all(by => by.abs() <= most.angle)
+      and lengths_are_near(
+        [(@cell.a, reduced.a), (@cell.b, reduced.b), (@cell.c, reduced.c)],
+        most,
+      ))
+}
+
 // ## Drawing cells
 
 // Two have the same lengths, and the last is where the Niggli form jumps.
@@ -86,8 +120,17 @@ fn any_measurement(edit rng: Rng) -> Numbers {
   crystal
 }
 
+// A difference in these lengths moves the reduced angles. Some are tetragonal, and some aren't
+// quite.
+fn any_centred_protein(edit rng: Rng) -> Numbers {
+  a = [80.0, 80.6, 80.9][rng.below(3)]
+  [a, a + 0.1 * F64(rng.below(2)), [100.0, 99.5][rng.below(2)], 90.0, 90.0, 90.0]
+}
+
 // Some are the same crystals, given as a larger cell with a centring.
 fn any_cell(edit rng: Rng) -> (Numbers, Centring) {
+  if rng.below(3) == 0 { return (any_centred_protein(edit rng), :i) }
+
   numbers = any_measurement(edit rng)
   (edges, centring): (Matrix, Centring) = match rng.below(10) {
     0 => ([[1.0, 0.0, 0.0], [0.0, 1.0, 0.0], [0.0, -1.0, 2.0]], :a)
@@ -142,14 +185,15 @@ fn Model.upload_one(edit self, edit rng: Rng) {
   }
 
   reduced = niggli.reduce(cell_of(numbers), centring)
-  has_match = @seen_by(Set.of([group])).any(stored => is_match(reduced, stored.cell, usual))
+  conventional = reply.json_at("cell.conventional")
+  has_match = @seen_by(Set.of([group])).any(stored => stored.matches(reduced, conventional, usual))
   expect is_new(reply) == not has_match
   @cells.push(Stored {
     id: reply.text_at("cell.id"),
     sample,
     group,
     sent: (numbers, centring),
-    conventional: reply.json_at("cell.conventional"),
+    conventional,
     cell: reduced,
     embargo_day,
     was_new: not has_match,
@@ -221,20 +265,19 @@ fn Model.expect_view(self, edit rng: Rng, client: TestClient, groups: Set<Group>
   (numbers, centring) = any_cell(edit rng)
   (within, tolerance) = tolerances[rng.below(tolerances.size)]
   sought = niggli.reduce(cell_of(numbers), centring)
+  path = "{matches_path(numbers, letter_of(centring))}{within}&limit={rng.between(1, 5)}"
+  conventional = client.get(path).json_at("conventional")
   expected = seen
-    .filter(stored => is_match(sought, stored.cell, tolerance))
+    .filter(stored => stored.matches(sought, conventional, tolerance))
     .sorted_by(stored => (distance(sought, stored.cell), stored.id[..]))
-  expect samples_at(
-    client,
-    "{matches_path(numbers, letter_of(centring))}{within}&limit={rng.between(1, 5)}",
-  ) == names_of(expected)
+  expect samples_at(client, path) == names_of(expected)
 }
 
 test "the server agrees with a plain list of cells" (seed: sim.Seed) {
   set_time_limit(2m)
   with_server(() => {
     var rng = random.new(seed), model = Model()
-    for _ in 0..28 {
+    for _ in 0..40 {
       match rng.below(20) {
         0..=12 => model.upload_one(edit rng)
         13..=16 => model.join_or_leave(edit rng)
