@@ -12,7 +12,7 @@
 3. My group's cell isn't published before its embargo has passed, and is at the next daily pass.
 4. A reduced cell has its three lengths in nondecreasing order.
 5. Reducing a cell that's already reduced gives it back unchanged.
-6. Comparing two reduced cells gives the same answer whichever comes first, at any tolerance and percent.
+6. Comparing two cells gives the same answer whichever comes first, at any tolerance and percent.
 7. Only my group's members, and their keys, can add cells in its name.
 8. A stored cell never changes or goes away, except that it's published once, and then stays so.
    That includes what was sent, and whether it was new.
@@ -25,6 +25,8 @@
 - Two reduced cells match if their lengths are within the tolerance, and either their angles are too,
   or one has another setting whose six numbers are all within it of the other's. The Niggli form can
   jump on a tiny change, so two matching cells may show angles such as 77° and 103°.
+- A stored cell is matched by the conventional cell that it shows, which follows from its stored type.
+  The cell that's sought has the type that an upload would get today.
 - Two lengths are within the tolerance if they differ by no more than its ångströms plus its percent
   of the shorter, in any setting. A difference of exactly the tolerance is a match.
 - The usual angle tolerance is 0.5°. Reduction can add one angle's error to another's, so an oblique

@@ -82,6 +82,21 @@ the shorter, and two angles if they differ by no more than `angle_tolerance`.
 | `length_percent` | 0 to 100, and may have decimals | 1, or 0 if the request gives `length_tolerance` |
 | `angle_tolerance` | 0 to 180° | 0.5 |
 
+Two cells match if their reduced lengths agree, and so does one of these:
+- their reduced angles, or all six numbers in another setting (see NOTES.md)
+- all six numbers of their `conventional` cells as those are shown, if they have the same centring
+  and it isn't P
+
+So these pairs can still be missed at the usual tolerance, though all six numbers as sent agree. An
+`angle_tolerance` of 1 or a `length_percent` of 2 finds each example.
+
+| The two cells | Example |
+|-|-|
+| Are shown with different centrings, as when an angle is over 0.2° out | (80, 80, 100, 90, 90, 90) I and (80.6, 80.6, 99.5, 90, 90, 90.3) I, which is shown with F |
+| Have their conventional edges in another order or setting | (100, 100, 90, 90, 90, 90) I and (99.3, 99.4, 90.8, 90, 90, 90) I, which is shown with 90.8 first |
+| Have a reduced length that doesn't agree | (100, 70, 90, 90, 120, 90) C and (100.9, 70.6, 90.8, 90, 119.6, 90) C |
+| Are shown with P, and are oblique or measured on skewed axes | (50, 50, 60, 91.2, 97, 120.2) and (50, 50, 60, 91.6, 97.4, 120.2) |
+
 An upload `is_new` if nothing that its group can see matches it within 0.05 Å plus 1%, and 0.5°.
 The stored cell keeps that answer as its own `is_new`, which never changes, and which an upload can't
 set. It's null for a cell that was stored before answers were kept. It's also null for anyone outside
@@ -115,14 +130,14 @@ tolerances, storing a cell and writing the reply are only tested.
 - An A, B, C or I cell reduces to half its volume, and an F cell to a quarter, but for rounding each
   dot product by up to two millionths more. R's third is only tested, and so is which points each
   letter adds.
-- Comparing two reduced cells gives the same answer whichever comes first, at any tolerance and percent.
+- Comparing two cells, each with its lattice type, gives the same answer whichever comes first, at any
+  tolerance and percent.
 - Two cells match if all six reduced numbers are within the tolerance, and never if a reduced length
-  isn't. The numbers as they were sent may all be within it, and still not match. At the usual
-  tolerance, (80, 80, 100, 90, 90, 90) I misses (80.6, 80.6, 99.5, 90, 90, 90) I, since a reduced
-  angle differs by 0.7°. NOTES.md has an oblique example.
+  isn't. The numbers as they were sent may all be within it, and still not match, as shown above.
 - If the reduced lengths are within the tolerance and an angle isn't, two cells match exactly when one
-  has another setting whose six numbers are all within it of the other's. A setting is three of a
-  cell's edges and diagonals that enclose the same volume. Working out its lengths and angles is only
+  has another setting whose six numbers are all within it of the other's, or their conventional cells
+  agree and have the same centring other than P. A setting is three of a cell's edges and diagonals
+  that enclose the same volume. Working out its lengths and angles, or a conventional cell, is only
   tested.
 - The margin that's worked out for a sought length takes in every length that agrees with it, longer
   or shorter. That a search uses those margins, and lists every match, is only tested.
@@ -172,6 +187,8 @@ added there.
     differ up to tenfold, if each measurement is good to 0.01 Å and 0.2°.
   - Oblique cells on Niggli's boundaries, with edges of about 5 to 500 Å, if each is good to 0.005 Å
     and 0.05°. A rougher measurement of one of these is sometimes missed (see NOTES.md).
+- That a centred protein is found again in any setting, if its lengths have changed by up to 0.9% and
+  it keeps its type and the order of its edges. That's drawn 500 times for each of six types.
 - That cells with the same lengths and clearly different volumes don't match.
 - The defaults of a search's tolerances, and the limit on a filter's length. The costliest filters
   that we know of are answered at that length.

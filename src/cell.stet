@@ -10,6 +10,10 @@ pub type Degrees = Decimal(13)
 // No crystal repeats in less than an atom's width, and the largest cells, of viruses, are under
 // half of the upper limit.
 pub type Length = Angstroms where 1 <= it <= 5000
+
+// A conventional cell's edge is a sum of reduced ones, with up to three of each.
+pub type LongLength = Angstroms where 0 <= it <= 50_000
+
 pub type Angle = Degrees where 0 <= it <= 180
 
 // alpha is between b and c, beta between a and c, and gamma between a and b.

@@ -1,7 +1,7 @@
 // A cell as a paper would give it, with the edges and the centring that show its lattice type.
 
 import json { Json }
-import ./cell { Cell }
+import ./cell { Angle, Angstroms, Cell, Degrees, LongLength }
 import ./centring { Centring }
 import ./geometry { Edges }
 import ./lattice { Lattice }
@@ -33,6 +33,40 @@ pub fn Conventional.of_cell(reduced: Cell, kind: Lattice) -> Conventional {
     centring: kind.letter(),
     volume: rounded(edges.volume(), 3),
   }
+}
+
+// The same digits as decimals, so that a difference of exactly the tolerance is within it.
+pub data Digits {
+  a: LongLength,
+  b: LongLength,
+  c: LongLength,
+  alpha: Angle,
+  beta: Angle,
+  gamma: Angle,
+  centring: Centring,
+}
+
+pub fn Digits.of_cell(reduced: Cell, kind: Lattice) -> Digits {
+  claim result.centring == kind.letter()
+
+  shown = Conventional.of_cell(reduced, kind)
+  Digits {
+    a: length_of(shown.a),
+    b: length_of(shown.b),
+    c: length_of(shown.c),
+    alpha: angle_of(shown.alpha),
+    beta: angle_of(shown.beta),
+    gamma: angle_of(shown.gamma),
+    centring: shown.centring,
+  }
+}
+
+fn length_of(shown: F64) -> LongLength {
+  Angstroms.from_float(shown, :half_even) else panic("an edge's length is finite")
+}
+
+fn angle_of(shown: F64) -> Angle {
+  Degrees.from_float(shown, :half_even) else panic("two edges of a cell meet at an angle")
 }
 
 fn rounded(value: F64, places: Int) -> F64 {

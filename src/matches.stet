@@ -14,7 +14,7 @@ import ./cell { Angstroms, Cell }
 import ./conventional { Conventional }
 import ./entry { Entry, ShownEntry }
 import ./lattice { Lattice }
-import ./matching { Percent, Tolerance }
+import ./matching { Percent, Sought, Tolerance }
 import ./parameters { Parameters, SentCell }
 
 pub fn add_routes(edit router: http.Router<Text>) { router.query("GET /matches", list_matches) }
@@ -89,14 +89,14 @@ fn list_matches(
 
   MatchQuery { sought, tolerance, paging } = query.read()
   reduced = sought.value.reduced()
+  kind = lattice.lattice_of(reduced)
   Page { items, next } = find(
     edit tx,
     access.visible_cells(caller),
-    reduced,
+    Sought(reduced, kind),
     tolerance.value.to_tolerance(),
     paging.value.page(),
   )
-  kind = lattice.lattice_of(reduced)
   Matches {
     reduced: Parameters.of_cell(reduced),
     lattice: kind,
@@ -106,8 +106,8 @@ fn list_matches(
   }
 }
 
-pub fn is_new_among(edit tx: Tx, cells: sql.Rows<Entry>, reduced: Cell) -> Bool {
-  find(edit tx, cells, reduced, usual_tolerance, PageRequest { limit: 1 }).items.is_empty()
+pub fn is_new_among(edit tx: Tx, cells: sql.Rows<Entry>, sought: Sought) -> Bool {
+  find(edit tx, cells, sought, usual_tolerance, PageRequest { limit: 1 }).items.is_empty()
 }
 
 // A cell whose lengths may be near enough. `distance` is the sum of their differences.
@@ -123,11 +123,11 @@ const most_compared_at_once = 2000
 fn find(
   edit tx: Tx,
   cells: sql.Rows<Entry>,
-  sought: Cell,
+  sought: Sought,
   tolerance: Tolerance,
   wanted: PageRequest,
 ) -> Page<Entry> {
-  var candidates = candidates_among(cells, sought, tolerance)
+  var candidates = candidates_among(cells, sought.reduced, tolerance)
   if wanted.after is some(cursor) {
     last = tx.one<Candidate>("select * from {candidates} where id = {uuid.parse(cursor)}")
       else fail error.bad_request("`after` isn't from this search.", code: "bad_cursor")
@@ -158,20 +158,24 @@ fn find(
   }
 }
 
-data Stored is Row { id: Uuid, cell: Cell }
+data Stored is Row { id: Uuid, cell: Cell, lattice: Lattice }
 
 // Returns those of `ids` that match, in the same order.
 fn matches_in(
   edit tx: Tx,
   cells: sql.Rows<Entry>,
   ids: [Uuid],
-  sought: Cell,
+  sought: Sought,
   tolerance: Tolerance,
 ) -> List<Uuid> {
-  stored =
-    tx.all<Stored>("select id, a, b, c, alpha, beta, gamma from {cells} where id = any({ids})")
-  found =
-    Set.of(stored.filter(row => matching.is_match(sought, row.cell, tolerance)).map(row => row.id))
+  stored = tx.all<Stored>(
+    "select id, a, b, c, alpha, beta, gamma, lattice from {cells} where id = any({ids})"
+  )
+  found = Set.of(
+    stored
+      .filter(row => matching.is_match(sought, row.cell, row.lattice, tolerance))
+      .map(row => row.id)
+  )
   ids.filter(id => found.has(id))
 }
 

@@ -18,12 +18,10 @@ fn remeasured(edit rng: Rng, crystal: [F64; 6], angstroms: F64, degrees: F64) ->
   niggli.reduce(cell_of(samples.in_another_setting(edit rng, values)))
 }
 
-fn finds(sought: Cell, stored: Cell) -> Bool { matching.is_match(sought, stored, usual_tolerance) }
-
 fn is_found_again(edit rng: Rng, crystal: [F64; 6], angstroms: F64, degrees: F64) -> Bool {
   first = remeasured(edit rng, crystal, angstroms, degrees)
   second = remeasured(edit rng, crystal, angstroms, degrees)
-  finds(first, second)
+  matching.reduced_cells_match(first, second, usual_tolerance)
 }
 
 // Edges that are equal, or nearly so, can change places in the reduced cell.
@@ -73,6 +71,11 @@ fn centred_crystal(edit rng: Rng, kind: Lattice) -> [F64; 6] {
     :monoclinic_c => [c, a, b, 90.0, between(edit rng, 92.0, 115.0), 90.0]
     else => [a, b, c, 90.0, 90.0, 90.0]
   }
+}
+
+fn finds(sought: Cell, stored: Cell) -> Bool {
+  kind = lattice.lattice_of(stored)
+  matching.is_match(Sought(sought, lattice.lattice_of(sought)), stored, kind, usual_tolerance)
 }
 
 test "a centred crystal is found again in any setting, if its lengths have changed by up to 0.9%" {

@@ -1,13 +1,18 @@
-// Compares two reduced cells within a tolerance.
+// Compares two cells within a tolerance.
 //
-// Comparing the six numbers isn't enough, because the Niggli form jumps. If a right angle is
-// measured as 89.99° one day and 90.01° the next, a beta of 77° becomes 103°. So each cell is also
-// tried in its other settings, which are other choices of edges in its lattice.
+// Comparing the six reduced numbers isn't enough, because the Niggli form jumps. If a right angle
+// is measured as 89.99° one day and 90.01° the next, a beta of 77° becomes 103°. So each cell is
+// also tried in its other settings, which are other choices of edges in its lattice.
+//
+// A centred cell's reduced angles also depend on its conventional lengths, and 1% in those can move
+// one by a degree. So centred cells are compared by their conventional cells too.
 
 part matching_spec
 
-import ./cell { Angle, Angstroms, Cell, Degrees, Length }
+import ./cell { Angle, Angstroms, Cell, Degrees, Length, LongLength }
+import ./conventional { Digits }
 import ./geometry { Edges, Indices, Vector }
+import ./lattice { Lattice }
 
 pub type LengthTolerance = Angstroms where 0 <= it <= 5000
 pub type AngleTolerance = Degrees where 0 <= it <= 180
@@ -19,9 +24,9 @@ pub type PercentTolerance = Percent where 0 <= it <= 100
 pub data Tolerance { length: LengthTolerance, percent: PercentTolerance = 0, angle: AngleTolerance }
 
 // The most by which another length can differ from this one, and still agree with it.
-pub fn Tolerance.reach(self, length: Length) -> Angstroms {
+pub fn Tolerance.reach(self, length: LongLength) -> Angstroms {
   // A search relies on this to leave out no match, whether it's longer or shorter.
-  claim every other: Length {
+  claim every other: LongLength {
     if length_agrees(length, other, self) { length - result <= other <= length + result }
   }
 
@@ -30,18 +35,77 @@ pub fn Tolerance.reach(self, length: Length) -> Angstroms {
   @length + (share else panic("a share is at most the whole length"))
 }
 
-fn Tolerance.admits(self, first: Length, second: Length) -> Bool {
+fn Tolerance.admits(self, first: LongLength, second: LongLength) -> Bool {
   claim result == length_agrees(first, second, self)
 
   (first - second).abs() <= @reach(min(first, second))
 }
 
-pub fn is_match(first: Cell, second: Cell, tolerance: Tolerance) -> Bool {
+// A cell that's compared with many others, and so has its conventional cell worked out once.
+pub type Sought { pub readonly reduced: Cell, conventional: Digits }
+
+pub fn Sought.new(reduced: Cell, kind: Lattice) -> Sought {
+  claim result.reduced == reduced and result.conventional == Digits.of_cell(reduced, kind)
+
+  Sought { reduced, conventional: Digits.of_cell(reduced, kind) }
+}
+
+// `kind` is the type that the cell was stored with, which decides the conventional cell it shows.
+pub fn is_match(sought: Sought, stored: Cell, kind: Lattice, tolerance: Tolerance) -> Bool {
+  claim if reduced_cells_match(sought.reduced, stored, tolerance) { result }
+  claim if Digits.of_cell(stored, kind) returns shown {
+    result
+      == (reduced_cells_match(sought.reduced, stored, tolerance)
+        or (lengths_agree(sought.reduced, stored, tolerance)
+          and centred_cells_agree(sought.conventional, shown, tolerance)))
+  }
+
+  // A search relies on this, since it only looks at the cells that have such lengths.
+  claim if result { lengths_agree(sought.reduced, stored, tolerance) }
+
+  if reduced_cells_match(sought.reduced, stored, tolerance) { return true }
+
+  first = sought.conventional
+  if first.centring == :p or first.centring != kind.letter() { return false }
+  if not has_near_lengths(sought.reduced, stored, tolerance) { return false }
+
+  second = Digits.of_cell(stored, kind)
+  tolerance.admits(first.a, second.a)
+    and tolerance.admits(first.b, second.b)
+    and tolerance.admits(first.c, second.c)
+    and (first.alpha - second.alpha).abs() <= tolerance.angle
+    and (first.beta - second.beta).abs() <= tolerance.angle
+    and (first.gamma - second.gamma).abs() <= tolerance.angle
+}
+
+pub proof fn order_makes_no_difference(
+  first: Cell,
+  first_kind: Lattice,
+  second: Cell,
+  second_kind: Lattice,
+  tolerance: Tolerance,
+) {
+  claim if Sought(first, first_kind) returns one and Sought(second, second_kind) returns other {
+    if is_match(one, second, second_kind, tolerance) returns forward
+        and is_match(other, first, first_kind, tolerance) returns backward {
+      forward == backward
+    }
+  }
+
+  reduced_cells_match_in_either_order(first, second, tolerance)
+}
+
+fn has_near_lengths(first: Cell, second: Cell, tolerance: Tolerance) -> Bool {
+  tolerance.admits(first.a, second.a)
+    and tolerance.admits(first.b, second.b)
+    and tolerance.admits(first.c, second.c)
+}
+
+pub fn reduced_cells_match(first: Cell, second: Cell, tolerance: Tolerance) -> Bool {
   claim if lengths_agree(first, second, tolerance) and angles_agree(first, second, tolerance) {
     result
   }
 
-  // A search relies on this, since it only looks at the cells that have such lengths.
   claim if result { lengths_agree(first, second, tolerance) }
 
   // Angles that don't agree are refused, unless one of the cells has a setting in which they do.
@@ -52,10 +116,7 @@ pub fn is_match(first: Cell, second: Cell, tolerance: Tolerance) -> Bool {
           or agrees_in_some_setting(second, first, tolerance)))
   }
 
-  has_near_lengths = tolerance.admits(first.a, second.a)
-    and tolerance.admits(first.b, second.b)
-    and tolerance.admits(first.c, second.c)
-  if not has_near_lengths { return false }
+  if not has_near_lengths(first, second, tolerance) { return false }
 
   has_near_angles = (first.alpha - second.alpha).abs() <= tolerance.angle
     and (first.beta - second.beta).abs() <= tolerance.angle
@@ -65,8 +126,9 @@ pub fn is_match(first: Cell, second: Cell, tolerance: Tolerance) -> Bool {
     or has_setting_near(second, first, tolerance)
 }
 
-pub proof fn order_makes_no_difference(first: Cell, second: Cell, tolerance: Tolerance) {
-  claim is_match(first, second, tolerance) == is_match(second, first, tolerance)
+proof fn reduced_cells_match_in_either_order(first: Cell, second: Cell, tolerance: Tolerance) {
+  claim reduced_cells_match(first, second, tolerance)
+    == reduced_cells_match(second, first, tolerance)
 }
 
 // Whether `cell`'s lattice has three edges whose lengths and angles are all near `target`'s.

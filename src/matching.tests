@@ -8,8 +8,8 @@ const usual = Tolerance { ..absolute, percent: 1 }
 
 test "a difference of exactly the tolerance is a match, and any more isn't" {
   cell = Cell { a: 10, b: 12, c: 15, alpha: 95, beta: 100, gamma: 105 }
-  expect is_match(cell, cell, Tolerance { length: 0, angle: 0 })
-  expect is_match(
+  expect reduced_cells_match(cell, cell, Tolerance { length: 0, angle: 0 })
+  expect reduced_cells_match(
     cell,
     Cell { a: 10.05, b: 11.95, c: 15.05, alpha: 94.5, beta: 100.5, gamma: 105.5 },
     absolute,
@@ -23,28 +23,30 @@ test "a difference of exactly the tolerance is a match, and any more isn't" {
     Cell { ..cell, beta: 99.4999 },
     Cell { ..cell, gamma: 105.5001 },
   )
-  expect not is_match(cell, other, absolute)
+  expect not reduced_cells_match(cell, other, absolute)
 }
 
 test "the percent is of the shorter length, and adds to the ångströms" {
   cell = Cell { a: 10, b: 12, c: 15, alpha: 95, beta: 100, gamma: 105 }
   longer = Cell { ..cell, a: 10.15, b: 12.17, c: 15.2 }
-  expect is_match(cell, longer, usual) and is_match(longer, cell, usual)
+  expect reduced_cells_match(cell, longer, usual) and reduced_cells_match(longer, cell, usual)
 
   beyond = each(
     Cell { ..longer, a: 10.150000000001 },
     Cell { ..longer, b: 12.170000000001 },
     Cell { ..longer, c: 15.200000000001 },
   )
-  expect not is_match(cell, beyond, usual) and not is_match(beyond, cell, usual)
+  expect not reduced_cells_match(cell, beyond, usual)
+    and not reduced_cells_match(beyond, cell, usual)
 }
 
 test "the percent is the same in another setting, up to an exact tie" {
   acute = Cell { a: 10, b: 12, c: 15, alpha: 89.99, beta: 77, gamma: 89.99 }
   obtuse = Cell { a: 10.15, b: 12.17, c: 15.2, alpha: 90.01, beta: 103, gamma: 90.01 }
-  expect is_match(acute, obtuse, usual) and not is_match(acute, obtuse, absolute)
+  expect reduced_cells_match(acute, obtuse, usual)
+    and not reduced_cells_match(acute, obtuse, absolute)
 
-  // is_match would refuse this one by its reduced lengths, before it tried a setting.
+  // This one would be refused by its reduced lengths, before any setting was tried.
   beyond = Cell { ..obtuse, a: 10.150001 }
   expect has_setting_near(acute, obtuse, usual) and has_setting_near(obtuse, acute, usual)
   expect not has_setting_near(acute, beyond, usual) and not has_setting_near(beyond, acute, usual)
@@ -54,14 +56,14 @@ test "a monoclinic cell matches itself on either side of a right angle" {
   sucrose = Cell { a: 7.7585, b: 8.705, c: 10.8633, alpha: 90.01, beta: 102.945, gamma: 90.01 }
   (first, second) = (niggli.reduce(sucrose), niggli.reduce(Cell { ..sucrose, alpha: 89.99 }))
   expect first.beta == 102.945 and second.beta == 77.055
-  expect is_match(first, second, usual)
-  expect is_match(first, second, Tolerance { length: 0, angle: 0.02 })
-  expect not is_match(first, second, Tolerance { length: 0, angle: 0.0199 })
+  expect reduced_cells_match(first, second, usual)
+  expect reduced_cells_match(first, second, Tolerance { length: 0, angle: 0.02 })
+  expect not reduced_cells_match(first, second, Tolerance { length: 0, angle: 0.0199 })
 }
 
 test "lattices with the same lengths can still differ" {
   acute = Cell { a: 5, b: 6, c: 7, alpha: 80, beta: 80, gamma: 80 }
-  expect not is_match(acute, Cell { ..acute, alpha: 100, beta: 100, gamma: 100 }, usual)
+  expect not reduced_cells_match(acute, Cell { ..acute, alpha: 100, beta: 100, gamma: 100 }, usual)
 }
 
 // No diagonal of these cells can stand in for an edge, and no angle is near enough to 90° to flip.
@@ -77,8 +79,8 @@ test "equal lengths don't make a match if any one angle is out" (seed: u64) {
       var within = copy values, beyond = copy values
       within[at] += sign * most * 0.999
       beyond[at] += sign * (most + samples.between(edit rng, 0.0001, 2.0))
-      expect is_match(cell_of(values), cell_of(within), tolerance)
-      expect not is_match(cell_of(values), cell_of(beyond), tolerance)
+      expect reduced_cells_match(cell_of(values), cell_of(within), tolerance)
+      expect not reduced_cells_match(cell_of(values), cell_of(beyond), tolerance)
     }
   }
 }
@@ -89,7 +91,11 @@ test "a second measurement of a crystal is never missed, whatever setting it's i
     crystal = values_of(special_cell(edit rng))
     first = measured(edit rng, crystal, 0.005, 0.05)
     second = samples.in_another_setting(edit rng, measured(edit rng, crystal, 0.005, 0.05))
-    expect is_match(niggli.reduce(cell_of(first)), niggli.reduce(cell_of(second)), absolute)
+    expect reduced_cells_match(
+      niggli.reduce(cell_of(first)),
+      niggli.reduce(cell_of(second)),
+      absolute,
+    )
   }
 }
 
@@ -107,7 +113,7 @@ test "cells of clearly different volumes never match, though their lengths are t
     (first, second) = (special_cell(edit rng), special_cell(edit rng))
     if (first.a, first.b, first.c) != (second.a, second.b, second.c) { continue }
     if (volume_of(values_of(first)) / volume_of(values_of(second)) - 1.0).abs() > 0.04 {
-      expect not is_match(first, second, Tolerance { length: 0, angle: 0.5 })
+      expect not reduced_cells_match(first, second, Tolerance { length: 0, angle: 0.5 })
       differing += 1
     }
   }
@@ -156,7 +162,7 @@ test "cells near the edge of the tolerance are judged as the plain search judges
     (x, y) = (values_of(first), values_of(second))
     expected = are_near(x[..3], y[..3], 0.05, percent)
       and (has_setting_near_plainly(x, y, percent) or has_setting_near_plainly(y, x, percent))
-    expect is_match(first, second, tolerance) == expected
+    expect reduced_cells_match(first, second, tolerance) == expected
     if expected { matches += 1 }
   }
 

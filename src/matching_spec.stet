@@ -6,7 +6,7 @@ spec fn is_within(first: Int, second: Int, most: Int) -> Bool {
 }
 
 // What's left of the difference after the fixed part is at most the percent of the shorter length.
-spec fn length_agrees(first: Length, second: Length, most: Tolerance) -> Bool {
+spec fn length_agrees(first: LongLength, second: LongLength, most: Tolerance) -> Bool {
   excess = (first.units - second.units).abs() - most.length.units
   excess * Percent(100).units <= most.percent.units * min(first.units, second.units)
 }
@@ -19,6 +19,17 @@ spec fn lengths_agree(first: Cell, second: Cell, tolerance: Tolerance) -> Bool {
 
 spec fn angles_agree(first: Cell, second: Cell, tolerance: Tolerance) -> Bool {
   is_within(first.alpha.units, second.alpha.units, tolerance.angle.units)
+    and is_within(first.beta.units, second.beta.units, tolerance.angle.units)
+    and is_within(first.gamma.units, second.gamma.units, tolerance.angle.units)
+}
+
+spec fn centred_cells_agree(first: Digits, second: Digits, tolerance: Tolerance) -> Bool {
+  first.centring == second.centring
+    and first.centring != :p
+    and length_agrees(first.a, second.a, tolerance)
+    and length_agrees(first.b, second.b, tolerance)
+    and length_agrees(first.c, second.c, tolerance)
+    and is_within(first.alpha.units, second.alpha.units, tolerance.angle.units)
     and is_within(first.beta.units, second.beta.units, tolerance.angle.units)
     and is_within(first.gamma.units, second.gamma.units, tolerance.angle.units)
 }

@@ -1,6 +1,6 @@
 // Plays a drawn history of the lab on the server, and on a plain list of cells. After each step,
 // all that anyone is shown has to be what the list says. The list knows the rules of NOTES.md, and
-// shares only `reduce` and `is_match` with the server. It takes conventional cells from the
+// shares only `reduce` and `reduced_cells_match` with the server. It takes conventional cells from the
 // replies.
 import json
 import random { Rng }
@@ -13,7 +13,7 @@ import ./lab {
   samples_at, script_with, upload,
 }
 import ./main { with_server }
-import ./matching { Percent, Tolerance, is_match }
+import ./matching { Percent, Tolerance, reduced_cells_match }
 import ./niggli
 import ./samples { Matrix, cell_of }
 
@@ -89,7 +89,7 @@ fn lengths_are_near(pairs: [(Angstroms, Angstroms)], most: Tolerance) -> Bool {
 
 fn Stored.matches(self, reduced: Cell, conventional: Str, most: Tolerance) -> Bool {
   (x, y) = (json.decode<Shown>(@conventional), json.decode<Shown>(conventional))
-  is_match(reduced, @cell, most)
+  reduced_cells_match(reduced, @cell, most)
     or (x.centring == y.centring
       and x.centring != "P"
       and lengths_are_near([(x.a, y.a), (x.b, y.b), (x.c, y.c)], most)

@@ -12,6 +12,7 @@ import ./geometry { Edges }
 import ./groups { GroupName }
 import ./lattice
 import ./matches
+import ./matching { Sought }
 import ./parameters { SentCell }
 
 pub fn add_routes(edit router: http.Router<Text>) {
@@ -47,7 +48,8 @@ fn upload(caller: SignedIn<Text>, edit tx: Tx, sent: Upload) -> Created<Uploaded
 
   seat = access.seat_in(edit tx, caller, sent.group)
   reduced = sent.cell.value.reduced()
-  is_new = matches.is_new_among(edit tx, seat.visible_cells(), reduced)
+  kind = lattice.lattice_of(reduced)
+  is_new = matches.is_new_among(edit tx, seat.visible_cells(), Sought(reduced, kind))
   volume = (Edges.of_cell(reduced).volume() * 1000.0).round() / 1000.0
   cell = row.required(tx.execute_one<Entry>("""
     insert into {seat.own_cells()}
@@ -55,7 +57,7 @@ fn upload(caller: SignedIn<Text>, edit tx: Tx, sent: Upload) -> Created<Uploaded
     values (
       {sent.group}, {sent.sample}, {sent.embargo_until},
       {reduced.a}, {reduced.b}, {reduced.c}, {reduced.alpha}, {reduced.beta}, {reduced.gamma},
-      {volume}, {lattice.lattice_of(reduced)}, {json.AsText(sent.cell.value)}, {is_new})
+      {volume}, {kind}, {json.AsText(sent.cell.value)}, {is_new})
     returning *
     """))
   Created(Uploaded { is_new, cell: cell.shown() })
