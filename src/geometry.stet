@@ -52,8 +52,10 @@ pub fn Edges.of_cell(reduced: Cell) -> Edges {
   }
 }
 
-pub fn Edges.vector(self, indices: Indices) -> Vector {
-  (i, j, k) = (F64(indices[0]), F64(indices[1]), F64(indices[2]))
+pub fn Edges.vector(self, indices: Indices) -> Vector { @sum([indices[0], indices[1], indices[2]]) }
+
+pub fn Edges.sum(self, times: [Int; 3]) -> Vector {
+  (i, j, k) = (F64(times[0]), F64(times[1]), F64(times[2]))
   Vector {
     x: i * @a.x + j * @b.x + k * @c.x,
     y: i * @a.y + j * @b.y + k * @c.y,

@@ -4,6 +4,7 @@
 // The usual table of 44 Niggli characters misses a measured cell whose form has jumped (see
 // matching.stet). So this tries every setting of the cell for the shape of a conventional one.
 
+import arrays
 import json { Json }
 import sql { Row }
 import ./cell { Cell }
@@ -169,11 +170,45 @@ pub fn conventional_edges(reduced: Cell, lattice: Lattice) -> Edges {
   if lattice == :triclinic_p { return edges }
 
   all = settings[Int(lattice)]
-  fitting = all.filter(setting => has_shape(in_setting(edges, setting, lattice), lattice))
+  fitting = nearly_upright(edges, lattice)
+    .filter(setting => has_shape(in_setting(edges, setting, lattice), lattice))
   best = (if fitting.is_empty() { all[..] } else { fitting[..] }).min_by(
     setting => misfit(in_setting(edges, setting, lattice), lattice)
   )
   in_standard_order(in_setting(edges, best else panic("a cell has settings"), lattice), lattice)
+}
+
+// A search may need the conventional cell of every stored one. So this quickly leaves out the
+// settings that can't fit, since every shape but the last has an axis that's upright to the others.
+fn nearly_upright(edges: Edges, lattice: Lattice) -> List<Setting> {
+  directions = lines.map(line => edges.sum(line).direction())
+  most_cosine = (2.0 * angle_tolerance).to_radians()
+  var found = List<Setting>()
+  for at, [axis, first, second] in axis_and_others[Int(lattice)] {
+    if directions[axis].dot(directions[first]).abs() <= most_cosine
+        and directions[axis].dot(directions[second]).abs() <= most_cosine {
+      found.push(settings[Int(lattice)][at])
+    }
+  }
+
+  found
+}
+
+// Every line that a conventional edge can lie along, in order.
+const lines: List<Line> =
+  List.filled_by(343, n => [n / 49 - 3, n / 7 % 7 - 3, n % 7 - 3]).filter(line => line > [0, 0, 0])
+
+// The edges of each of `settings`, as places in `lines`.
+const axis_and_others =
+  Lattice.all.map(lattice => settings[Int(lattice)].map(setting => places_of(setting, lattice)))
+
+fn places_of(setting: Setting, lattice: Lattice) -> [Size; 3] {
+  [a, b, c] = arrays.map(lattice.centring.edges, sums => {
+    wanted = line_of(sums, setting)
+    lines.partition_point(line => line < wanted)
+  })
+
+  if lattice.shape == :leaning_box { [b, a, c] } else { [c, a, b] }
 }
 
 // The sum of the squares of the errors, each as a share of its tolerance.

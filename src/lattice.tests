@@ -154,6 +154,9 @@ test "the settings that are left out would make no difference" {
       for tried in Lattice.all {
         expect fits_in_any(settings[Int(tried)], edges, tried)
           == fits_in_any(all_settings, edges, tried)
+        if tried == :triclinic_p { continue }
+        expect nearly_upright(edges, tried).filter(setting => fits_in_any([setting], edges, tried))
+          == settings[Int(tried)].filter(setting => fits_in_any([setting], edges, tried))
       }
     }
   }
