@@ -1,0 +1,67 @@
+// Replacing an admin, by starting the real server with another ADMIN_NAME.
+import server/scenarios { TestClient, anonymous, as_user, start }
+import ./lab {
+  Lab, add_key, credentials, log_in, password_of, quartz, script_with, set_up_lab, upload,
+}
+import ./main { with_server }
+
+with main
+
+fn start_with_admin(name: Str) {
+  start(["ADMIN_NAME={name}", "ADMIN_PASSWORD={password_of(name)}"])
+}
+
+data Admin { name: Text, id: Text, client: TestClient, script: TestClient }
+
+fn Admin.new(name: Str) -> Admin {
+  reply = anonymous().post("/login", credentials(name, password_of(name)))
+  client = as_user(name).with_login(reply)
+  script = script_with(add_key(client, password_of(name)))
+  Admin { name, id: reply.text_at("id"), client, script }
+}
+
+fn Admin.remove(self, other: Admin) -> Int { @client.delete("/members/{other.id}").status() }
+
+// The statuses that their session, key and password get. The key's upload is for a missing group.
+fn Admin.ways_in(self) -> [Int; 3] {
+  [
+    @client.get("/members").status(),
+    upload(@script, "missing", "x", quartz).status(),
+    anonymous().post("/login", credentials(@name, password_of(@name))).status(),
+  ]
+}
+
+const let_in = [200, 403, 200]
+const shut_out = [401, 401, 401]
+
+test "a later admin removes an earlier one for good, and nobody else is affected" {
+  with_server(() => {
+    ann = set_up_lab().ann
+    _ = upload(ann, "oxides", "quartz", quartz)
+    first = Admin("admin")
+    (members, cells) = (first.client.get("/members"), ann.get("/cells").body)
+
+    start_with_admin("second")
+    second = Admin("second")
+    expect first.remove(second) == 403 and second.remove(second) == 403
+    expect first.ways_in() == let_in
+    expect second.remove(first) == 204 and first.ways_in() == shut_out
+
+    for name in ["admin", "Admin"] {
+      start(["ADMIN_NAME={name}", "ADMIN_PASSWORD={password_of("admin")}"])
+      expect first.ways_in() == shut_out
+    }
+
+    start_with_admin("third")
+    third = Admin("third")
+    expect third.remove(second) == 204 and second.ways_in() == shut_out
+
+    left = third.client.get("/members")
+    expect left.int_at("items.size") == 3 and left.text_at("items.2.name") == "third"
+    for at in 0..2 {
+      expect left.json_at("items.{at}") == members.json_at("items.{at + 1}")
+    }
+
+    expect ann.get("/cells").body == cells
+  })
+}
