@@ -1,5 +1,8 @@
 // Replacing an admin, by starting the real server with another ADMIN_NAME.
-import server/scenarios { TestClient, anonymous, as_user, start }
+import random
+import sim
+import tasks
+import server/scenarios { TestClient, anonymous, as_user, start, wait }
 import ./lab {
   Lab, add_key, credentials, log_in, password_of, quartz, script_with, set_up_lab, upload,
 }
@@ -63,5 +66,72 @@ test "a later admin removes an earlier one for good, and nobody else is affected
     }
 
     expect ann.get("/cells").body == cells
+  })
+}
+
+test "in any history, an admin can remove just the earlier ones, and those stay out" (
+  seed: sim.Seed,
+) {
+  with_server(() => {
+    var rng = random.new(seed), admins: List<Admin> = [Admin("admin")], removed = Set<Int>()
+    for _ in 0..14 {
+      (by, of) = (rng.below(admins.size), rng.below(admins.size))
+      match rng.below(5) {
+        0 => {
+          // The names aren't in the order of the admins.
+          name = "{rng.below(1000)}-{admins.size}"
+          start_with_admin(name)
+          admins.push(Admin(name))
+        }
+        1 => start_with_admin(admins[of].name)
+        else => {
+          status = admins[by].remove(admins[of])
+          if removed.has(by) {
+            expect status == 401
+          } else if removed.has(of) {
+            expect status == 404
+          } else {
+            expect status == if of < by { 204 } else { 403 }
+            if of < by { removed.add(of) }
+          }
+        }
+      }
+    }
+
+    for at, admin in admins {
+      expect admin.ways_in() == if removed.has(at) { shut_out } else { let_in }
+    }
+  })
+}
+
+test "when all of the admins remove each other at once, just the latest is left" {
+  with_server(() => {
+    var admins: List<Admin> = [Admin("admin")]
+    for name in ["second", "third"] {
+      start_with_admin(name)
+      admins.push(Admin(name))
+    }
+
+    _ = tasks.map_index(9, at => admins[at / 3].remove(admins[at % 3]))
+    expect admins.map(admin => admin.ways_in()) == [shut_out, shut_out, let_in]
+  })
+}
+
+test "an admin can't leave an account or a key behind, by a request that outlasts their removal" {
+  with_server(() => {
+    first = Admin("admin")
+    start_with_admin("second")
+    (second, slow) = (Admin("second"), first.client.with_slow_body(20s))
+    statuses = tasks.map_index(3, at => match at {
+      0 => Int(slow.post("/members", credentials("spare", password_of("spare"))).status())
+      1 => Int(add_key(slow, password_of("admin")).status())
+      else => {
+        wait(5s)
+        second.remove(first)
+      }
+    })
+
+    expect statuses == [401, 401, 204]
+    expect second.client.get("/members").int_at("items.size") == 1
   })
 }
