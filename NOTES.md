@@ -20,6 +20,7 @@
 10. A cell as sent, its reduced cell and its conventional cell all describe the same lattice, but for
     rounding.
 11. A group's members see, on each of its cells, the answer that its upload got about being new.
+12. A removed admin can reach nothing, and there's always an admin left.
 
 ## Other rules
 - Two reduced cells match if their lengths are within the tolerance, and either their angles are too,
@@ -71,6 +72,9 @@
   hidden cells, so a member can estimate how many there are.
 - The admin is trusted. The role shows no unpublished cells, but the admin decides who is in each
   group and sets first passwords, and so could get in.
+- Two admins can't remove each other if both were added by a build from before admins could be
+  removed, or by two servers that started at the same moment. Any later admin can remove both.
+- An ADMIN_NAME that an ordinary member already has adds no admin, and the log says so.
 - A cell belongs to its group, and stays when its uploader leaves.
 - An upload that's retried within a day under its `idempotency-key` gets its first reply again, even
   if its sender has since left the group. Nothing more is stored. All of a person's keys share one set
@@ -79,4 +83,4 @@
   maker changes their password or is removed.
 - Everyone who signs in can see the names of the groups. A name has up to 100 lower-case letters,
   digits and hyphens, and a sample's name has up to 200 characters.
-- There's no reset for a forgotten password. The admin removes the account and adds it again.
+- There's no reset for a forgotten password. An admin removes the account and adds it again.

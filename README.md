@@ -39,6 +39,21 @@ and if you need them HOST, PORT and HOSTS (the names that it answers to).
     api $ann /cells -G --data-urlencode "$new"
     api $ann /cells/count -G --data-urlencode "$new"
 
+### Replacing an admin
+ADMIN_PASSWORD only sets a new admin's first password. Starting with another one changes nothing, so
+use `POST /password` for that. To shut an admin out, restart with an ADMIN_NAME that has never been
+used, and have the new admin remove them:
+
+    ADMIN_NAME=second ADMIN_PASSWORD='choose another one' stet run
+
+    second=$(log_in '{"name": "second", "password": "choose another one"}')
+    api $second /members    # This gives each account's id and groups.
+    api $second /members/THE_OLD_ADMINS_ID -X DELETE
+
+That ends their sessions and keys, and restarting with their name doesn't bring them back. Accounts
+and memberships that they added stay, so check those in the same list. An admin gets 403 on removing
+themselves or a later admin, so there's always one left.
+
 ## Routes
 Lengths are in ångströms and angles in degrees.
 
@@ -178,6 +193,8 @@ added there.
   and with 100,000 due while uploads go on.
 - A drawn cell comes through floats, JSON and the database, and is unchanged by being sent back.
 - Accounts, when sessions and keys end, and uploads that race or are retried.
+- That an admin can remove just the earlier ones, who can then reach nothing, and that one is always
+  left. src/admins.tests draws histories of starts and removals, and has admins act at once.
 - Turning six numbers into dot products, and that only flat cells are refused.
 - That every cell of a lattice reduces to the same form, where its dot products need no rounding.
 - That a second measurement of a crystal is found at the usual tolerance. src/matches.tests draws

@@ -17,7 +17,8 @@ import ./entry { Entry }
 
 pub const accounts = members_sql.Accounts {}
 
-// The admin manages accounts and groups. The role gives no sight of any group's cells.
+// An admin manages accounts and groups, and has at least this role. It gives no sight of any
+// group's cells.
 pub const admin_role = 1
 
 // Sessions and keys are both bearer tokens. A key works only on a route that lists its kind.

@@ -5,6 +5,7 @@ import server/account { Password }
 import server/db { Page, Tx }
 import server/http { Anyone, NoLimit, Request, Response, SignedIn, Staff }
 import server/members
+import server/members_sql
 import server/owned
 import server/verbs { Verbs }
 import ./access
@@ -19,6 +20,14 @@ pub fn add_routes(edit router: http.Router<Text>) {
   router.write("POST /logout", log_out)
   router.read("GET /members", list_members)
   router.change("DELETE /members/:member", remove_member)
+}
+
+// Staff can only remove someone whose role is lower, so each new admin gets a higher one than any
+// before. Nobody can remove the latest. The library uses each name once, even if it's been removed.
+pub fn add_admin_from_settings() {
+  highest = members_sql.list().items.map(member => member.role).max() else 0
+  role = max(highest + 1, access.admin_role)
+  members.add_admin_from_env("ADMIN_NAME", "ADMIN_PASSWORD", access.accounts, role)
 }
 
 // The library slows down whoever guesses passwords, so the route needs no limit of its own.

@@ -118,20 +118,22 @@ test "when all of the admins remove each other at once, just the latest is left"
 }
 
 test "an admin can't leave an account or a key behind, by a request that outlasts their removal" {
+  // If the caller has gone during a long wait for the body, the library doesn't start the handler.
+  (delay, refusal) = each((2s, 401), (20s, 503))
   with_server(() => {
     first = Admin("admin")
     start_with_admin("second")
-    (second, slow) = (Admin("second"), first.client.with_slow_body(20s))
+    (second, slow) = (Admin("second"), first.client.with_slow_body(delay))
     statuses = tasks.map_index(3, at => match at {
       0 => Int(slow.post("/members", credentials("spare", password_of("spare"))).status())
       1 => Int(add_key(slow, password_of("admin")).status())
       else => {
-        wait(5s)
+        wait(1s)
         second.remove(first)
       }
     })
 
-    expect statuses == [401, 401, 204]
+    expect statuses == [refusal, refusal, 204]
     expect second.client.get("/members").int_at("items.size") == 1
   })
 }
