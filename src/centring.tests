@@ -211,3 +211,24 @@ test "a second measurement of a centred cell is found, though a reduced angle ha
     expect samples_at(ann, matches_path(first, "I")) == "first second"
   })
 }
+
+// ## At exactly the tolerance
+
+test "a cell that's exactly 0.2° or 0.02 Å out has its type, and one that's further out doesn't" {
+  with_server(() => {
+    ann = set_up_lab().ann
+    for (numbers, letter, expected) in [
+      ([5.431, 5.431, 5.431, 90.0, 90.0, 90.2], "F", "cubic_f"),
+      ([5.431, 5.431, 5.431, 90.0, 90.0, 90.21], "F", "tetragonal_i"),
+      (box(5.64, 5.64, 5.66), "F", "cubic_f"),
+      (box(5.64, 5.64, 5.661), "F", "tetragonal_i"),
+      ([9.746, 8.899, 5.251, 90.2, 105.63, 90.0], "C", "monoclinic_c"),
+      ([9.746, 8.899, 5.251, 90.21, 105.63, 90.0], "C", "triclinic_p"),
+      ([6.63, 6.63, 9.79, 90.0, 90.0, 120.2], "P", "hexagonal_p"),
+      ([6.63, 6.63, 9.79, 90.0, 90.0, 120.21], "P", "orthorhombic_c"),
+    ] {
+      expect send(ann, numbers, letter).text_at("cell.lattice") == expected
+      expect ann.get(matches_path(numbers, letter)).text_at("lattice") == expected
+    }
+  })
+}
