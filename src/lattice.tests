@@ -122,6 +122,52 @@ test "no symmetry is missed in a conventional cell whose six numbers are all wit
   }
 }
 
+// Its shortest edge is 2 to 2,000 Å, and the others are too unlike it for another setting to fit.
+fn distinct_crystal(edit rng: Rng, lattice: Lattice) -> [F64; 6] {
+  x = (2000.0 * 1000.0.pow(rng.float())).round() / 1000.0
+  (y, z) = (x * between(edit rng, 1.1, 1.3), x * between(edit rng, 1.5, 1.6))
+  match lattice.shape {
+    :cube => [x, x, x, 90.0, 90.0, 90.0]
+    :hexagonal_prism => [x, x, z, 90.0, 90.0, 120.0]
+    :square_prism => [x, x, z, 90.0, 90.0, 90.0]
+    :box => [x, y, z, 90.0, 90.0, 90.0]
+    else => [y, z, x, 90.0, between(edit rng, 95.0, 105.0), 90.0]
+  }
+}
+
+test "exactly 0.2° or 0.02 Å out fits any type, on centred or primitive axes, at any size" {
+  lattice = each(Lattice.all.filter(kind => kind != :triclinic_p))
+  var rng = random.new(Int(lattice))
+  for _ in 0..200 {
+    var sent = distinct_crystal(edit rng, lattice)
+    for at in 0..3 { sent[at] += 0.02 * F64(rng.below(2)) }
+    for at in 3..6 { sent[at] += 0.2 * F64(rng.between(-1, 1)) }
+
+    reduced = niggli.reduce(cell_of(sent), lattice.letter())
+    expect lattice_of(reduced) == lattice
+    expect has_shape(conventional_edges(reduced, lattice), lattice)
+
+    primitive = samples.transformed(sent, random_crystal(edit rng, lattice).1)
+    expect lattice_of(niggli.reduce(cell_of(primitive))) == lattice
+  }
+}
+
+test "a further 0.01° or 0.001 Å doesn't fit" {
+  lattice = each(Lattice.all.filter(kind => kind != :triclinic_p))
+  var rng = random.new(Int(lattice))
+  for _ in 0..100 {
+    var sent = distinct_crystal(edit rng, lattice)
+    sign = F64(2 * rng.below(2) - 1)
+    if lattice.shape is :cube | :square_prism and rng.below(2) == 0 {
+      sent[1] += 0.021 * sign
+    } else {
+      sent[3] += 0.21 * sign
+    }
+
+    expect lattice_of(niggli.reduce(cell_of(sent), lattice.letter())) != lattice
+  }
+}
+
 // These lengths are too unlike for any other setting to fit.
 test "an angle that's over 0.2° out is never taken for a right angle" {
   var rng = random.new(each(0..10))
