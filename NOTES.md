@@ -56,11 +56,13 @@
 - Lengths are 1 to 5,000 Å as sent. A cell is refused if its angles enclose no volume, or if it has
   lattice points under 1 Å apart, counting those that its centring adds.
 - The lattice type is the most symmetric one whose conventional cell fits: lengths that should be
-  equal differ by up to 0.02 Å, and each fixed angle is up to 0.2° out. A monoclinic cell is judged
-  with its shortest a and c. A cell keeps the type that it was given when it was uploaded.
+  equal differ by up to 0.02 Å, and each fixed angle is up to 0.2° out. Exactly that much fits,
+  with any centring, since another 0.00004 Å or 0.0004° is allowed for rounding. A monoclinic cell is
+  judged with its shortest a and c. A cell keeps the type that it was given when it was uploaded.
 - The conventional cell follows from the reduced cell and its type. If several settings fit the type,
-  it's the one that fits best, and a stored cell always shows the same one. If none does, as for a
-  row that was imported with the wrong type, it's the one that comes nearest.
+  it's the one that fits best, and a stored cell always shows the same one. Those that need the
+  allowance for rounding only count if there's no other. If none fits, as for a row that was imported
+  with the wrong type, it's the one that comes nearest.
 - The reduced cell doesn't say which way the edges that were sent pointed. So an angle that was sent
   as 89.9° may be 90.1° in the conventional cell.
 - An embargo covers the whole of its date, in UTC.

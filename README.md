@@ -211,7 +211,8 @@ added there.
   that we know of are answered at that length.
 - That a search of 200,000 cells, at any tolerance, doesn't read them over and over. One whose length
   tolerance takes in all of them still needs several seconds.
-- The lattice type and the volume that are shown.
+- The lattice type and the volume that are shown. src/lattice.tests draws cells of each type that are
+  exactly at its tolerance, and just past it.
 - That a cell as sent, its reduced cell and its conventional cell are of one lattice.
   src/conventional.tests draws measured cells of every type, and compares the distances to their
   nearby lattice points. It also holds each conventional cell to the table above.

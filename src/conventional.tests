@@ -40,6 +40,12 @@ test "the numbers stay as they were measured, in the setting that's always been 
   expect shown_for(sent, centring) == (sent, centring)
 }
 
+// Another setting is nearer overall, but only fits with the allowance for rounding.
+test "a cell at the tolerance stays in the setting that's always been shown" {
+  expect shown_for([5.84, 5.87, 5.87, 89.9, 90.1, 89.8], :f)
+    == ([4.1437, 4.1471, 10.1617, 89.878, 89.801, 120.2], :r)
+}
+
 test "a cell that doesn't fit its type is shown in the setting that comes nearest" {
   reduced = cell_of([5.0, 6.0, 7.0, 91.0, 100.0, 90.5])
   expect Conventional.of_cell(reduced, :monoclinic_p).numbers() == values_of(reduced)

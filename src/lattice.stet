@@ -16,6 +16,13 @@ import ./geometry { Edges, Indices, Vector }
 const length_tolerance = 0.02
 const angle_tolerance = 0.2
 
+data Limits { length: F64, angle: F64 }
+
+// Reduction rounds the dot products, which can put a cell that was at the tolerance just past it.
+// This allows for that, by less than a conventional cell's last digit would show.
+const with_rounding = Limits { length: length_tolerance + 0.00004, angle: angle_tolerance + 0.0004 }
+const without_rounding = Limits { length: length_tolerance + slack, angle: angle_tolerance + slack }
+
 type Shape = cube | hexagonal_prism | square_prism | box | leaning_box | any_shape
 
 // The edges of a conventional cell, as sums of the edges of a primitive one.
@@ -123,25 +130,29 @@ fn line_of(sums: Indices, setting: Setting) -> Line {
   if (x, y, z) > (0, 0, 0) { [x, y, z] } else { [-x, -y, -z] }
 }
 
-fn has_shape(edges: Edges, lattice: Lattice) -> Bool {
+fn has_shape(edges: Edges, lattice: Lattice, limits: Limits = with_rounding) -> Bool {
   Edges { a, b, c } = edges
   match lattice.shape {
-    :cube => are_equal(a, b) and are_equal(b, c) and are_equal(a, c) and is_box(edges)
-    :hexagonal_prism => are_equal(a, b) and meet_at(a, b, 120.0) and is_upright(c, a, b)
-    :square_prism => are_equal(a, b) and is_box(edges)
-    :box => is_box(edges)
-    :leaning_box => are_shortest(a, c, lattice.centring) and is_upright(b, a, c)
+    :cube => limits.are_equal(a, b)
+      and limits.are_equal(b, c)
+      and limits.are_equal(a, c)
+      and limits.is_box(edges)
+    :hexagonal_prism =>
+      limits.are_equal(a, b) and limits.meet_at(a, b, 120.0) and limits.is_upright(c, a, b)
+    :square_prism => limits.are_equal(a, b) and limits.is_box(edges)
+    :box => limits.is_box(edges)
+    :leaning_box => are_shortest(a, c, lattice.centring) and limits.is_upright(b, a, c)
     :any_shape => true
   }
 }
 
-fn is_box(edges: Edges) -> Bool {
+fn Limits.is_box(self, edges: Edges) -> Bool {
   Edges { a, b, c } = edges
-  meet_at(a, b, 90.0) and is_upright(c, a, b)
+  @meet_at(a, b, 90.0) and @is_upright(c, a, b)
 }
 
-fn is_upright(axis: Vector, first: Vector, second: Vector) -> Bool {
-  meet_at(axis, first, 90.0) and meet_at(axis, second, 90.0)
+fn Limits.is_upright(self, axis: Vector, first: Vector, second: Vector) -> Bool {
+  @meet_at(axis, first, 90.0) and @meet_at(axis, second, 90.0)
 }
 
 // Whether neither edge of a monoclinic cell could be shortened by adding the other. Two long ones
@@ -154,12 +165,12 @@ fn are_shortest(a: Vector, c: Vector, centring: CentringType) -> Bool {
 // This keeps the floats' rounding from deciding a tie.
 const slack = 1e-7
 
-fn are_equal(first: Vector, second: Vector) -> Bool {
-  (first.length() - second.length()).abs() <= length_tolerance + slack
+fn Limits.are_equal(self, first: Vector, second: Vector) -> Bool {
+  (first.length() - second.length()).abs() <= @length
 }
 
-fn meet_at(first: Vector, second: Vector, degrees: F64) -> Bool {
-  (first.degrees_to(second) - degrees).abs() <= angle_tolerance + slack
+fn Limits.meet_at(self, first: Vector, second: Vector, degrees: F64) -> Bool {
+  (first.degrees_to(second) - degrees).abs() <= @angle
 }
 
 // ## The conventional cell
@@ -170,12 +181,20 @@ pub fn conventional_edges(reduced: Cell, lattice: Lattice) -> Edges {
   if lattice == :triclinic_p { return edges }
 
   all = settings[Int(lattice)]
-  fitting = nearly_upright(edges, lattice)
-    .filter(setting => has_shape(in_setting(edges, setting, lattice), lattice))
+  var fitting = fitting_settings(edges, lattice, without_rounding)
+
+  // These come second, or a cell that was stored before they counted might be shown differently.
+  if fitting.is_empty() { fitting = fitting_settings(edges, lattice, with_rounding) }
+
   best = (if fitting.is_empty() { all[..] } else { fitting[..] }).min_by(
     setting => misfit(in_setting(edges, setting, lattice), lattice)
   )
   in_standard_order(in_setting(edges, best else panic("a cell has settings"), lattice), lattice)
+}
+
+fn fitting_settings(edges: Edges, lattice: Lattice, limits: Limits) -> List<Setting> {
+  nearly_upright(edges, lattice)
+    .filter(setting => has_shape(in_setting(edges, setting, lattice), lattice, limits))
 }
 
 // A search may need the conventional cell of every stored one. So this quickly leaves out the

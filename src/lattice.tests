@@ -201,7 +201,7 @@ test "the settings that are left out would make no difference" {
         expect fits_in_any(settings[Int(tried)], edges, tried)
           == fits_in_any(all_settings, edges, tried)
         if tried == :triclinic_p { continue }
-        expect nearly_upright(edges, tried).filter(setting => fits_in_any([setting], edges, tried))
+        expect fitting_settings(edges, tried, with_rounding)
           == settings[Int(tried)].filter(setting => fits_in_any([setting], edges, tried))
       }
     }
