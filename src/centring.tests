@@ -232,3 +232,14 @@ test "a cell that's exactly 0.2° or 0.02 Å out has its type, and one that's fu
     }
   })
 }
+
+test "a centred cell is found at exactly the length tolerance, whichever is stored" {
+  (shorter, longer) = (box(7.453, 47.598, 54.249), box(7.503, 47.598, 54.249))
+  (stored, sought) = each((shorter, longer), (longer, shorter))
+  with_server(() => {
+    ann = set_up_lab().ann
+    _ = send(ann, stored, "I", "stored")
+    expect samples_at(ann, "{matches_path(sought, "I")}&length_tolerance=0.05") == "stored"
+    expect samples_at(ann, "{matches_path(sought, "I")}&length_tolerance=0.0499") == ""
+  })
+}
