@@ -1,6 +1,7 @@
 // How large and how rough a second measurement can be, and still be found at the usual tolerance.
 // README.md gives these figures.
 import random { Rng }
+import ./centring { Centring }
 import ./niggli
 import ./samples { between, cell_of, values_of }
 
@@ -73,9 +74,9 @@ fn centred_crystal(edit rng: Rng, kind: Lattice) -> [F64; 6] {
   }
 }
 
-fn finds(sought: Cell, stored: Cell) -> Bool {
+fn finds(sought: Cell, stored: Cell, tolerance: Tolerance = usual_tolerance) -> Bool {
   kind = lattice.lattice_of(stored)
-  matching.is_match(Sought(sought, lattice.lattice_of(sought)), stored, kind, usual_tolerance)
+  matching.is_match(Sought(sought, lattice.lattice_of(sought)), stored, kind, tolerance)
 }
 
 test "a centred crystal is found again in any setting, if its lengths have changed by up to 0.9%" {
@@ -94,5 +95,30 @@ test "a centred crystal is found again in any setting, if its lengths have chang
     primitive = values_of(niggli.reduce(cell_of(swollen), kind.letter()))
     second = niggli.reduce(cell_of(samples.in_another_setting(edit rng, primitive)))
     expect finds(first, second) and finds(second, first)
+  }
+}
+
+// The short edge is one of the reduced cell's too, and the others are too long for an angle to
+// move.
+test "a length that's exactly the tolerance out is found with any centring, and no more than that" {
+  centring = each(Centring.all)
+  (tolerance, percent) = each((Tolerance { length: 0.05, angle: 0.5 }, 0.0), (usual_tolerance, 1.0))
+  var rng = random.new(Int(centring))
+  for _ in 0..100 {
+    short = F64(rng.between(1500, 50_000)) / 1000.0
+    (b, c) = (short * between(edit rng, 6.0, 7.0), short * between(edit rng, 8.0, 9.0))
+    longest = short + 0.05 + short * percent / 100.0
+    [stored, at_limit, beyond] = [short, longest, longest + 0.00002].map(edge => {
+      values = if centring == :r {
+        [b, b, edge, 90.0, 90.0, 120.0]
+      } else {
+        [edge, b, c, 90.0, 90.0, 90.0]
+      }
+
+      niggli.reduce(cell_of(values), centring)
+    }) else panic("there are three")
+
+    expect finds(stored, at_limit, tolerance) and finds(at_limit, stored, tolerance)
+    expect not finds(stored, beyond, tolerance) and not finds(beyond, stored, tolerance)
   }
 }
