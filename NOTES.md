@@ -1,6 +1,9 @@
 # Notes
 
 ## Open questions about the spec
+- Should a match allow for rounding in angles too? The ticket only allows 0.00001 Å in lengths, so
+  angles get nothing. (5, 6, 30, 91, 92, 100) I is reduced with a gamma of 100.000001°, and so misses
+  the same cell with 99.5°, at exactly the usual tolerance.
 - Should other groups see whether a published cell was new? The ticket gives `is_new` wherever a cell
   is shown, but that clashes with rule 1. If a published cell shows false and matches nothing else
   that I can see, I learn that its group has an unpublished cell just like it. Hiding only those
@@ -29,7 +32,8 @@
 - A stored cell is matched by the conventional cell that it shows, which follows from its stored type.
   The cell that's sought has the type that an upload would get today.
 - Two lengths are within the tolerance if they differ by no more than its ångströms plus its percent
-  of the shorter, in any setting. A difference of exactly the tolerance is a match.
+  of the shorter, in any setting. A difference of exactly the tolerance is a match, with any
+  centring, since another 0.00001 Å is allowed for rounding. That goes for a tolerance of 0 too.
 - The usual angle tolerance is 0.5°. Reduction can add one angle's error to another's, so an oblique
   cell on one of Niggli's boundaries is missed now and then, if it's only measured to 0.2°.
   (50, 50, 60, 91.2, 97, 120.2) and (50, 50, 60, 91.6, 97.4, 120.2) don't match, since their reduced

@@ -89,7 +89,8 @@ lattice. It's also shown in two other forms:
 | Triclinic | The reduced cell's |
 
 Two lengths agree if they differ by no more than `length_tolerance` plus `length_percent` percent of
-the shorter, and two angles if they differ by no more than `angle_tolerance`.
+the shorter, plus 0.00001 Å for rounding. Two angles agree if they differ by no more than
+`angle_tolerance`.
 
 | Parameter | Range | If it's left out |
 |-|-|-|
@@ -206,6 +207,7 @@ added there.
     and 0.05°. A rougher measurement of one of these is sometimes missed (see NOTES.md).
 - That a centred protein is found again in any setting, if its lengths have changed by up to 0.9% and
   it keeps its type and the order of its edges. That's drawn 500 times for each of six types.
+- That lengths which were sent exactly the tolerance apart agree, with any centring.
 - That cells with the same lengths and clearly different volumes don't match.
 - The defaults of a search's tolerances, and the limit on a filter's length. The costliest filters
   that we know of are answered at that length.

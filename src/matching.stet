@@ -23,6 +23,10 @@ pub type PercentTolerance = Percent where 0 <= it <= 100
 // difference of exactly that much is within it.
 pub data Tolerance { length: LengthTolerance, percent: PercentTolerance = 0, angle: AngleTolerance }
 
+// Reduction rounds a centred cell's lengths, which can take two that were sent exactly the
+// tolerance apart just past it.
+const for_rounding: Angstroms = 0.00001
+
 // The most by which another length can differ from this one, and still agree with it.
 pub fn Tolerance.reach(self, length: LongLength) -> Angstroms {
   // A search relies on this to leave out no match, whether it's longer or shorter.
@@ -32,7 +36,7 @@ pub fn Tolerance.reach(self, length: LongLength) -> Angstroms {
 
   // Rounding down changes no answer, since a difference of lengths has no more places than this.
   share = Angstroms(length).mul_div_decimal(Percent(@percent), 100, :down)
-  @length + (share else panic("a share is at most the whole length"))
+  @length + for_rounding + (share else panic("a share is at most the whole length"))
 }
 
 fn Tolerance.admits(self, first: LongLength, second: LongLength) -> Bool {
@@ -196,7 +200,8 @@ fn neighbors_near(edges: Edges, length: Length, tolerance: Tolerance) -> List<Ne
     }
   }
 
-  (wanted, fixed, share) = (F64(length), F64(tolerance.length), F64(tolerance.percent) / 100.0)
+  (wanted, share) = (F64(length), F64(tolerance.percent) / 100.0)
+  fixed = F64(tolerance.length + for_rounding)
   geometry.neighbors.filter_map(indices => {
     vector = edges.vector(indices)
     found = vector.length()

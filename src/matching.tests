@@ -6,7 +6,7 @@ import ./samples { cell_of, measured, special_cell, values_of }
 const absolute = Tolerance { length: 0.05, angle: 0.5 }
 const usual = Tolerance { ..absolute, percent: 1 }
 
-test "a difference of exactly the tolerance is a match, and any more isn't" {
+test "a difference of exactly the tolerance is a match, and any more than rounding isn't" {
   cell = Cell { a: 10, b: 12, c: 15, alpha: 95, beta: 100, gamma: 105 }
   expect reduced_cells_match(cell, cell, Tolerance { length: 0, angle: 0 })
   expect reduced_cells_match(
@@ -16,9 +16,9 @@ test "a difference of exactly the tolerance is a match, and any more isn't" {
   )
 
   other = each(
-    Cell { ..cell, a: 10.050001 },
-    Cell { ..cell, b: 11.949999 },
-    Cell { ..cell, c: 15.050001 },
+    Cell { ..cell, a: 10.050011 },
+    Cell { ..cell, b: 11.949989 },
+    Cell { ..cell, c: 15.050011 },
     Cell { ..cell, alpha: 95.5001 },
     Cell { ..cell, beta: 99.4999 },
     Cell { ..cell, gamma: 105.5001 },
@@ -32,9 +32,9 @@ test "the percent is of the shorter length, and adds to the ångströms" {
   expect reduced_cells_match(cell, longer, usual) and reduced_cells_match(longer, cell, usual)
 
   beyond = each(
-    Cell { ..longer, a: 10.150000000001 },
-    Cell { ..longer, b: 12.170000000001 },
-    Cell { ..longer, c: 15.200000000001 },
+    Cell { ..longer, a: 10.150010000001 },
+    Cell { ..longer, b: 12.170010000001 },
+    Cell { ..longer, c: 15.200010000001 },
   )
   expect not reduced_cells_match(cell, beyond, usual)
     and not reduced_cells_match(beyond, cell, usual)
@@ -47,7 +47,7 @@ test "the percent is the same in another setting, up to an exact tie" {
     and not reduced_cells_match(acute, obtuse, absolute)
 
   // This one would be refused by its reduced lengths, before any setting was tried.
-  beyond = Cell { ..obtuse, a: 10.150001 }
+  beyond = Cell { ..obtuse, a: 10.150011 }
   expect has_setting_near(acute, obtuse, usual) and has_setting_near(obtuse, acute, usual)
   expect not has_setting_near(acute, beyond, usual) and not has_setting_near(beyond, acute, usual)
 }
@@ -142,7 +142,7 @@ fn has_setting_near_plainly(cell: [F64; 6], target: [F64; 6], percent: F64) -> B
 
     if determinant != 1.0 { continue }
     setting = samples.transformed(cell, m)
-    if are_near(setting[..3], target[..3], 0.05, percent)
+    if are_near(setting[..3], target[..3], 0.05001, percent)
         and are_near(setting[3..], target[3..], 0.5) {
       return true
     }
@@ -160,7 +160,7 @@ test "cells near the edge of the tolerance are judged as the plain search judges
     first = niggli.reduce(cell_of(measured(edit rng, crystal, error, 0.5)))
     second = niggli.reduce(cell_of(measured(edit rng, crystal, error, 0.5)))
     (x, y) = (values_of(first), values_of(second))
-    expected = are_near(x[..3], y[..3], 0.05, percent)
+    expected = are_near(x[..3], y[..3], 0.05001, percent)
       and (has_setting_near_plainly(x, y, percent) or has_setting_near_plainly(y, x, percent))
     expect reduced_cells_match(first, second, tolerance) == expected
     if expected { matches += 1 }

@@ -5,9 +5,10 @@ spec fn is_within(first: Int, second: Int, most: Int) -> Bool {
   first - most <= second <= first + most
 }
 
-// What's left of the difference after the fixed part is at most the percent of the shorter length.
+// What's left of the difference after the fixed part, and 0.00001 Å for rounding, is at most the
+// percent of the shorter length.
 spec fn length_agrees(first: LongLength, second: LongLength, most: Tolerance) -> Bool {
-  excess = (first.units - second.units).abs() - most.length.units
+  excess = (first.units - second.units).abs() - most.length.units - Angstroms(0.00001).units
   excess * Percent(100).units <= most.percent.units * min(first.units, second.units)
 }
 
@@ -69,7 +70,7 @@ spec fn agrees_in_setting(
 spec fn has_length(edge: Vector, length: Length, most: Tolerance) -> Bool {
   opaque
   shorter = min(edge.length(), F64(length))
-  allowed = F64(most.length) + F64(most.percent) / 100.0 * shorter
+  allowed = F64(most.length + 0.00001) + F64(most.percent) / 100.0 * shorter
   not ((edge.length() - F64(length)).abs() > allowed + 1e-10)
 }
 

@@ -1,7 +1,7 @@
 // Plays a drawn history of the lab on the server, and on a plain list of cells. After each step,
 // all that anyone is shown has to be what the list says. The list knows the rules of NOTES.md, and
-// shares only `reduce` and `reduced_cells_match` with the server. It takes conventional cells from the
-// replies.
+// shares only `reduce` and `reduced_cells_match` with the server. It takes conventional cells from
+// the replies.
 import json
 import random { Rng }
 import sim
@@ -82,7 +82,7 @@ data Shown is json.Json {
 
 fn lengths_are_near(pairs: [(Angstroms, Angstroms)], most: Tolerance) -> Bool {
   pairs.all(((x, y)) => {
-    excess = i128(((x - y).abs() - most.length).units)
+    excess = i128(((x - y).abs() - most.length - 0.00001).units)
     excess * Percent(100).units <= i128(min(x, y).units) * most.percent.units
   })
 }
