@@ -1,6 +1,9 @@
 // Which embargo dates the real server takes. The clock starts on 2027-03-01, just after 09:00 UTC.
+import random
+import sim
+import time { Date }
 import server/scenarios { Reply, becomes_true, day, move_clock, wait }
-import ./lab { Lab, quartz, samples_at, set_up_lab, upload }
+import ./lab { Lab, add_key, password_of, quartz, samples_at, script_with, set_up_lab, upload }
 import ./main { with_server }
 
 with main
@@ -33,5 +36,29 @@ test "a date before yesterday is refused, unless it's in a retry of an upload th
     expect again.status() == 201 and again.body == first.body
     expect is_refused(upload(ann, "oxides", "yesterday", quartz, "2027-03-02"))
     expect ann.get("/cells/count").int_at("count") == 3
+  })
+}
+
+test "at any time, a person or a key can store just the dates from yesterday on" (seed: sim.Seed) {
+  with_server(() => {
+    ann = set_up_lab().ann
+    senders = [ann, script_with(add_key(ann, password_of("ann")))]
+    var rng = random.new(seed), today = Date { year: 2027, month: 3, day: 1 }, minute = 9 * 60
+    var stored = 0
+    for _ in 0..6 {
+      // It moves to another day, and mostly to the first or last minutes of that.
+      next_minute = [1, 24 * 60 - 2, rng.between(1, 24 * 60 - 2)][rng.below(3)]
+      move_clock(day + 1m * (next_minute - minute))
+      (today, minute) = (today.plus_days(1) else panic("it's 2027"), next_minute)
+
+      for days in [-rng.between(3, 700_000), -2, -1, 0, rng.between(1, 2_000_000)] {
+        date = today.plus_days(days) else panic("it's within the years 1 to 9999")
+        reply = upload(senders[rng.below(2)], "oxides", "x", quartz, "{date}")
+        expect if days < -1 { is_refused(reply) } else { reply.status() == 201 }
+        if days >= -1 { stored += 1 }
+      }
+    }
+
+    expect ann.get("/cells/count").int_at("count") == stored
   })
 }
