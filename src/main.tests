@@ -390,7 +390,11 @@ test "a cell is new unless its own group can see a match" {
     expect is_new(upload(bo, "proteins", "first", lysozyme))
     expect not is_new(upload(bo, "proteins", "near", [37.95, 79.1, 79.1, 90.5, 90.0, 90.0]))
     expect is_new(upload(bo, "proteins", "longer", [38.38, 79.1, 79.1, 90.0, 90.0, 90.0]))
-    expect is_new(upload(bo, "proteins", "leaning", [37.9, 79.1, 79.1, 91.01, 90.0, 90.0]))
+    expect not is_new(upload(bo, "proteins", "tilted", [37.9, 79.1, 79.1, 90.0, 90.5, 90.0]))
+    expect is_new(upload(bo, "proteins", "leaning", [37.9, 79.1, 79.1, 90.0, 91.01, 90.0]))
+
+    // This and "near" are orthorhombic C, and their conventional lengths are under 1% apart.
+    expect not is_new(upload(bo, "proteins", "sheared", [37.9, 79.1, 79.1, 91.01, 90.0, 90.0]))
     expect is_new(upload(ann, "oxides", "stray", lysozyme))
 
     // Someone in two groups sees the cells of both, but an upload is judged for its own group.
