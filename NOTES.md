@@ -72,8 +72,8 @@
 - An embargo covers the whole of its date, in UTC.
 - The daily pass is at midnight UTC. A cell whose embargo is already over waits for the next one.
 - A published cell is shown to everyone who can sign in. Nothing is open to the public.
-- A cell can't be withdrawn, and its embargo can't be moved, even from psql. So a mistyped year can
-  publish a cell that night, and what a leaked key uploads stays for good.
+- A cell can't be withdrawn, and its embargo can't be moved, even from psql. So a mistyped date
+  that's still to come stands, and what a leaked key uploads stays for good.
 - A reply's time needn't hide unpublished cells. Counting a range of lengths takes longer if it has
   hidden cells, so a member can estimate how many there are.
 - The admin is trusted. The role shows no unpublished cells, but the admin decides who is in each
@@ -83,8 +83,8 @@
 - An ADMIN_NAME that an ordinary member already has adds no admin, and the log says so.
 - A cell belongs to its group, and stays when its uploader leaves.
 - An upload that's retried within a day under its `idempotency-key` gets its first reply again, even
-  if its sender has since left the group. Nothing more is stored. All of a person's keys share one set
-  of these, so two instruments mustn't use the same one.
+  if its sender has since left the group, or its embargo date is now too old to send. Nothing more is
+  stored. All of a person's keys share one set of these, so two instruments mustn't use the same one.
 - A key uploads for the groups that its maker is in at the time. It ends when it's revoked, or its
   maker changes their password or is removed.
 - Everyone who signs in can see the names of the groups. A name has up to 100 lower-case letters,

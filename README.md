@@ -68,6 +68,10 @@ Lengths are in ångströms and angles in degrees.
 | `POST /members`, `GET /members`, `DELETE /members/:id` | For the admin: accounts |
 | `PUT /groups/:group`, `PUT` or `DELETE /groups/:group/members/:id` | For the admin: groups, and who is in them |
 
+An upload's `embargo_until` is the last day, in UTC, on which only its group sees it. A date before
+yesterday gets 400, and nothing is stored. For no embargo, send today's date, and the cell is
+published at midnight.
+
 An upload or a search may give a `centring`: P (the default), A, B, C, I, F or R. R means hexagonal
 axes in the obverse setting, so its angles have to be within 1° of 90, 90 and 120. Send rhombohedral
 axes as P.
@@ -190,6 +194,7 @@ added there.
 - A group's members see the answer that each of its uploads got, after later uploads, daily passes and
   restarts. Everyone else sees null, also in filters, counts and sorts. src/was_new.tests has examples,
   and both of the tests above cover it. Cells that were stored without an answer show null.
+- That an embargo date before yesterday is refused at any time of day, and a retry still gets its reply.
 - The daily pass publishes every cell that's due, also after a stop, a crash or a database outage,
   and with 100,000 due while uploads go on.
 - A drawn cell comes through floats, JSON and the database, and is unchanged by being sent back.

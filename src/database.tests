@@ -26,7 +26,7 @@ const broke_a_check: Str = "a value is invalid"
 fn add_cells() {
   ann = set_up_lab().ann
   for (sample, embargo_until) in [
-    ("shown", "2027-01-01"),
+    ("shown", "2027-02-28"),
     ("due", "2027-02-28"),
     ("today", "2027-03-01"),
   ] {
@@ -117,7 +117,7 @@ test "a published cell stays as it was published, and no cell is removed" {
     add_cells()
     expect outcome_of("update cell set published_at = null where sample = 'shown'")
       == broke("cell_is_published_once")
-    expect outcome_of("update cell set published_at = '2027-02-01 00:00Z' where sample = 'shown'")
+    expect outcome_of("update cell set published_at = '2027-03-01 00:00Z' where sample = 'shown'")
       == broke("cell_is_published_once")
     for sample in ["shown", "today"] {
       expect outcome_of("delete from cell where sample = {sample}")

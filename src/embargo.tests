@@ -1,10 +1,11 @@
 // Which embargo dates the real server takes. The clock starts on 2027-03-01, just after 09:00 UTC.
 import random
 import sim
+import sql
 import time { Date }
 import server/scenarios { Reply, becomes_true, day, move_clock, wait }
 import ./lab { Lab, add_key, password_of, quartz, samples_at, script_with, set_up_lab, upload }
-import ./main { with_server }
+import ./main { before_is_new, with_old_cells, with_server }
 
 with main
 
@@ -60,5 +61,18 @@ test "at any time, a person or a key can store just the dates from yesterday on"
     }
 
     expect ann.get("/cells/count").int_at("count") == stored
+  })
+}
+
+const old_mistake: Sql = """
+  insert into cell ("group", sample, a, b, c, alpha, beta, gamma, volume, lattice, embargo_until)
+  values ('oxides', 'old', 5, 5, 5, 90, 90, 90, 125, 'cubic_p', '0001-01-01')
+  """
+
+test "a cell that an earlier build stored with a date long past is still published" {
+  with_old_cells(before_is_new, old_mistake, () => {
+    bo = set_up_lab().bo
+    move_clock(16h)
+    expect becomes_true(1m, () => samples_at(bo, "/cells?sort=") == "old")
   })
 }

@@ -537,7 +537,7 @@ test "a filter of more than 5,000 characters is refused, in a message that gives
 test "a cell is published by the first daily pass after its embargo date, and not before" {
   with_server(() => {
     Lab { ann, bo, .. } = set_up_lab()
-    _ = upload(ann, "oxides", "past", [5.0, 5.0, 5.0, 90.0, 90.0, 90.0], "0001-01-01")
+    _ = upload(ann, "oxides", "past", [5.0, 5.0, 5.0, 90.0, 90.0, 90.0], "2027-02-28")
     id = upload(ann, "oxides", "today", quartz, "2027-03-01").text_at("cell.id")
     _ = upload(ann, "oxides", "tomorrow", lysozyme, "2027-03-02")
     _ = upload(ann, "oxides", "never", quartz, "9999-12-31")

@@ -1,7 +1,9 @@
 // Tries every route for a way to learn of another group's unpublished cells, or to change them.
 import server/access_test { Customer }
+import server/db
 import server/request_search
 import server/scenarios { anonymous, becomes_true, move_clock }
+import server/test_db
 import server/two_worlds
 import ./lab {
   Lab, Numbers, add_key, add_person, filtered, log_in, lysozyme, matches_path, password_of, quartz,
@@ -18,7 +20,7 @@ test "nothing that Bo is sent depends on whether Ann has an unpublished cell" {
     with_server,
     worlds => {
       Lab { admin, ann, bo, .. } = set_up_lab()
-      _ = upload(ann, "oxides", "published", lysozyme, "2027-01-01")
+      _ = upload(ann, "oxides", "published", lysozyme, "2027-02-28")
       move_clock(16h)
       expect becomes_true(1m, () => samples_at(bo, "/cells?sort=") == "published")
       _ = worlds.secretly(
@@ -132,7 +134,16 @@ test "no filter fails because of a hidden cell's values" {
     (longest, shortest) =
       ([5000.0, 5000.0, 5000.0, 90.0, 90.0, 90.0], [1.0, 1.0, 1.0, 90.0, 90.0, 90.0])
     expect upload(ann, "oxides", `secret\`, longest, "9999-12-31").status() == 201
-    expect upload(ann, "oxides", `%\`, shortest, "0001-01-01").status() == 201
+    expect upload(ann, "oxides", `%\`, shortest, "2027-02-28").status() == 201
+
+    // Only an earlier build took this date.
+    with db.Pool = db.new_pool(), db.Db = test_db.of_scene() {
+      db.transaction(tx => tx.must_change("""
+        insert into cell ("group", sample, a, b, c, alpha, beta, gamma, volume, lattice, embargo_until)
+        values ('oxides', 'old', 1, 1, 1, 90, 90, 90, 1, 'cubic_p', '0001-01-01')
+        """))
+    }
+
     expect paths.map(path => bo.get(path).body) == before
   })
 }

@@ -1,4 +1,5 @@
 // Adding a cell to the registry.
+import error
 import format { Flat }
 import json { Json }
 import time { Date }
@@ -47,6 +48,7 @@ fn upload(caller: SignedIn<Text>, edit tx: Tx, sent: Upload) -> Created<Uploaded
   claim if succeeds { matches.is_new_among returned result.value.is_new }
 
   seat = access.seat_in(edit tx, caller, sent.group)
+  refuse_past_embargo(sent.embargo_until)
   reduced = sent.cell.value.reduced()
   kind = lattice.lattice_of(reduced)
   is_new = matches.is_new_among(edit tx, seat.visible_cells(), Sought(reduced, kind))
@@ -61,4 +63,13 @@ fn upload(caller: SignedIn<Text>, edit tx: Tx, sent: Upload) -> Created<Uploaded
     returning *
     """))
   Created(Uploaded { is_new, cell: cell.shown() })
+}
+
+// A mistyped year would publish the cell that night. Yesterday is taken, since it's still today west
+// of UTC. This isn't a rule of Upload, which is read before a retry is given its first reply.
+fn refuse_past_embargo(embargo_until: Date) {
+  if time.days_between(embargo_until, time.date(Clock.now())) > 1 {
+    refusal = error.bad_request("can't be before yesterday, in UTC. For no embargo, send today's date")
+    fail error.with_field(refusal, "embargo_until")
+  }
 }

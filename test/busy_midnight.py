@@ -4,6 +4,7 @@
 Whatever else is going on, all that's due is published, nothing else is, and no request is refused.
 This needs the built server, since a statement takes no time in a scene.
 """
+import datetime
 import random
 import threading
 import time
@@ -16,6 +17,11 @@ OVER, FAR_OFF = "2020-01-01", "9999-12-31"
 WORKERS = 4
 
 
+def yesterday():
+    """In the last minutes of a day it's today, which the server will still take after midnight."""
+    return str((datetime.datetime.now(datetime.timezone.utc) - datetime.timedelta(hours=23.9)).date())
+
+
 def keep_working(seed, is_done):
     rng = random.Random(seed)
     while not is_done.wait(rng.uniform(0, 0.4)):
@@ -24,7 +30,7 @@ def keep_working(seed, is_done):
         group = rng.choice(list(keys))
         rng.choice([
             lambda: upload(keys[group], group, numbers, embargo_until=FAR_OFF),
-            lambda: upload(keys[group], group, numbers, embargo_until=OVER),
+            lambda: upload(keys[group], group, numbers, embargo_until=yesterday()),
             lambda: get("/matches", sessions[group], **dict(zip(NAMES, numbers))),
             lambda: call("PUT", f"/groups/new-{rng.randrange(1000)}", admin, status=204),
         ])()
@@ -58,4 +64,4 @@ with running_server(), running_server(copy=1), ThreadPoolExecutor(WORKERS) as po
         is_done.set()
     for worker in workers:
         worker.result()
-    assert get("/cells/count", admin, filter=f"embargo_until > {OVER}")["count"] == 0
+    assert get("/cells/count", admin, filter=f"embargo_until = {FAR_OFF}")["count"] == 0
