@@ -1,6 +1,6 @@
 // Lists and counts on the real server, which has to answer the question that's asked, or refuse it.
-import server/scenarios { Reply }
-import ./lab { quartz, set_up_lab, upload }
+import server/scenarios { Reply, anonymous }
+import ./lab { matches_path, quartz, set_up_lab, upload }
 import ./main { with_server }
 
 with main
@@ -18,5 +18,39 @@ test "a list or a count refuses a parameter that it doesn't take, and names it" 
     expect refuses_parameter(ann.get("/cells/count?group=metals"), "group")
     expect refuses_parameter(ann.get("/cells/count?sort=a"), "sort")
     expect refuses_parameter(ann.get("/cells?filtre=x"), "filtre")
+  })
+}
+
+test "each route that searches cells takes its own parameters, and no others" {
+  paging: List<Str> = ["limit=1", "after="]
+  of_search: List<Str> = [
+    "centring=P", "length_tolerance=1", "length_percent=1", "angle_tolerance=1",
+  ]
+  routes: List<(Text, List<Str>)> = [
+    ("/cells?", paging + ["filter=true", "sort=a"]),
+    ("/cells/count?", ["filter=true"]),
+    ("{matches_path(quartz)}&", paging + of_search),
+  ]
+  others: List<Str> = [
+    "group=oxides", "lattice=", "is_new", "Filter=true", "filter.a=1", "order=a", "x=1",
+  ]
+  with_server(() => {
+    ann = set_up_lab().ann
+    for (path, own) in routes {
+      expect ann.get("{path}{own.join("&")}").status() == 200
+      for parameter in paging + of_search + others + ["filter=true", "sort=a"] {
+        reply = ann.get("{path}{parameter}")
+        if own.has(parameter) {
+          expect reply.status() == 200
+          continue
+        }
+
+        // It's named even if something else is wrong too.
+        name = parameter.cut('=').0
+        expect refuses_parameter(reply, name)
+        expect refuses_parameter(ann.get("{path}{own[0]}&{own[0]}&{parameter}"), name)
+        expect anonymous().get("{path}{parameter}").status() == 401
+      }
+    }
   })
 }
