@@ -38,7 +38,7 @@
   cell on one of Niggli's boundaries is missed now and then, if it's only measured to 0.2°.
   (50, 50, 60, 91.2, 97, 120.2) and (50, 50, 60, 91.6, 97.4, 120.2) don't match, since their reduced
   betas are 0.8° apart. An `angle_tolerance` of 1 finds them.
-- `/matches` refuses a parameter that it doesn't know, and names it.
+- `/matches`, `/cells` and `/cells/count` refuse a parameter that they don't take, and name it.
 - Matches are listed by the sum of their three differences in length, smallest first. Cells are
   listed newest first, unless a sort is given.
 - A cell is stored even if it isn't new.

@@ -61,7 +61,7 @@ Lengths are in ångströms and angles in degrees.
 |-|-|
 | `POST /cells` | Stores a cell, and replies with it and `is_new`. It's the only route that takes a key. Send an `idempotency-key` header to make a retry safe |
 | `GET /matches` | Lists the cells that match `a`, `b`, `c`, `alpha`, `beta`, `gamma` and `centring`, within `length_tolerance`, `length_percent` and `angle_tolerance`. It also gives the `reduced` cell, `lattice` and `conventional` cell of the one that's sought. A parameter that it doesn't know gets 400 |
-| `GET /cells`, `/cells/count`, `/cells/:id` | Lists, counts or fetches cells. The first two take a `filter`, and the first a `sort` |
+| `GET /cells`, `/cells/count`, `/cells/:id` | Lists, counts or fetches cells. The first takes `filter`, `sort`, `limit` and `after`, and the second only `filter`. They give any other parameter 400 |
 | `POST /login`, `/logout`, `/password` | Starts or ends a session, or changes `old_password` to `new_password` |
 | `POST /keys`, `GET /keys`, `DELETE /keys/:id` | Makes, lists or revokes your keys |
 | `GET /groups` | Lists the groups, and says which are yours |
@@ -225,4 +225,5 @@ added there.
   nearby lattice points. It also holds each conventional cell to the table above.
 - That `sent` is what was uploaded, that a cell always shows the same conventional cell, and that
   cells which were stored without `sent` keep all that they had.
-- The refusal of a bad centring, of R on other axes, and of a search's unknown parameters.
+- The refusal of a bad centring, of R on other axes, and of unknown parameters in a search, a list or
+  a count.

@@ -1,6 +1,7 @@
 // Looking through the cells that a member may see.
 import error
 import filters
+import format { Flat }
 import json { Json }
 import server/db { Page }
 import server/db_query { column }
@@ -10,6 +11,7 @@ import server/row_ids { Id }
 import server/verbs { Verbs }
 import ./access { Cells }
 import ./entry { Entry, ShownEntry }
+import ./query_string
 
 pub fn add_routes(edit router: http.Router<Text>) {
   router.read("GET /cells", list_cells)
@@ -21,7 +23,12 @@ pub fn add_routes(edit router: http.Router<Text>) {
 type SentFilter = Text where it.char_count() <= 5000, "must be at most 5000 characters"
 
 data Search is http.Query { filter: SentFilter? = none }
-data Order is http.Query { sort: Text? = none }
+
+data Listing is http.Query {
+  search: Flat<Search>,
+  sort: Text? = none,
+  paging: Flat<owned.Wanted<100>>,
+}
 
 fn Search.to_filter(self) -> filters.Filter {
   if @filter is some(text) { filters.parse(text) } else { filters.everything() }
@@ -29,23 +36,25 @@ fn Search.to_filter(self) -> filters.Filter {
 
 fn list_cells(
   caller: SignedIn<Text>,
-  search: Search,
-  order: Order,
-  paging: owned.Wanted<100>,
+  request: http.Request,
+  query: http.Later<Listing>,
 ) -> Page<ShownEntry> {
-  sort = filters.parse_sort(order.sort else "-uploaded_at")
-  filter = search.to_filter()
+  listing = query_string.read_strictly(request, query)
+  sort = filters.parse_sort(listing.sort else "-uploaded_at")
+  filter = listing.search.value.to_filter()
 
   // A page only has fields that its query could name. So a query without `sent` is built first, to
   // refuse a filter or a sort that names it.
   _ = query_for(caller, filter, sort)
-  Page { items, next } = query_for(caller, filter, sort, with_sent: true).page<Entry>(paging.page())
+  Page { items, next } =
+    query_for(caller, filter, sort, with_sent: true).page<Entry>(listing.paging.value.page())
   Page { items: items.map(item => item.shown()), next }
 }
 
 data Count is Json { count: Int }
 
-fn count_cells(caller: SignedIn<Text>, search: Search) -> Count {
+fn count_cells(caller: SignedIn<Text>, request: http.Request, query: http.Later<Search>) -> Count {
+  search = query_string.read_strictly(request, query)
   Count { count: query_for(caller, search.to_filter(), []).count() }
 }
 

@@ -275,7 +275,6 @@ test "a search refuses a parameter that it doesn't know, and names it" {
 
     all = "%63entring=P&length_tolerance=1&length_percent=1&angle_tolerance=1&limit=1&after=&"
     expect ann.get("{path}&{all}").status() == 200
-    expect ann.get("/cells?centering=F").status() == 200
   })
 }
 

@@ -3,7 +3,6 @@ import error
 import format { Flat }
 import json { Json }
 import sql { Row }
-import url
 import uuid { Uuid }
 import server/db { Page, PageRequest, Tx }
 import server/http { SignedIn }
@@ -16,6 +15,7 @@ import ./entry { Entry, ShownEntry }
 import ./lattice { Lattice }
 import ./matching { Percent, Sought, Tolerance }
 import ./parameters { Parameters, SentCell }
+import ./query_string
 
 pub fn add_routes(edit router: http.Router<Text>) { router.query("GET /matches", list_matches) }
 
@@ -57,18 +57,6 @@ data MatchQuery is http.Query {
   paging: Flat<owned.Wanted<100>>,
 }
 
-const known_parameters = format.names_of<MatchQuery, http.InQuery>()
-
-// Ignoring one such as `centering` would quietly search for another lattice.
-fn refuse_unknown_parameters(request: http.Request) {
-  (_, query) = request.target().cut('?')
-  for parameter in url.parse_query(query else "") {
-    if not known_parameters.has(parameter.name) {
-      fail error.with_field(error.bad_request("isn't a known parameter"), parameter.name)
-    }
-  }
-}
-
 // The first three describe the cell that's sought.
 data Matches is Json {
   reduced: Parameters,
@@ -84,10 +72,7 @@ fn list_matches(
   request: http.Request,
   query: http.Later<MatchQuery>,
 ) -> Matches {
-  // This comes first, so that a misspelled `gamma` is named, and not just reported as missing.
-  refuse_unknown_parameters(request)
-
-  MatchQuery { sought, tolerance, paging } = query.read()
+  MatchQuery { sought, tolerance, paging } = query_string.read_strictly(request, query)
   reduced = sought.value.reduced()
   kind = lattice.lattice_of(reduced)
   Page { items, next } = find(
