@@ -1,6 +1,6 @@
 // Lists and counts on the real server, which has to answer the question that's asked, or refuse it.
-import server/scenarios { Reply, anonymous }
-import ./lab { matches_path, quartz, set_up_lab, upload }
+import server/scenarios { Reply, TestClient, anonymous }
+import ./lab { filtered, matches_path, quartz, set_up_lab, upload }
 import ./main { with_server }
 
 with main
@@ -52,5 +52,30 @@ test "each route that searches cells takes its own parameters, and no others" {
         expect anonymous().get("{path}{parameter}").status() == 401
       }
     }
+  })
+}
+
+// ## Lattice types
+
+fn count_of(client: TestClient, filter: Str) -> Int {
+  client.get(filtered("/cells/count", filter)).int_at("count")
+}
+
+fn refuses_type(client: TestClient, filter: Str, text: Str) -> Bool {
+  ["/cells", "/cells/count"].all(path => {
+    reply = client.get(filtered(path, filter))
+    reply.status() == 400 and reply.text_at("error").contains(text)
+  })
+}
+
+test "a filter that compares the lattice with something that isn't a type is refused" {
+  with_server(() => {
+    ann = set_up_lab().ann
+    _ = upload(ann, "oxides", "quartz", quartz)
+    expect refuses_type(ann, `lattice = "hexagonal"`, "hexagonal")
+    expect refuses_type(ann, `not lattice in ("cubic_f", "cubic")`, "cubic")
+    expect not refuses_type(ann, `not lattice in ("cubic_f", "cubic")`, "cubic_f")
+    expect count_of(ann, `lattice = "hexagonal_p"`) == 1
+    expect count_of(ann, `lattice starts_with "hexagonal"`) == 1
   })
 }
