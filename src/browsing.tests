@@ -1,6 +1,7 @@
 // Lists and counts on the real server, which has to answer the question that's asked, or refuse it.
 import server/scenarios { Reply, TestClient, anonymous }
 import ./lab { filtered, matches_path, quartz, set_up_lab, upload }
+import ./lattice { Lattice }
 import ./main { with_server }
 
 with main
@@ -77,5 +78,46 @@ test "a filter that compares the lattice with something that isn't a type is ref
     expect not refuses_type(ann, `not lattice in ("cubic_f", "cubic")`, "cubic_f")
     expect count_of(ann, `lattice = "hexagonal_p"`) == 1
     expect count_of(ann, `lattice starts_with "hexagonal"`) == 1
+  })
+}
+
+test "wherever a filter asks if the lattice is some text, just the 14 types are taken" {
+  // Each has the count of a registry with one cell, if the text is that cell's type and if it
+  // isn't.
+  shapes: List<(Str, Int, Int)> = [
+    ("lattice = X", 1, 0),
+    ("X = lattice", 1, 0),
+    ("lattice != X", 0, 1),
+    ("X != `lattice`", 0, 1),
+    (`lattice in ("cubic_p", X)`, 1, 0),
+    ("lattice not in (X)", 0, 1),
+    ("true or lattice = X", 1, 1),
+    ("a > 1 and not (b < 1 or not lattice in (X))", 1, 0),
+  ]
+  with_server(() => {
+    ann = set_up_lab().ann
+    _ = upload(ann, "oxides", "quartz", quartz)
+    for (shape, if_same, if_not) in shapes {
+      for kind in Lattice.all {
+        expect count_of(ann, shape.replace("X", "\"{kind.name}\""))
+          == if kind == :hexagonal_p { if_same } else { if_not }
+      }
+
+      for text in ["hexagonal", "Hexagonal_P", "hexagonal_p ", "cubic_c", "cubic_%", "", "é"] {
+        expect refuses_type(ann, shape.replace("X", "\"{text}\""), text)
+      }
+    }
+
+    // These ask something else.
+    for filter in [
+      `lattice contains "gonal"`,
+      `lattice like "hex%"`,
+      `lattice > "cubic"`,
+      `sample != "hexagonal"`,
+      "lattice != sample",
+      "lattice != null",
+    ] {
+      expect count_of(ann, filter) == 1
+    }
   })
 }
