@@ -133,7 +133,8 @@ A filter of more than 5,000 characters gets 400. Any request whose address and h
 than 32 KB is refused before that, with 414 or 431.
 
 `lattice` is one of `triclinic_p`, `monoclinic_p` or `_c`, `orthorhombic_p`, `_c`, `_i` or `_f`,
-`tetragonal_p` or `_i`, `rhombohedral_r`, `hexagonal_p`, and `cubic_p`, `_i` or `_f`.
+`tetragonal_p` or `_i`, `rhombohedral_r`, `hexagonal_p`, and `cubic_p`, `_i` or `_f`. Comparing it
+with any other text by `=`, `!=` or `in` gets 400. For a whole family, write `lattice starts_with "cubic"`.
 
 ## How it's checked
 Reduction works on the dot products of a cell's edges, rounded to a millionth of a square ångström.
@@ -216,6 +217,7 @@ added there.
 - That cells with the same lengths and clearly different volumes don't match.
 - The defaults of a search's tolerances, and the limit on a filter's length. The costliest filters
   that we know of are answered at that length.
+- That a filter refuses a lattice type that doesn't exist.
 - That a search of 200,000 cells, at any tolerance, doesn't read them over and over. One whose length
   tolerance takes in all of them still needs several seconds.
 - The lattice type and the volume that are shown. src/lattice.tests draws cells of each type that are

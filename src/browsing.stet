@@ -10,6 +10,7 @@ import server/owned
 import server/row_ids { Id }
 import server/verbs { Verbs }
 import ./access { Cells }
+import ./cell_filter
 import ./entry { Entry, ShownEntry }
 import ./query_string
 
@@ -31,7 +32,9 @@ data Listing is http.Query {
 }
 
 fn Search.to_filter(self) -> filters.Filter {
-  if @filter is some(text) { filters.parse(text) } else { filters.everything() }
+  filter = filters.parse(@filter else return filters.everything())
+  cell_filter.refuse_unknown_types(filter)
+  filter
 }
 
 fn list_cells(
