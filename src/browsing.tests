@@ -1,5 +1,5 @@
 // Lists and counts on the real server, which has to answer the question that's asked, or refuse it.
-import server/scenarios { Reply, TestClient, anonymous }
+import server/scenarios { Reply, TestClient, anonymous, becomes_true, move_clock }
 import ./lab { filtered, matches_path, quartz, set_up_lab, upload }
 import ./lattice { Lattice }
 import ./main { with_server }
@@ -119,5 +119,30 @@ test "wherever a filter asks if the lattice is some text, just the 14 types are 
     ] {
       expect count_of(ann, filter) == 1
     }
+  })
+}
+
+// ## Dates
+// The clock starts on 2027-03-01, just after 09:00 UTC.
+
+test "a date in a filter stands for its whole day" {
+  with_server(() => {
+    move_clock(-8h - 59m)
+    ann = set_up_lab().ann
+    _ = upload(ann, "oxides", "early", quartz, "2027-03-01")
+    move_clock(23h + 58m)
+    _ = upload(ann, "oxides", "late", quartz)
+    move_clock(2m)
+    _ = upload(ann, "oxides", "next", quartz)
+    expect becomes_true(1m, () => count_of(ann, "published_at != null") == 1)
+
+    expect ["=", "!=", "<", "<=", ">", ">="].map(
+      sign => count_of(ann, "uploaded_at {sign} 2027-03-01")
+    ) == [2, 1, 0, 2, 1, 3]
+    expect count_of(ann, "2027-03-01 < uploaded_at") == 1
+    expect count_of(ann, "uploaded_at in (2027-03-02, 2027-03-05)") == 1
+    expect count_of(ann, "uploaded_at <= 2027-03-01T12:00:00Z") == 1
+    expect count_of(ann, "published_at = 2027-03-02") == 1
+    expect count_of(ann, "published_at != 2027-03-02") == 2
   })
 }
