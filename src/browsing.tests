@@ -1,6 +1,8 @@
 // Lists and counts on the real server, which has to answer the question that's asked, or refuse it.
+import server/db
 import server/scenarios { Reply, TestClient, anonymous, becomes_true, move_clock }
-import ./lab { filtered, matches_path, quartz, set_up_lab, upload }
+import server/test_db
+import ./lab { filtered, matches_path, quartz, samples_at, set_up_lab, upload }
 import ./lattice { Lattice }
 import ./main { with_server }
 
@@ -144,5 +146,131 @@ test "a date in a filter stands for its whole day" {
     expect count_of(ann, "uploaded_at <= 2027-03-01T12:00:00Z") == 1
     expect count_of(ann, "published_at = 2027-03-02") == 1
     expect count_of(ann, "published_at != 2027-03-02") == 2
+  })
+}
+
+// A day's first and last microseconds, and its neighbors'. Those that are marked are published.
+const moments: [(Str, Bool)] = [
+  ("2027-02-26T23:59:59.999999Z", true),
+  ("2027-02-27T00:00:00.000000Z", true),
+  ("2027-02-27T12:00:00.000000Z", false),
+  ("2027-02-27T23:59:59.999999Z", true),
+  ("2027-02-28T00:00:00.000000Z", true),
+]
+
+// Each is named by its place in `moments`, and has that time in both fields.
+fn add_cells_at_moments() {
+  with db.Pool = db.new_pool(), db.Db = test_db.of_scene() {
+    for at, (moment, is_published) in moments {
+      sample: Text = "{at}"
+      db.transaction(tx => {
+        tx.must_change("""
+          insert into cell
+            ("group", sample, a, b, c, alpha, beta, gamma, volume, lattice, embargo_until, uploaded_at)
+          values ('oxides', {sample}, 5, 5, 5, 90, 90, 90, 125, 'cubic_p', '2027-01-01',
+            {moment}::text::timestamptz)
+          """)
+        if is_published {
+          tx.must_change("update cell set published_at = uploaded_at where sample = {sample}")
+        }
+      })
+    }
+  }
+}
+
+// Dates and times sort as they're written. So a time's first ten characters are compared with a
+// date, and all of them with another time.
+fn holds(left: Str, sign: Str, right: Str) -> Bool {
+  size = min(left.size, right.size)
+  (x, y) = (left.first_bytes(size), right.first_bytes(size))
+  match sign {
+    "=" => x == y
+    "!=" => x != y
+    "<" => x < y
+    "<=" => x <= y
+    ">" => x > y
+    else => x >= y
+  }
+}
+
+// `passes` is given the field's value in each cell.
+fn expect_cells(client: TestClient, field: Str, filter: Str, passes: fn(Str?) -> Bool) {
+  var passing = List<Text>()
+  for at, (moment, is_published) in moments {
+    if passes(if field == "uploaded_at" or is_published { moment } else { none }) {
+      passing.push("{at}")
+    }
+  }
+
+  expect samples_at(client, "{filtered("/cells", filter)}&sort=sample") == passing.join(" ")
+  expect count_of(client, "not (a < 1 or {filter})") == moments.size - passing.size
+}
+
+test "every comparison of a time with a date goes by its day, and with a time by the time" {
+  field = each("uploaded_at", "published_at")
+  values: [Str] = [
+    "0001-01-01",
+    "2027-02-26",
+    "2027-02-27",
+    "2027-02-28",
+    "9999-12-31",
+    "2027-02-27T00:00:00.000000Z",
+    "2027-02-27T12:00:00.000000Z",
+  ]
+  with_server(() => {
+    ann = set_up_lab().ann
+    add_cells_at_moments()
+    for value in values {
+      for sign in ["=", "!=", "<", "<=", ">", ">="] {
+        expect_cells(
+          ann,
+          field,
+          "{field} {sign} {value}",
+          found => holds(found else return sign == "!=", sign, value),
+        )
+        expect_cells(
+          ann,
+          field,
+          "{value} {sign} {field}",
+          found => holds(value, sign, found else return sign == "!="),
+        )
+      }
+
+      for other in values {
+        expect_cells(ann, field, "{field} in ({value}, {other})", found => {
+          found is some(moment) and (holds(moment, "=", value) or holds(moment, "=", other))
+        })
+      }
+    }
+  })
+}
+
+test "a date counts as one comparison, at any depth that a filter may have" {
+  with_server(() => {
+    ann = set_up_lab().ann
+    add_cells_at_moments()
+
+    // With the two `in`s, these make the 500 that are allowed.
+    dates = List.filled(400, "2027-02-27").join(",")
+    numbers = List.filled(98, "1").join(",")
+    expect count_of(ann, "uploaded_at in ({dates}) or a in ({numbers})") == 3
+    expect ann.get(filtered("/cells/count", "uploaded_at in ({dates}) or a in (1,{numbers})"))
+        .status()
+      == 400
+
+    var filter = "X", taken = 0
+    for depth in 0..60 {
+      filter = if depth % 2 == 0 { "a > 1 and ({filter})" } else { "a < 1 or ({filter})" }
+      for shape in ["uploaded_at = Y", "uploaded_at in (Y, Y)"] {
+        [with_date, with_time] = ["2027-02-27", "2027-02-27T00:00:00Z"].map(value => {
+          ann.get(filtered("/cells/count", filter.replace("X", shape.replace("Y", value)))).status()
+        }) else panic("there are two")
+
+        expect with_date == with_time
+        if with_date == 200 { taken += 1 }
+      }
+    }
+
+    expect 0 < taken < 120
   })
 }
