@@ -41,6 +41,8 @@
 - `/matches`, `/cells` and `/cells/count` refuse a parameter that they don't take, and name it.
 - Matches are listed by the sum of their three differences in length, smallest first. Cells are
   listed newest first, unless a sort is given.
+- Only a date that's written in a filter stands for its whole day. When `embargo_until` is compared
+  with a time, it's the midnight that begins its day.
 - A cell is stored even if it isn't new.
 - A cell's `is_new` is shown to whoever is in its group now, including those who joined later. For
   everyone else it's null, also in filters, counts and sorts, and even once the cell is published.

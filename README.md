@@ -129,6 +129,8 @@ A `filter` or a `sort` can name these fields of a cell: `id`, `group`, `sample`,
 `<`, `<=`, `>`, `>=`, `in (…)`, `contains`, `starts_with`, `and`, `or` and `not`, as in
 `group = "oxides" and uploaded_at >= 2027-01-01`. A null is found by `is_new = null`, and also by
 `is_new != true`. A sort is a list such as `group,-volume`. False sorts before true, and null after both.
+A date that's compared with `uploaded_at` or `published_at` stands for its whole day, in UTC. So
+`uploaded_at <= 2027-01-07` takes in that day's cells. A time such as `2027-01-07T12:00:00Z` is exact.
 A filter of more than 5,000 characters gets 400. Any request whose address and headers come to more
 than 32 KB is refused before that, with 414 or 431.
 
@@ -217,7 +219,7 @@ added there.
 - That cells with the same lengths and clearly different volumes don't match.
 - The defaults of a search's tolerances, and the limit on a filter's length. The costliest filters
   that we know of are answered at that length.
-- That a filter refuses a lattice type that doesn't exist.
+- That a filter refuses a lattice type that doesn't exist, and takes a date for its whole day.
 - That a search of 200,000 cells, at any tolerance, doesn't read them over and over. One whose length
   tolerance takes in all of them still needs several seconds.
 - The lattice type and the volume that are shown. src/lattice.tests draws cells of each type that are

@@ -45,12 +45,7 @@ fn list_cells(
   listing = query_string.read_strictly(request, query)
   sort = filters.parse_sort(listing.sort else "-uploaded_at")
   filter = listing.search.value.to_filter()
-
-  // A page only has fields that its query could name. So a query without `sent` is built first, to
-  // refuse a filter or a sort that names it.
-  _ = query_for(caller, filter, sort)
-  Page { items, next } =
-    query_for(caller, filter, sort, with_sent: true).page<Entry>(listing.paging.value.page())
+  Page { items, next } = query_for(caller, filter, sort).page<Entry>(listing.paging.value.page())
   Page { items: items.map(item => item.shown()), next }
 }
 
@@ -66,13 +61,29 @@ fn show_cell(caller: SignedIn<Text>, id: Id<Cells>) -> ShownEntry {
   error.found(db.one<Entry>("select * from {access.visible_cells(caller)} where id = {id}")).shown()
 }
 
+// A whole day takes two comparisons, which are up to two levels deeper.
+const usual_limits = db_query.Limits {}
+
+const limits_with_days = db_query.Limits {
+  max_terms: 2 * usual_limits.max_terms,
+  max_depth: usual_limits.max_depth + 2,
+}
+
 fn query_for(
   caller: SignedIn<Text>,
   filter: filters.Filter,
   sort: [filters.Sort],
-  with_sent: Bool = false,
 ) -> db_query.Query {
-  db_query.build("cells", filter, sort, _ => table_for(caller, with_sent))
+  // This one only checks what the member wrote. It has the usual limits, and can't name `sent`,
+  // which the second has because a page only has fields that its query could name.
+  _ = db_query.build("cells", filter, sort, _ => table_for(caller, with_sent: false), usual_limits)
+  db_query.build(
+    "cells",
+    cell_filter.with_whole_days(filter),
+    sort,
+    _ => table_for(caller, with_sent: true),
+    limits_with_days,
+  )
 }
 
 // The rows already leave out what the caller may not see, so there's no second copy of that rule.

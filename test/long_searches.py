@@ -40,6 +40,10 @@ with running_server():
                 for path in ["/cells", "/cells/count"]:
                     assert f"{LIMIT} characters" in get(path, session, 400, filter=text)["error"]
 
+        # Each of these dates becomes two comparisons.
+        dates = ",".join(f"{1000 + n}-01-01" for n in range((min(length, LIMIT) - 20) // 11))
+        assert get("/cells", session, filter=f"uploaded_at in ({dates})")["items"] == []
+
         # These nest too deeply, or name no field.
         if length > 100:
             get("/cells", session, 400, filter="not " * (length // 4 - 1) + "true")
