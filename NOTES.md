@@ -4,10 +4,6 @@
 - Should a match allow for rounding in angles too? The ticket only allows 0.00001 Å in lengths, so
   angles get nothing. (5, 6, 30, 91, 92, 100) I is reduced with a gamma of 100.000001°, and so misses
   the same cell with 99.5°, at exactly the usual tolerance.
-- Should other groups see whether a published cell was new? The ticket gives `is_new` wherever a cell
-  is shown, but that clashes with rule 1. If a published cell shows false and matches nothing else
-  that I can see, I learn that its group has an unpublished cell just like it. Hiding only those
-  answers would point them out just as well. So outside the cell's group it's always null.
 
 ## Rules that must always hold
 1. Another group's unpublished cell never appears in my matches, searches, counts or pages, in any form.
@@ -46,6 +42,7 @@
 - A cell is stored even if it isn't new.
 - A cell's `is_new` is shown to whoever is in its group now, including those who joined later. For
   everyone else it's null, also in filters, counts and sorts, and even once the cell is published.
+  A false there could tell me that its group has an unpublished cell just like it.
 - A cell that was stored without `is_new` keeps null for good. It can't be filled in, even from psql.
 - A person may be in several groups, and sees the unpublished cells of each. An upload is judged new
   by what its own group can see.
@@ -78,8 +75,8 @@
   that's still to come stands, and what a leaked key uploads stays for good.
 - A reply's time needn't hide unpublished cells. Counting a range of lengths takes longer if it has
   hidden cells, so a member can estimate how many there are.
-- The admin is trusted. The role shows no unpublished cells, but the admin decides who is in each
-  group and sets first passwords, and so could get in.
+- An admin is trusted until they're removed. The role shows no unpublished cells, but an admin decides
+  who is in each group and sets first passwords, and so could get in.
 - Two admins can't remove each other if both were added by a build from before admins could be
   removed, or by two servers that started at the same moment. Any later admin can remove both.
 - An ADMIN_NAME that an ordinary member already has adds no admin, and the log says so.

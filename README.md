@@ -220,8 +220,9 @@ added there.
 - The defaults of a search's tolerances, and the limit on a filter's length. The costliest filters
   that we know of are answered at that length.
 - That a filter refuses a lattice type that doesn't exist, and takes a date for its whole day.
-- That a search of 200,000 cells, at any tolerance, doesn't read them over and over. One whose length
-  tolerance takes in all of them still needs several seconds.
+- That a search of 200,000 cells, at any tolerance, doesn't read them over and over, and has time to
+  compare all of their conventional cells. One whose length tolerance takes in all of them still needs
+  several seconds.
 - The lattice type and the volume that are shown. src/lattice.tests draws cells of each type that are
   exactly at its tolerance, and just past it.
 - That a cell as sent, its reduced cell and its conventional cell are of one lattice.

@@ -91,3 +91,7 @@ The worst is first. The five above are still open.
    - With 32 instruments uploading it at once, 53 of 96 uploads got 503. At 50,000 cells none did.
    - With 8 searches at once that had to compare all of those cells, 3 of 40 got 500 for using too
      much CPU. With 4 at once none did.
+
+## Dealt with since
+The ticket "Five faults" covered the first review's gaps 1 and 3, and the second's bug and its gaps 1
+and 2. README.md lists the pairs of cells that can still be missed. The other gaps stand.
