@@ -95,8 +95,6 @@ pub proof fn order_makes_no_difference(
       forward == backward
     }
   }
-
-  reduced_cells_match_in_either_order(first, second, tolerance)
 }
 
 fn has_near_lengths(first: Cell, second: Cell, tolerance: Tolerance) -> Bool {
@@ -128,11 +126,6 @@ pub fn reduced_cells_match(first: Cell, second: Cell, tolerance: Tolerance) -> B
   has_near_angles
     or has_setting_near(first, second, tolerance)
     or has_setting_near(second, first, tolerance)
-}
-
-proof fn reduced_cells_match_in_either_order(first: Cell, second: Cell, tolerance: Tolerance) {
-  claim reduced_cells_match(first, second, tolerance)
-    == reduced_cells_match(second, first, tolerance)
 }
 
 // Whether `cell`'s lattice has three edges whose lengths and angles are all near `target`'s.
