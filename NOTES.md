@@ -26,7 +26,8 @@
   or one has another setting whose six numbers are all within it of the other's. The Niggli form can
   jump on a tiny change, so two matching cells may show angles such as 77° and 103°.
 - A stored cell is matched by the conventional cell that it shows, which follows from its stored type.
-  The cell that's sought has the type that an upload would get today.
+  The cell that's sought has the type that an upload would get today. So a search for the numbers of
+  a cell that was stored with too low a type may miss a cell whose own search finds it.
 - Two lengths are within the tolerance if they differ by no more than its ångströms plus its percent
   of the shorter, in any setting. A difference of exactly the tolerance is a match, with any
   centring, since another 0.00001 Å is allowed for rounding. That goes for a tolerance of 0 too.

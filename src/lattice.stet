@@ -4,7 +4,6 @@
 // The usual table of 44 Niggli characters misses a measured cell whose form has jumped (see
 // matching.stet). So this tries every setting of the cell for the shape of a conventional one.
 
-import arrays
 import json { Json }
 import sql { Row }
 import ./cell { Cell }
@@ -217,18 +216,22 @@ fn nearly_upright(edges: Edges, lattice: Lattice) -> List<Setting> {
 const lines: List<Line> =
   List.filled_by(343, n => [n / 49 - 3, n / 7 % 7 - 3, n % 7 - 3]).filter(line => line > [0, 0, 0])
 
-// The edges of each of `settings`, as places in `lines`.
+// The edges of each of `settings`, as places in `lines`, with the upright one first.
 const axis_and_others =
   Lattice.all.map(lattice => settings[Int(lattice)].map(setting => places_of(setting, lattice)))
 
 fn places_of(setting: Setting, lattice: Lattice) -> [Size; 3] {
-  [a, b, c] = arrays.map(lattice.centring.edges, sums => {
-    wanted = line_of(sums, setting)
-    lines.partition_point(line => line < wanted)
-  })
-
-  if lattice.shape == :leaning_box { [b, a, c] } else { [c, a, b] }
+  [a, b, c] = lattice.centring.edges
+  var places = [
+    place_of(line_of(c, setting)),
+    place_of(line_of(a, setting)),
+    place_of(line_of(b, setting)),
+  ]
+  if lattice.shape == :leaning_box { places.swap(0, 2) }
+  places
 }
+
+fn place_of(wanted: Line) -> Size { lines.partition_point(line => line < wanted) }
 
 // The sum of the squares of the errors, each as a share of its tolerance.
 fn misfit(edges: Edges, lattice: Lattice) -> F64 {

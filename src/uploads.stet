@@ -65,11 +65,12 @@ fn upload(caller: SignedIn<Text>, edit tx: Tx, sent: Upload) -> Created<Uploaded
   Created(Uploaded { is_new, cell: cell.shown() })
 }
 
-// A mistyped year would publish the cell that night. Yesterday is taken, since it's still today west
-// of UTC. This isn't a rule of Upload, which is read before a retry is given its first reply.
+// A mistyped year would publish the cell that night. Yesterday is taken, since it's still today
+// west of UTC. This isn't a rule of Upload, which is read before a retry is given its first reply.
 fn refuse_past_embargo(embargo_until: Date) {
   if time.days_between(embargo_until, time.date(Clock.now())) > 1 {
-    refusal = error.bad_request("can't be before yesterday, in UTC. For no embargo, send today's date")
+    refusal =
+      error.bad_request("can't be before yesterday, in UTC. For no embargo, send today's date")
     fail error.with_field(refusal, "embargo_until")
   }
 }
