@@ -1,10 +1,5 @@
 # Notes
 
-## Open questions about the spec
-- Should a match allow for rounding in angles too? The ticket only allows 0.00001 Å in lengths, so
-  angles get nothing. (5, 6, 30, 91, 92, 100) I is reduced with a gamma of 100.000001°, and so misses
-  the same cell with 99.5°, at exactly the usual tolerance.
-
 ## Rules that must always hold
 1. Another group's unpublished cell never appears in my matches, searches, counts or pages, in any form.
 2. Another group's unpublished cell never decides whether my cell counts as new.

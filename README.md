@@ -94,7 +94,7 @@ lattice. It's also shown in two other forms:
 
 Two lengths agree if they differ by no more than `length_tolerance` plus `length_percent` percent of
 the shorter, plus 0.00001 Å for rounding. Two angles agree if they differ by no more than
-`angle_tolerance`.
+`angle_tolerance`, and get no allowance for rounding.
 
 | Parameter | Range | If it's left out |
 |-|-|-|
@@ -116,6 +116,7 @@ So these pairs can still be missed at the usual tolerance, though all six number
 | Have their conventional edges in another order or setting | (100, 100, 90, 90, 90, 90) I and (99.3, 99.4, 90.8, 90, 90, 90) I, which is shown with 90.8 first |
 | Have a reduced length that doesn't agree | (100, 70, 90, 90, 120, 90) C and (100.9, 70.6, 90.8, 90, 119.6, 90) C |
 | Are shown with P, and are oblique or measured on skewed axes | (50, 50, 60, 91.2, 97, 120.2) and (50, 50, 60, 91.6, 97.4, 120.2) |
+| Have angles that are exactly the tolerance apart, which rounding takes just past it | (5, 6, 30, 91, 92, 100) I, whose reduced gamma is 100.000001°, and (5, 6, 30, 91, 92, 99.5) I |
 
 An upload `is_new` if nothing that its group can see matches it within 0.05 Å plus 1%, and 0.5°.
 The stored cell keeps that answer as its own `is_new`, which never changes, and which an upload can't
@@ -137,6 +138,10 @@ than 32 KB is refused before that, with 414 or 431.
 `lattice` is one of `triclinic_p`, `monoclinic_p` or `_c`, `orthorhombic_p`, `_c`, `_i` or `_f`,
 `tetragonal_p` or `_i`, `rhombohedral_r`, `hexagonal_p`, and `cubic_p`, `_i` or `_f`. Comparing it
 with any other text by `=`, `!=` or `in` gets 400. For a whole family, write `lattice starts_with "cubic"`.
+
+## Known limits
+Among 200,000 cells of nearly the same lengths, requests that come at once can fail. Uploads of such
+a cell may get 503, and searches that have to compare them all may get 500. No wrong answer is given.
 
 ## How it's checked
 Reduction works on the dot products of a cell's edges, rounded to a millionth of a square ångström.
