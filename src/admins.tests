@@ -69,6 +69,16 @@ test "a later admin removes an earlier one for good, and nobody else is affected
   })
 }
 
+test "an ADMIN_NAME that a member already has adds no admin, and leaves their password alone" {
+  with_server(() => {
+    admin = set_up_lab().admin
+    start(["ADMIN_NAME=ann", "ADMIN_PASSWORD=this one isn't hers"])
+    expect anonymous().post("/login", credentials("ann", "this one isn't hers")).status() == 401
+    expect log_in("ann").get("/members").status() == 403
+    expect admin.get("/members").status() == 200
+  })
+}
+
 test "in any history, an admin can remove just the earlier ones, and those stay out" (
   seed: sim.Seed,
 ) {

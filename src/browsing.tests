@@ -2,7 +2,7 @@
 import server/db
 import server/scenarios { Reply, TestClient, anonymous, becomes_true, move_clock }
 import server/test_db
-import ./lab { filtered, matches_path, quartz, samples_at, set_up_lab, upload }
+import ./lab { Lab, filtered, matches_path, quartz, samples_at, set_up_lab, upload }
 import ./lattice { Lattice }
 import ./main { with_server }
 
@@ -54,6 +54,35 @@ test "each route that searches cells takes its own parameters, and no others" {
         expect refuses_parameter(ann.get("{path}{own[0]}&{own[0]}&{parameter}"), name)
         expect anonymous().get("{path}{parameter}").status() == 401
       }
+    }
+  })
+}
+
+test "the routes that don't search cells ignore a parameter that they don't know" {
+  with_server(() => {
+    Lab { admin, ann, .. } = set_up_lab()
+    id = upload(ann, "oxides", "quartz", quartz).text_at("cell.id")
+    for path in ["/cells/{id}", "/groups", "/keys"] { expect ann.get("{path}?x=1").status() == 200 }
+    expect admin.get("/members?x=1").status() == 200
+  })
+}
+
+test "a list names a bad parameter first, then a bad type, a filter's field and a sort's" {
+  with_server(() => {
+    ann = set_up_lab().ann
+    with_bad_type = filtered("/cells", `size = 1 and lattice = "cubic"`)
+    for (path, message) in [
+      ("{with_bad_type}&sort=color&x=1", "x: isn't a known parameter"),
+      ("{with_bad_type}&sort=color", "cubic: isn't one of the 14 lattice types"),
+      ("{filtered("/cells", "size = 1")}&sort=color", "there's no field named size"),
+      ("/cells?sort=color", "there's no field named color"),
+    ] {
+      reply = ann.get(path)
+      expect reply.status() == 400 and reply.text_at("error") == message
+    }
+
+    for filter in ["lattice = 5", "a = 2027-01-07", "uploaded_at in (2027-01-07, null)"] {
+      expect ann.get(filtered("/cells", filter)).status() == 400
     }
   })
 }
@@ -146,6 +175,23 @@ test "a date in a filter stands for its whole day" {
     expect count_of(ann, "uploaded_at <= 2027-03-01T12:00:00Z") == 1
     expect count_of(ann, "published_at = 2027-03-02") == 1
     expect count_of(ann, "published_at != 2027-03-02") == 2
+  })
+}
+
+test "an embargo date that's compared with a time is the midnight that begins its day" {
+  with_server(() => {
+    ann = set_up_lab().ann
+    _ = upload(ann, "oxides", "quartz", quartz, "2030-01-01")
+    for (comparison, count) in [
+      ("= 2030-01-01", 1),
+      ("= 2030-01-01T00:00:00Z", 1),
+      ("< 2030-01-01T12:00:00Z", 1),
+      ("<= 2029-12-31", 0),
+      ("= 2030-01-01T12:00:00Z", 0),
+      (">= 2030-01-01T12:00:00Z", 0),
+    ] {
+      expect count_of(ann, "embargo_until {comparison}") == count
+    }
   })
 }
 

@@ -184,6 +184,21 @@ test "every route shows the same conventional cell, even one that's longer than 
   })
 }
 
+test "both volumes are rounded to 0.001 Å³, each from its own cell's edges" {
+  with_server(() => {
+    ann = set_up_lab().ann
+    for (numbers, letter, reduced, conventional) in [
+      ([7.1262, 7.852, 5.5724, 89.99, 101.11, 106.03], "P", "293.598", "293.598"),
+      ([10.4646, 12.866, 24.486, 90.0, 90.0, 90.0], "F", "824.184", "3296.735"),
+      ([4.7589, 4.7589, 12.991, 90.0, 90.0, 120.0], "R", "84.931", "254.792"),
+    ] {
+      reply = upload(ann, "oxides", "x", numbers, centring: letter)
+      expect reply.json_at("cell.volume") == reduced
+      expect reply.json_at("cell.conventional.volume") == conventional
+    }
+  })
+}
+
 // ## A second measurement
 
 test "a second measurement of a centred cell is found, though a reduced angle has moved" {
@@ -241,5 +256,41 @@ test "a centred cell is found at exactly the length tolerance, whichever is stor
     _ = send(ann, stored, "I", "stored")
     expect samples_at(ann, "{matches_path(sought, "I")}&length_tolerance=0.05") == "stored"
     expect samples_at(ann, "{matches_path(sought, "I")}&length_tolerance=0.0499") == ""
+  })
+}
+
+// ## Known limits
+
+// README.md lists these. Each has a parameter with which it's found.
+test "a pair that's known to be missed at the usual tolerance is found at a wider one" {
+  (one, other, letter, wider): (Numbers, Numbers, Str, Str) = each(
+    (box(80.0, 80.0, 100.0), [80.6, 80.6, 99.5, 90.0, 90.0, 90.3], "I", "angle_tolerance=1"),
+    (box(100.0, 100.0, 90.0), box(99.3, 99.4, 90.8), "I", "angle_tolerance=1"),
+    (
+      [100.0, 70.0, 90.0, 90.0, 120.0, 90.0],
+      [100.9, 70.6, 90.8, 90.0, 119.6, 90.0],
+      "C",
+      "length_percent=2",
+    ),
+    (
+      [50.0, 50.0, 60.0, 91.2, 97.0, 120.2],
+      [50.0, 50.0, 60.0, 91.6, 97.4, 120.2],
+      "P",
+      "angle_tolerance=1",
+    ),
+    (
+      [5.0, 6.0, 30.0, 91.0, 92.0, 100.0],
+      [5.0, 6.0, 30.0, 91.0, 92.0, 99.5],
+      "I",
+      "angle_tolerance=0.5001",
+    ),
+  )
+  (stored, sought) = each((one, other), (other, one))
+  with_server(() => {
+    ann = set_up_lab().ann
+    _ = send(ann, stored, letter, "stored")
+    expect samples_at(ann, matches_path(sought, letter)) == ""
+    expect samples_at(ann, "{matches_path(sought, letter)}&{wider}") == "stored"
+    expect is_new(send(ann, sought, letter))
   })
 }

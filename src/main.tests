@@ -30,6 +30,14 @@ test "the admin logs in and adds a group" {
   })
 }
 
+test "a group's name has up to 100 letters" {
+  with_server(() => {
+    admin = log_in("admin")
+    expect admin.put("/groups/{"a".repeat(100)}", "").status() == 204
+    expect admin.put("/groups/{"a".repeat(101)}", "").status() == 404
+  })
+}
+
 test "only the admin manages accounts and memberships" {
   with_server(() => {
     admin = log_in("admin")
@@ -184,6 +192,25 @@ test "a bad upload is refused, and stores nothing" {
   })
 }
 
+test "an upload is refused for its group first, then its date, its centring and its shape" {
+  with_server(() => {
+    ann = set_up_lab().ann
+    flat = [5.0, 5.0, 5.0, 120.0, 120.0, 120.0]
+    outsider = upload(ann, "proteins", "x", flat, "2020-01-01", "R")
+    expect outsider.status() == 403 and outsider.text_at("code") == "not_in_group"
+
+    past = upload(ann, "oxides", "x", flat, "2020-01-01", "R")
+    expect past.status() == 400 and past.text_at("field") == "embargo_until"
+
+    with_r = upload(ann, "oxides", "x", flat, centring: "R")
+    expect with_r.status() == 400 and with_r.contains("R needs hexagonal axes")
+
+    with_p = upload(ann, "oxides", "x", flat, centring: "P")
+    expect with_p.status() == 400 and with_p.text_at("code") == "flat_cell"
+    expect test_db.rows("select id from cell").is_empty()
+  })
+}
+
 test "a retried upload is stored once, even if a reply is lost" {
   with_server(() => {
     ann = set_up_lab().ann.with_header("idempotency-key", "k")
@@ -291,6 +318,16 @@ test "a search that gives no tolerance allows 0.05 Å plus 1% of the shorter len
     _ = upload(bo, "proteins", "long", triclinic(10.15))
     _ = upload(bo, "proteins", "too long", triclinic(10.151))
     expect samples_at(bo, matches_path(triclinic(10.0))) == "long"
+  })
+}
+
+test "a tolerance of 0 still allows a length 0.00001 Å for rounding, and no more" {
+  with_server(() => {
+    ann = set_up_lab().ann
+    _ = upload(ann, "oxides", "stored", triclinic(10.0))
+    exactly = "length_tolerance=0&angle_tolerance=0"
+    expect samples_at(ann, "{matches_path(triclinic(10.00001))}&{exactly}") == "stored"
+    expect samples_at(ann, "{matches_path(triclinic(10.00002))}&{exactly}") == ""
   })
 }
 
