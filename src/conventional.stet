@@ -30,7 +30,7 @@ pub fn Conventional.of_cell(reduced: Cell, kind: Lattice) -> Conventional {
     alpha: rounded(b.degrees_to(c), 3),
     beta: rounded(a.degrees_to(c), 3),
     gamma: rounded(a.degrees_to(b), 3),
-    centring: kind.letter(),
+    centring: kind.centring,
     volume: rounded(edges.volume(), 3),
   }
 }
@@ -47,7 +47,7 @@ pub data Digits {
 }
 
 pub fn Digits.of_cell(reduced: Cell, kind: Lattice) -> Digits {
-  claim result.centring == kind.letter()
+  claim result.centring == kind.centring
 
   shown = Conventional.of_cell(reduced, kind)
   Digits {

@@ -24,37 +24,26 @@ const without_rounding = Limits { length: length_tolerance + slack, angle: angle
 
 type Shape = cube | hexagonal_prism | square_prism | box | leaning_box | any_shape
 
-// The edges of a conventional cell, as sums of the edges of a primitive one.
-table CentringType | letter: Centring | edges: [Indices; 3] {
-  primitive        | :p               | [[1, 0, 0], [0, 1, 0], [0, 0, 1]]
-  base             | :c               | [[1, 1, 0], [-1, 1, 0], [0, 0, 1]]
-  body             | :i               | [[0, 1, 1], [1, 0, 1], [1, 1, 0]]
-  faces            | :f               | [[-1, 1, 1], [1, -1, 1], [1, 1, -1]]
-  rhombohedral     | :r               | [[1, -1, 0], [0, 1, -1], [1, 1, 1]]
-}
-
 // The most symmetric come first, since a cell also fits the shapes that have less symmetry.
-pub table Lattice | shape: Shape     | centring: CentringType {
-  cubic_p         | :cube            | :primitive
-  cubic_i         | :cube            | :body
-  cubic_f         | :cube            | :faces
-  hexagonal_p     | :hexagonal_prism | :primitive
-  tetragonal_p    | :square_prism    | :primitive
-  tetragonal_i    | :square_prism    | :body
-  rhombohedral_r  | :hexagonal_prism | :rhombohedral
-  orthorhombic_p  | :box             | :primitive
-  orthorhombic_c  | :box             | :base
-  orthorhombic_i  | :box             | :body
-  orthorhombic_f  | :box             | :faces
-  monoclinic_p    | :leaning_box     | :primitive
-  monoclinic_c    | :leaning_box     | :base
-  triclinic_p     | :any_shape       | :primitive
+pub table Lattice | shape: Shape     | centring: Centring {
+  cubic_p         | :cube            | :p
+  cubic_i         | :cube            | :i
+  cubic_f         | :cube            | :f
+  hexagonal_p     | :hexagonal_prism | :p
+  tetragonal_p    | :square_prism    | :p
+  tetragonal_i    | :square_prism    | :i
+  rhombohedral_r  | :hexagonal_prism | :r
+  orthorhombic_p  | :box             | :p
+  orthorhombic_c  | :box             | :c
+  orthorhombic_i  | :box             | :i
+  orthorhombic_f  | :box             | :f
+  monoclinic_p    | :leaning_box     | :p
+  monoclinic_c    | :leaning_box     | :c
+  triclinic_p     | :any_shape       | :p
 }
 
 pub Lattice is Json
 pub Lattice is Row
-
-pub fn Lattice.letter(self) -> Centring { @centring.letter }
 
 pub fn lattice_of(reduced: Cell) -> Lattice {
   edges = Edges.of_cell(reduced)
@@ -67,7 +56,7 @@ pub fn lattice_of(reduced: Cell) -> Lattice {
 type Setting = [Indices; 3]
 
 fn in_setting(reduced: Edges, setting: Setting, lattice: Lattice) -> Edges {
-  reduced.combined(setting).combined(lattice.centring.edges)
+  reduced.combined(setting).combined(lattice.centring.from_primitive())
 }
 
 // The settings to try for each lattice. Most only reverse or reorder the conventional edges of an
@@ -102,11 +91,11 @@ fn list_settings() -> List<Setting> {
 
 // Two settings that have the same key fit the lattice's shape equally well, in every cell.
 fn shape_key(setting: Setting, lattice: Lattice) -> [Line; 4] {
-  [a, b, c] = lattice.centring.edges
+  [a, b, c] = lattice.centring.from_primitive()
   var key = [line_of(a, setting), line_of(b, setting), line_of(c, setting), [0, 0, 0]]
   match lattice.shape {
-    :cube | :box | :any_shape if lattice.centring != :base => key[..3].sort()
-    :leaning_box => if lattice.centring != :base and key[0] > key[2] { key.swap(0, 2) }
+    :cube | :box | :any_shape if lattice.centring != :c => key[..3].sort()
+    :leaning_box => if lattice.centring != :c and key[0] > key[2] { key.swap(0, 2) }
     else => key[..2].sort()
   }
 
@@ -156,8 +145,8 @@ fn Limits.is_upright(self, axis: Vector, first: Vector, second: Vector) -> Bool 
 
 // Whether neither edge of a monoclinic cell could be shortened by adding the other. Two long ones
 // can be nearly parallel, and a tilted b would then be at right angles to both.
-fn are_shortest(a: Vector, c: Vector, centring: CentringType) -> Bool {
-  step = if centring == :base { 2.0 } else { 1.0 }  // Only a + 2c keeps the same face centred.
+fn are_shortest(a: Vector, c: Vector, centring: Centring) -> Bool {
+  step = if centring == :c { 2.0 } else { 1.0 }  // Only a + 2c keeps the same face centred.
   2.0 * a.dot(c).abs() <= min(a.dot(a), step * c.dot(c)) + slack
 }
 
@@ -221,7 +210,7 @@ const axis_and_others =
   Lattice.all.map(lattice => settings[Int(lattice)].map(setting => places_of(setting, lattice)))
 
 fn places_of(setting: Setting, lattice: Lattice) -> [Size; 3] {
-  [a, b, c] = lattice.centring.edges
+  [a, b, c] = lattice.centring.from_primitive()
   var places = [
     place_of(line_of(c, setting)),
     place_of(line_of(a, setting)),
@@ -263,10 +252,10 @@ fn angle_misfit(first: Vector, second: Vector, degrees: F64) -> F64 {
 fn in_standard_order(edges: Edges, lattice: Lattice) -> Edges {
   var axes = [edges.a, edges.b, edges.c]
   match lattice.shape {
-    :cube | :box if lattice.centring != :base => axes.sort_by(axis => axis.length())
+    :cube | :box if lattice.centring != :c => axes.sort_by(axis => axis.length())
     :cube | :box | :square_prism => axes[..2].sort_by(axis => axis.length())
     :leaning_box => {
-      if lattice.centring != :base and edges.a.length() > edges.c.length() { axes.swap(0, 2) }
+      if lattice.centring != :c and edges.a.length() > edges.c.length() { axes.swap(0, 2) }
       if edges.a.dot(edges.c) > 0.0 { axes[2] = axes[2].reversed() }
     }
     :hexagonal_prism | :any_shape => {}

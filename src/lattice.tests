@@ -143,7 +143,7 @@ test "exactly 0.2° or 0.02 Å out fits any type, on centred or primitive axes, 
     for at in 0..3 { sent[at] += 0.02 * F64(rng.below(2)) }
     for at in 3..6 { sent[at] += 0.2 * F64(rng.between(-1, 1)) }
 
-    reduced = niggli.reduce(cell_of(sent), lattice.letter())
+    reduced = niggli.reduce(cell_of(sent), lattice.centring)
     expect lattice_of(reduced) == lattice
     expect has_shape(conventional_edges(reduced, lattice), lattice)
 
@@ -164,7 +164,7 @@ test "a further 0.01° or 0.001 Å doesn't fit" {
       sent[3] += 0.21 * sign
     }
 
-    expect lattice_of(niggli.reduce(cell_of(sent), lattice.letter())) != lattice
+    expect lattice_of(niggli.reduce(cell_of(sent), lattice.centring)) != lattice
   }
 }
 

@@ -91,8 +91,8 @@ test "a centred crystal is found again in any setting, if its lengths have chang
     for at in 0..3 { swollen[at] *= 1.0 + between(edit rng, -0.009, 0.009) }
     if crystal[0] == crystal[1] { swollen[1] = swollen[0] }
 
-    first = niggli.reduce(cell_of(crystal), kind.letter())
-    primitive = values_of(niggli.reduce(cell_of(swollen), kind.letter()))
+    first = niggli.reduce(cell_of(crystal), kind.centring)
+    primitive = values_of(niggli.reduce(cell_of(swollen), kind.centring))
     second = niggli.reduce(cell_of(samples.in_another_setting(edit rng, primitive)))
     expect finds(first, second) and finds(second, first)
   }

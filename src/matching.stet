@@ -70,7 +70,7 @@ pub fn is_match(sought: Sought, stored: Cell, kind: Lattice, tolerance: Toleranc
   if reduced_cells_match(sought.reduced, stored, tolerance) { return true }
 
   first = sought.conventional
-  if first.centring == :p or first.centring != kind.letter() { return false }
+  if first.centring == :p or first.centring != kind.centring { return false }
   if not has_near_lengths(sought.reduced, stored, tolerance) { return false }
 
   second = Digits.of_cell(stored, kind)

@@ -82,7 +82,7 @@ fn primitive(sent: Metric, centring: Centring) -> Metric {
   if centring == :i { metric = metric.with_shortest_diagonal() }
 
   // Only thirds are rounded here, in the directions that can't take an edge of 1 Å under that.
-  [u, v, w] = centring.edges
+  [u, v, w] = centring.to_primitive
   scale = centring.parts * centring.parts
   changed = checked(
     metric.twice_dot(u, u).ceil_div(2 * scale),
@@ -99,7 +99,7 @@ fn primitive(sent: Metric, centring: Centring) -> Metric {
 }
 
 spec fn is_exact_half(whole: Metric, centring: Centring, half: Metric) -> Bool {
-  [u, v, w] = centring.edges
+  [u, v, w] = centring.to_primitive
   8 * half.aa == whole.twice_dot(u, u)
     and 8 * half.bb == whole.twice_dot(v, v)
     and 8 * half.cc == whole.twice_dot(w, w)
