@@ -35,6 +35,8 @@ pub type Index = Int where -1 <= it <= 1
 
 pub data Edges { a: Vector, b: Vector, c: Vector }
 
+pub fn Edges.list(self) -> [Vector; 3] { [@a, @b, @c] }
+
 // The cell has to be reduced, since rounding could leave a very flat one with no height.
 pub fn Edges.of_cell(reduced: Cell) -> Edges {
   (a, b, c) = (F64(reduced.a), F64(reduced.b), F64(reduced.c))

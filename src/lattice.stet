@@ -9,20 +9,7 @@ import sql { Row }
 import ./cell { Cell }
 import ./centring { Centring }
 import ./geometry { Edges, Indices, Vector }
-
-// How far a conventional cell's lengths may be from equal, in ångströms, and each of its angles
-// from the shape's, in degrees.
-const length_tolerance = 0.02
-const angle_tolerance = 0.2
-
-data Limits { length: F64, angle: F64 }
-
-// Reduction rounds the dot products, which can put a cell that was at the tolerance just past it.
-// This allows for that, by less than a conventional cell's last digit would show.
-const with_rounding = Limits { length: length_tolerance + 0.00004, angle: angle_tolerance + 0.0004 }
-const without_rounding = Limits { length: length_tolerance + slack, angle: angle_tolerance + slack }
-
-type Shape = cube | hexagonal_prism | square_prism | box | leaning_box | any_shape
+import ./shape { Limits, Shape }
 
 // The most symmetric come first, since a cell also fits the shapes that have less symmetry.
 pub table Lattice | shape: Shape     | centring: Centring {
@@ -47,36 +34,104 @@ pub Lattice is Row
 
 pub fn lattice_of(reduced: Cell) -> Lattice {
   edges = Edges.of_cell(reduced)
-  Lattice.all.first_where(lattice => {
-    settings[Int(lattice)].any(setting => has_shape(in_setting(edges, setting, lattice), lattice))
-  }) else panic("every cell is at least triclinic")
+  Lattice.all.first_where(
+    lattice => not fitting_settings(edges, lattice, shape.with_rounding).is_empty()
+  ) else panic("every cell is at least triclinic")
+}
+
+// The conventional edges that a reduced cell would have as this type, in each setting.
+pub fn all_settings(reduced: Edges, lattice: Lattice) -> List<Edges> {
+  plans[Int(lattice)].settings.map(setting => in_setting(reduced, setting.primitive, lattice))
+}
+
+// Those of `all_settings` that have the type's shape, in the same order.
+pub fn fitting_settings(reduced: Edges, lattice: Lattice, limits: Limits) -> List<Edges> {
+  plan = plans[Int(lattice)]
+  plan.nearly_fitting(reduced, limits).filter_map(at => {
+    edges = in_setting(reduced, plan.settings[at].primitive, lattice)
+    if lattice.shape.fits(edges, lattice.centring, limits) { edges } else { none }
+  })
 }
 
 // The edges of a primitive cell, as sums of the reduced cell's.
-type Setting = [Indices; 3]
+type Primitive = [Indices; 3]
 
-fn in_setting(reduced: Edges, setting: Setting, lattice: Lattice) -> Edges {
-  reduced.combined(setting).combined(lattice.centring.from_primitive())
+fn in_setting(reduced: Edges, primitive: Primitive, lattice: Lattice) -> Edges {
+  reduced.combined(primitive).combined(lattice.centring.from_primitive())
 }
 
-// The settings to try for each lattice. Most only reverse or reorder the conventional edges of an
-// earlier one, and are left out. Their order decides which of those a stored cell is shown in, so
-// it mustn't change.
-const settings = Lattice.all.map(lattice => distinct_settings(lattice))
+// ## Finding the settings that fit quickly
 
-fn distinct_settings(lattice: Lattice) -> List<Setting> {
-  var seen = Set<[Line; 4]>(), found = List<Setting>()
-  for setting in all_settings {
-    if seen.add(shape_key(setting, lattice)) { found.push(setting) }
+// A search may need the conventional cell of every stored one, and a type has up to thousands of
+// settings. But their edges lie along a few lines, and many need the same two at right angles.
+data Plan {
+  settings: List<Setting> = [],
+  lines: List<Line> = [],
+  by_first_angle: Map<RightAngle?, List<Size>> = Map(),  // These are places in `settings`.
+}
+
+data Setting { primitive: Primitive, right_angles: List<RightAngle> }
+
+// Two lines that have to be at right angles, as places in `lines`.
+type RightAngle = (Int, Int)
+
+// Returns the places of the settings whose right angles are nearly right, in order. Near 90° the
+// cosine is about the error in radians, and twice the limit is allowed to be safe.
+fn Plan.nearly_fitting(self, reduced: Edges, limits: Limits) -> List<Size> {
+  directions = @lines.map(line => reduced.sum(line).direction())
+  most_cosine = (2.0 * limits.angle).to_radians()
+  var found = List<Size>()
+  for first_angle, places in @by_first_angle {
+    if first_angle is some(angle) and cosine_of(angle, directions) > most_cosine { continue }
+
+    for at in places {
+      if @settings[at].right_angles.all(angle => cosine_of(angle, directions) <= most_cosine) {
+        found.push(at)
+      }
+    }
   }
 
-  found
+  found.sorted()
 }
 
-const all_settings = list_settings()
+fn cosine_of(angle: RightAngle, directions: [Vector]) -> F64 {
+  directions[angle.0].dot(directions[angle.1]).abs()
+}
 
-fn list_settings() -> List<Setting> {
-  var found = List<Setting>()
+const plans = Lattice.all.map(lattice => Plan(lattice))
+
+// Most settings only reverse or reorder the conventional edges of an earlier one, and are left out.
+// Their order decides which of those a stored cell is shown in, so it mustn't change.
+fn Plan.new(lattice: Lattice) -> Plan {
+  var plan = Plan {}, seen = Set<[Line; 4]>()
+  for primitive in primitives {
+    if seen.add(shape_key(primitive, lattice)) { plan.add(primitive, lattice) }
+  }
+
+  plan
+}
+
+fn Plan.add(edit self, primitive: Primitive, lattice: Lattice) {
+  var places = List<Size>()
+  for edge in lattice.centring.from_primitive() {
+    line = line_of(edge, primitive)
+    @lines.push_unique(line)
+    places.push(@lines.find(line) else panic("it was just added"))
+  }
+
+  right_angles = lattice.shape.right_angles().map(pair => {
+    (first, second) = (places[pair.first], places[pair.second])
+    (min(first, second), max(first, second))
+  })
+
+  @by_first_angle.get_or_insert(right_angles.first(), []).push(@settings.size)
+  @settings.push(Setting { primitive, right_angles })
+}
+
+const primitives = list_primitives()
+
+fn list_primitives() -> List<Primitive> {
+  var found = List<Primitive>()
   for a in geometry.neighbors {
     if a > [0, 0, 0] { continue }  // Reversing all three edges leaves the same shape.
     for b in geometry.neighbors {
@@ -90,9 +145,9 @@ fn list_settings() -> List<Setting> {
 }
 
 // Two settings that have the same key fit the lattice's shape equally well, in every cell.
-fn shape_key(setting: Setting, lattice: Lattice) -> [Line; 4] {
+fn shape_key(primitive: Primitive, lattice: Lattice) -> [Line; 4] {
   [a, b, c] = lattice.centring.from_primitive()
-  var key = [line_of(a, setting), line_of(b, setting), line_of(c, setting), [0, 0, 0]]
+  var key = [line_of(a, primitive), line_of(b, primitive), line_of(c, primitive), [0, 0, 0]]
   match lattice.shape {
     :cube | :box | :any_shape if lattice.centring != :c => key[..3].sort()
     :leaning_box => if lattice.centring != :c and key[0] > key[2] { key.swap(0, 2) }
@@ -101,7 +156,7 @@ fn shape_key(setting: Setting, lattice: Lattice) -> [Line; 4] {
 
   // Reversing just one of a and b turns 120° into 60°, and changes this diagonal.
   if lattice.shape == :hexagonal_prism {
-    key[3] = line_of([a[0] + b[0], a[1] + b[1], a[2] + b[2]], setting)
+    key[3] = line_of([a[0] + b[0], a[1] + b[1], a[2] + b[2]], primitive)
   }
 
   key
@@ -110,55 +165,12 @@ fn shape_key(setting: Setting, lattice: Lattice) -> [Line; 4] {
 // A sum of the reduced cell's edges, which is the same for a vector and its reverse.
 type Line = [Int; 3]
 
-fn line_of(sums: Indices, setting: Setting) -> Line {
-  [u, v, w] = setting
+fn line_of(sums: Indices, primitive: Primitive) -> Line {
+  [u, v, w] = primitive
   x = sums[0] * u[0] + sums[1] * v[0] + sums[2] * w[0]
   y = sums[0] * u[1] + sums[1] * v[1] + sums[2] * w[1]
   z = sums[0] * u[2] + sums[1] * v[2] + sums[2] * w[2]
   if (x, y, z) > (0, 0, 0) { [x, y, z] } else { [-x, -y, -z] }
-}
-
-fn has_shape(edges: Edges, lattice: Lattice, limits: Limits = with_rounding) -> Bool {
-  Edges { a, b, c } = edges
-  match lattice.shape {
-    :cube => limits.are_equal(a, b)
-      and limits.are_equal(b, c)
-      and limits.are_equal(a, c)
-      and limits.is_box(edges)
-    :hexagonal_prism =>
-      limits.are_equal(a, b) and limits.meet_at(a, b, 120.0) and limits.is_upright(c, a, b)
-    :square_prism => limits.are_equal(a, b) and limits.is_box(edges)
-    :box => limits.is_box(edges)
-    :leaning_box => are_shortest(a, c, lattice.centring) and limits.is_upright(b, a, c)
-    :any_shape => true
-  }
-}
-
-fn Limits.is_box(self, edges: Edges) -> Bool {
-  Edges { a, b, c } = edges
-  @meet_at(a, b, 90.0) and @is_upright(c, a, b)
-}
-
-fn Limits.is_upright(self, axis: Vector, first: Vector, second: Vector) -> Bool {
-  @meet_at(axis, first, 90.0) and @meet_at(axis, second, 90.0)
-}
-
-// Whether neither edge of a monoclinic cell could be shortened by adding the other. Two long ones
-// can be nearly parallel, and a tilted b would then be at right angles to both.
-fn are_shortest(a: Vector, c: Vector, centring: Centring) -> Bool {
-  step = if centring == :c { 2.0 } else { 1.0 }  // Only a + 2c keeps the same face centred.
-  2.0 * a.dot(c).abs() <= min(a.dot(a), step * c.dot(c)) + slack
-}
-
-// This keeps the floats' rounding from deciding a tie.
-const slack = 1e-7
-
-fn Limits.are_equal(self, first: Vector, second: Vector) -> Bool {
-  (first.length() - second.length()).abs() <= @length
-}
-
-fn Limits.meet_at(self, first: Vector, second: Vector, degrees: F64) -> Bool {
-  (first.degrees_to(second) - degrees).abs() <= @angle
 }
 
 // ## The conventional cell
@@ -168,89 +180,22 @@ pub fn conventional_edges(reduced: Cell, lattice: Lattice) -> Edges {
   edges = Edges.of_cell(reduced)
   if lattice == :triclinic_p { return edges }
 
-  all = settings[Int(lattice)]
-  var fitting = fitting_settings(edges, lattice, without_rounding)
+  var choices = fitting_settings(edges, lattice, shape.without_rounding)
 
   // These come second, or a cell that was stored before they counted might be shown differently.
-  if fitting.is_empty() { fitting = fitting_settings(edges, lattice, with_rounding) }
-
-  best = (if fitting.is_empty() { all[..] } else { fitting[..] }).min_by(
-    setting => misfit(in_setting(edges, setting, lattice), lattice)
-  )
-  in_standard_order(in_setting(edges, best else panic("a cell has settings"), lattice), lattice)
-}
-
-fn fitting_settings(edges: Edges, lattice: Lattice, limits: Limits) -> List<Setting> {
-  nearly_upright(edges, lattice)
-    .filter(setting => has_shape(in_setting(edges, setting, lattice), lattice, limits))
-}
-
-// A search may need the conventional cell of every stored one. So this quickly leaves out the
-// settings that can't fit, since every shape but the last has an axis that's upright to the others.
-fn nearly_upright(edges: Edges, lattice: Lattice) -> List<Setting> {
-  directions = lines.map(line => edges.sum(line).direction())
-  most_cosine = (2.0 * angle_tolerance).to_radians()
-  var found = List<Setting>()
-  for at, [axis, first, second] in axis_and_others[Int(lattice)] {
-    if directions[axis].dot(directions[first]).abs() <= most_cosine
-        and directions[axis].dot(directions[second]).abs() <= most_cosine {
-      found.push(settings[Int(lattice)][at])
-    }
+  if choices.is_empty() {
+    choices = fitting_settings(edges, lattice, shape.with_rounding)
   }
 
-  found
-}
+  if choices.is_empty() { choices = all_settings(edges, lattice) }
 
-// Every line that a conventional edge can lie along, in order.
-const lines: List<Line> =
-  List.filled_by(343, n => [n / 49 - 3, n / 7 % 7 - 3, n % 7 - 3]).filter(line => line > [0, 0, 0])
-
-// The edges of each of `settings`, as places in `lines`, with the upright one first.
-const axis_and_others =
-  Lattice.all.map(lattice => settings[Int(lattice)].map(setting => places_of(setting, lattice)))
-
-fn places_of(setting: Setting, lattice: Lattice) -> [Size; 3] {
-  [a, b, c] = lattice.centring.from_primitive()
-  var places = [
-    place_of(line_of(c, setting)),
-    place_of(line_of(a, setting)),
-    place_of(line_of(b, setting)),
-  ]
-  if lattice.shape == :leaning_box { places.swap(0, 2) }
-  places
-}
-
-fn place_of(wanted: Line) -> Size { lines.partition_point(line => line < wanted) }
-
-// The sum of the squares of the errors, each as a share of its tolerance.
-fn misfit(edges: Edges, lattice: Lattice) -> F64 {
-  Edges { a, b, c } = edges
-  (alpha, beta) = (angle_misfit(b, c, 90.0), angle_misfit(a, c, 90.0))
-  gamma = angle_misfit(a, b, if lattice.shape == :hexagonal_prism { 120.0 } else { 90.0 })
-  match lattice.shape {
-    :cube => alpha + beta + gamma + length_misfit(a, b) + length_misfit(b, c) + length_misfit(a, c)
-    :hexagonal_prism | :square_prism => alpha + beta + gamma + length_misfit(a, b)
-    :box => alpha + beta + gamma
-    :leaning_box => if are_shortest(a, c, lattice.centring) {
-      alpha + gamma
-    } else {
-      F64.infinity()
-    }
-    :any_shape => 0.0
-  }
-}
-
-fn length_misfit(first: Vector, second: Vector) -> F64 {
-  ((first.length() - second.length()) / length_tolerance).powi(2)
-}
-
-fn angle_misfit(first: Vector, second: Vector, degrees: F64) -> F64 {
-  ((first.degrees_to(second) - degrees) / angle_tolerance).powi(2)
+  best = choices.min_by(choice => lattice.shape.misfit(choice, lattice.centring))
+  in_standard_order(best else panic("a cell has settings"), lattice)
 }
 
 // These changes keep the shape, and the points that the centring adds.
 fn in_standard_order(edges: Edges, lattice: Lattice) -> Edges {
-  var axes = [edges.a, edges.b, edges.c]
+  var axes = edges.list()
   match lattice.shape {
     :cube | :box if lattice.centring != :c => axes.sort_by(axis => axis.length())
     :cube | :box | :square_prism => axes[..2].sort_by(axis => axis.length())

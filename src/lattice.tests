@@ -145,7 +145,7 @@ test "exactly 0.2° or 0.02 Å out fits any type, on centred or primitive axes, 
 
     reduced = niggli.reduce(cell_of(sent), lattice.centring)
     expect lattice_of(reduced) == lattice
-    expect has_shape(conventional_edges(reduced, lattice), lattice)
+    expect fits(conventional_edges(reduced, lattice), lattice)
 
     primitive = samples.transformed(sent, random_crystal(edit rng, lattice).1)
     expect lattice_of(niggli.reduce(cell_of(primitive))) == lattice
@@ -196,18 +196,17 @@ test "the settings that are left out would make no difference" {
     for _ in 0..5 {
       (ideal, centring) = random_crystal(edit rng, lattice)
       measured = samples.measured(edit rng, ideal, 0.015, 0.25)
-      edges = Edges.of_cell(niggli.reduce(cell_of(samples.transformed(measured, centring))))
+      reduced = Edges.of_cell(niggli.reduce(cell_of(samples.transformed(measured, centring))))
       for tried in Lattice.all {
-        expect fits_in_any(settings[Int(tried)], edges, tried)
-          == fits_in_any(all_settings, edges, tried)
-        if tried == :triclinic_p { continue }
-        expect fitting_settings(edges, tried, with_rounding)
-          == settings[Int(tried)].filter(setting => fits_in_any([setting], edges, tried))
+        fitting = all_settings(reduced, tried).filter(edges => fits(edges, tried))
+        expect fitting_settings(reduced, tried, shape.with_rounding) == fitting
+        expect primitives.any(primitive => fits(in_setting(reduced, primitive, tried), tried))
+          == not fitting.is_empty()
       }
     }
   }
 }
 
-fn fits_in_any(choices: [Setting], edges: Edges, lattice: Lattice) -> Bool {
-  choices.any(setting => has_shape(in_setting(edges, setting, lattice), lattice))
+fn fits(edges: Edges, lattice: Lattice) -> Bool {
+  lattice.shape.fits(edges, lattice.centring, shape.with_rounding)
 }
