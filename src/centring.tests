@@ -1,9 +1,10 @@
 // Uploads and searches for centred cells, on the real server.
 import server/scenarios { Reply, TestClient, becomes_true, move_clock }
 import ./lab {
-  Lab, Numbers, cell_at, cube, is_new, matches_path, numbers_in, samples_at, set_up_lab, upload,
+  Lab, cell_at, cube, is_new, matches_path, numbers_in, samples_at, set_up_lab, upload,
 }
 import ./main { with_server }
+import ./samples { Numbers }
 
 with main
 

@@ -1,7 +1,6 @@
 import random { Rng }
-import ./lab { Numbers }
 import ./niggli
-import ./samples { between, cell_of, values_of }
+import ./samples { Numbers, between, cell_of, crystal_of, letter_of, system_of, values_of }
 
 fn Conventional.numbers(self) -> Numbers { [@a, @b, @c, @alpha, @beta, @gamma] }
 
@@ -57,11 +56,6 @@ test "a cell that doesn't fit its type is shown in the setting that comes neares
 
 // ## Drawn crystals
 
-fn system_and_letter(kind: Lattice) -> (Text, Centring) {
-  (system, letter) = kind.name.cut('_')
-  (system, Centring.from_name(letter else "") else panic("a type ends in its letter"))
-}
-
 // A conventional cell of this type, with edges of 4 to 600 Å that differ up to fivefold.
 fn any_crystal(edit rng: Rng, kind: Lattice) -> Numbers {
   shortest = 4.0 * 30.0.pow(rng.float())
@@ -74,20 +68,13 @@ fn any_crystal(edit rng: Rng, kind: Lattice) -> Numbers {
     }
   }
 
-  [x, y, z, _, beta, _] = crystal
-  match system_and_letter(kind).0 {
-    "cubic" => [x, x, x, 90.0, 90.0, 90.0]
-    "hexagonal" | "rhombohedral" => [x, x, z, 90.0, 90.0, 120.0]
-    "tetragonal" => [x, x, z, 90.0, 90.0, 90.0]
-    "orthorhombic" => [x, y, z, 90.0, 90.0, 90.0]
-    "monoclinic" => [x, y, z, 90.0, beta + 15.0, 90.0]
-    else => crystal
-  }
+  if system_of(kind) == "monoclinic" { crystal[4] += 15.0 }
+  crystal_of(kind, crystal)
 }
 
 // The rules for each type, with room for the rounding of the numbers that are shown.
 fn expect_standard(shown: Conventional, kind: Lattice, reduced: Cell) {
-  (system, letter) = system_and_letter(kind)
+  (system, letter) = (system_of(kind), letter_of(kind))
   Conventional { a, b, c, alpha, beta, gamma, .. } = shown
   expect shown.centring == letter
   match system {
@@ -126,7 +113,7 @@ test "a measured cell, its reduced cell and its conventional cell are of one lat
   kind = each(Lattice.all)
   var rng = random.new(Int(kind))
   for _ in 0..150 {
-    centring = system_and_letter(kind).1
+    centring = letter_of(kind)
     error = [0.0, 0.1, 1.0, 1.5][rng.below(4)]
     sent = samples.measured(edit rng, any_crystal(edit rng, kind), 0.01 * error, 0.2 * error)
     reduced = niggli.reduce(cell_of(sent), centring)
@@ -147,7 +134,7 @@ test "a conventional cell that's sent back is shown unchanged" {
   kind = each(Lattice.all)
   var rng = random.new(Int(kind)), compared = 0
   for _ in 0..100 {
-    centring = system_and_letter(kind).1
+    centring = letter_of(kind)
     reduced = niggli.reduce(cell_of(any_crystal(edit rng, kind)), centring)
     if lattice.lattice_of(reduced) != kind { continue }  // It has more symmetry by chance.
 

@@ -1,6 +1,7 @@
 // Sets up people and makes their requests, for the tests that run the server.
 import json
 import server/scenarios { Reply, TestClient, anonymous, as_user }
+import ./samples { Numbers }
 
 // ## People
 
@@ -52,8 +53,6 @@ pub fn script_with(key: Reply, name: Str = "script") -> TestClient {
 }
 
 // ## Cells
-
-pub type Numbers = [F64; 6]
 
 pub const parameter_names: [Str] = ["a", "b", "c", "alpha", "beta", "gamma"]
 pub const quartz: Numbers = [4.9134, 4.9134, 5.4052, 90.0, 90.0, 120.0]

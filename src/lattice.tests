@@ -1,84 +1,51 @@
 import random { Rng }
 import ./niggli
-import ./samples { Matrix, between, cell_of }
+import ./samples {
+  Numbers, between, cell_of, crystal_of, letter_of, on_primitive_axes, small_crystal,
+}
 
-// Primitive edges, from the conventional ones.
-const p: Matrix = [[1.0, 0.0, 0.0], [0.0, 1.0, 0.0], [0.0, 0.0, 1.0]]
-const c: Matrix = [[0.5, 0.5, 0.0], [0.5, -0.5, 0.0], [0.0, 0.0, 1.0]]
-const i: Matrix = [[1.0, 0.0, 0.0], [0.0, 1.0, 0.0], [0.5, 0.5, 0.5]]
-const f: Matrix = [[0.0, 0.5, 0.5], [0.5, 0.0, 0.5], [0.5, 0.5, 0.0]]
-const r: Matrix = [[1.0, 0.0, 0.0], [0.0, 1.0, 0.0], [2.0 / 3.0, 1.0 / 3.0, 1.0 / 3.0]]
-
-fn found_for(conventional: [F64; 6], centring: Matrix) -> Lattice {
-  lattice_of(niggli.reduce(cell_of(samples.transformed(conventional, centring))))
+fn found_for(conventional: Numbers, centring: Centring) -> Lattice {
+  lattice_of(niggli.reduce(cell_of(on_primitive_axes(conventional, centring))))
 }
 
 test "well-known crystals" {
-  expect found_for([3.359, 3.359, 3.359, 90.0, 90.0, 90.0], p) == :cubic_p  // polonium
-  expect found_for([2.8665, 2.8665, 2.8665, 90.0, 90.0, 90.0], i) == :cubic_i  // iron
-  expect found_for([5.43102, 5.43102, 5.43102, 90.0, 90.0, 90.0], f) == :cubic_f  // silicon
-  expect found_for([4.9134, 4.9134, 5.4052, 90.0, 90.0, 120.0], p) == :hexagonal_p  // quartz
-  expect found_for([79.1, 79.1, 37.9, 90.0, 90.0, 90.0], p) == :tetragonal_p  // lysozyme
-  expect found_for([3.7845, 3.7845, 9.5143, 90.0, 90.0, 90.0], i) == :tetragonal_i  // anatase
-  expect found_for([4.9896, 4.9896, 17.061, 90.0, 90.0, 120.0], r) == :rhombohedral_r  // calcite
-  expect found_for([4.9611, 7.9672, 5.7404, 90.0, 90.0, 90.0], p) == :orthorhombic_p  // aragonite
-  expect found_for([2.854, 5.87, 4.955, 90.0, 90.0, 90.0], c) == :orthorhombic_c  // uranium
-  expect found_for([8.367, 10.73, 5.1155, 90.0, 90.0, 90.0], i) == :orthorhombic_i  // hemimorphite
-  expect found_for([10.4646, 12.866, 24.486, 90.0, 90.0, 90.0], f) == :orthorhombic_f  // sulfur
-  expect found_for([10.8633, 8.705, 7.7585, 90.0, 102.945, 90.0], p) == :monoclinic_p  // sucrose
-  expect found_for([9.746, 8.899, 5.251, 90.0, 105.63, 90.0], c) == :monoclinic_c  // diopside
-  expect found_for([7.1262, 7.852, 5.5724, 89.99, 101.11, 106.03], p) == :triclinic_p  // kyanite
+  expect found_for([3.359, 3.359, 3.359, 90.0, 90.0, 90.0], :p) == :cubic_p  // polonium
+  expect found_for([2.8665, 2.8665, 2.8665, 90.0, 90.0, 90.0], :i) == :cubic_i  // iron
+  expect found_for([5.43102, 5.43102, 5.43102, 90.0, 90.0, 90.0], :f) == :cubic_f  // silicon
+  expect found_for([4.9134, 4.9134, 5.4052, 90.0, 90.0, 120.0], :p) == :hexagonal_p  // quartz
+  expect found_for([79.1, 79.1, 37.9, 90.0, 90.0, 90.0], :p) == :tetragonal_p  // lysozyme
+  expect found_for([3.7845, 3.7845, 9.5143, 90.0, 90.0, 90.0], :i) == :tetragonal_i  // anatase
+  expect found_for([4.9896, 4.9896, 17.061, 90.0, 90.0, 120.0], :r) == :rhombohedral_r  // calcite
+  expect found_for([4.9611, 7.9672, 5.7404, 90.0, 90.0, 90.0], :p) == :orthorhombic_p  // aragonite
+  expect found_for([2.854, 5.87, 4.955, 90.0, 90.0, 90.0], :c) == :orthorhombic_c  // uranium
+  expect found_for([8.367, 10.73, 5.1155, 90.0, 90.0, 90.0], :i) == :orthorhombic_i  // hemimorphite
+  expect found_for([10.4646, 12.866, 24.486, 90.0, 90.0, 90.0], :f) == :orthorhombic_f  // sulfur
+  expect found_for([10.8633, 8.705, 7.7585, 90.0, 102.945, 90.0], :p) == :monoclinic_p  // sucrose
+  expect found_for([9.746, 8.899, 5.251, 90.0, 105.63, 90.0], :c) == :monoclinic_c  // diopside
+  expect found_for([7.1262, 7.852, 5.5724, 89.99, 101.11, 106.03], :p) == :triclinic_p  // kyanite
 }
 
 test "a shape has to fit within 0.02 Å and 0.2°" {
-  expect found_for([4.0, 4.0, 4.019, 90.0, 90.19, 90.0], p) == :cubic_p
-  expect found_for([4.0, 4.0, 4.021, 90.0, 90.0, 90.0], p) == :tetragonal_p
-  expect found_for([5.0, 6.0, 7.0, 90.0, 90.21, 90.0], p) == :monoclinic_p
+  expect found_for([4.0, 4.0, 4.019, 90.0, 90.19, 90.0], :p) == :cubic_p
+  expect found_for([4.0, 4.0, 4.021, 90.0, 90.0, 90.0], :p) == :tetragonal_p
+  expect found_for([5.0, 6.0, 7.0, 90.0, 90.21, 90.0], :p) == :monoclinic_p
 }
 
 test "each angle may be 0.2° out, whatever the others are" {
-  expect found_for([5.0, 5.0, 5.0, 90.15, 90.15, 90.15], p) == :cubic_p
-  expect found_for([5.0, 5.0, 7.0, 90.11, 90.11, 120.0], p) == :hexagonal_p
-  expect found_for([5.0, 6.0, 7.0, 90.15, 90.15, 90.15], p) == :orthorhombic_p
-  expect found_for([5.0, 6.0, 7.0, 90.15, 100.0, 90.15], p) == :monoclinic_p
+  expect found_for([5.0, 5.0, 5.0, 90.15, 90.15, 90.15], :p) == :cubic_p
+  expect found_for([5.0, 5.0, 7.0, 90.11, 90.11, 120.0], :p) == :hexagonal_p
+  expect found_for([5.0, 6.0, 7.0, 90.15, 90.15, 90.15], :p) == :orthorhombic_p
+  expect found_for([5.0, 6.0, 7.0, 90.15, 100.0, 90.15], :p) == :monoclinic_p
 }
 
 test "a difference of exactly the tolerance fits, at any length" {
   a = F64(each(3..=30))
-  expect found_for([a, a, a + 0.02, 90.0, 90.0, 90.0], p) == :cubic_p
-  expect found_for([a, a, a, 90.2, 90.0, 90.0], p) == :cubic_p
+  expect found_for([a, a, a + 0.02, 90.0, 90.0, 90.0], :p) == :cubic_p
+  expect found_for([a, a, a, 90.2, 90.0, 90.0], :p) == :cubic_p
 }
 
 test "a long cell isn't taken for monoclinic because two long edges are upright" {
-  expect found_for([5.0, 7.0, 50.0, 90.0, 91.0, 91.5], p) == :triclinic_p
-}
-
-fn three_between(edit rng: Rng, low: F64, high: F64) -> [F64; 3] {
-  var values = [0.0; 3]
-  for edit value in values { value = between(edit rng, low, high) }
-  values
-}
-
-// Returns its conventional cell, and the primitive edges.
-fn random_crystal(edit rng: Rng, lattice: Lattice) -> ([F64; 6], Matrix) {
-  [x, y, z] = three_between(edit rng, 4.0, 30.0)
-  [alpha, beta, gamma] = three_between(edit rng, 92.0, 112.0)
-  match lattice {
-    :cubic_p => ([x, x, x, 90.0, 90.0, 90.0], p)
-    :cubic_i => ([x, x, x, 90.0, 90.0, 90.0], i)
-    :cubic_f => ([x, x, x, 90.0, 90.0, 90.0], f)
-    :hexagonal_p => ([x, x, z, 90.0, 90.0, 120.0], p)
-    :tetragonal_p => ([x, x, z, 90.0, 90.0, 90.0], p)
-    :tetragonal_i => ([x, x, z, 90.0, 90.0, 90.0], i)
-    :rhombohedral_r => ([x, x, z, 90.0, 90.0, 120.0], r)
-    :orthorhombic_p => ([x, y, z, 90.0, 90.0, 90.0], p)
-    :orthorhombic_c => ([x, y, z, 90.0, 90.0, 90.0], c)
-    :orthorhombic_i => ([x, y, z, 90.0, 90.0, 90.0], i)
-    :orthorhombic_f => ([x, y, z, 90.0, 90.0, 90.0], f)
-    :monoclinic_p => ([x, y, z, 90.0, beta, 90.0], p)
-    :monoclinic_c => ([x, y, z, 90.0, beta, 90.0], c)
-    :triclinic_p => ([x, y, z, alpha, beta, gamma], p)
-  }
+  expect found_for([5.0, 7.0, 50.0, 90.0, 91.0, 91.5], :p) == :triclinic_p
 }
 
 // A random cell has more symmetry now and then by chance, but never less.
@@ -86,8 +53,8 @@ test "each lattice is found from a measured cell in any setting" {
   lattice = each(Lattice.all)
   var rng = random.new(Int(lattice)), exact = 0
   for _ in 0..100 {
-    (conventional, centring) = random_crystal(edit rng, lattice)
-    reduced = niggli.reduce(cell_of(samples.transformed(conventional, centring)))
+    conventional = small_crystal(edit rng, lattice)
+    reduced = niggli.reduce(cell_of(on_primitive_axes(conventional, letter_of(lattice))))
     measured = samples.measured(edit rng, samples.values_of(reduced), 0.001, 0.005)
     found = lattice_of(niggli.reduce(cell_of(samples.in_another_setting(edit rng, measured))))
     expect Int(found) <= Int(lattice)
@@ -107,8 +74,7 @@ test "no symmetry is missed in a conventional cell whose six numbers are all wit
   lattice = each(Lattice.all)
   var rng = random.new(Int(lattice))
   for _ in 0..100 {
-    (ideal, centring) = random_crystal(edit rng, lattice)
-    var conventional = copy ideal
+    var conventional = small_crystal(edit rng, lattice)
     for at, edit value in conventional {
       value += (if at < 3 { 0.0099 } else { 0.199 }) * F64(rng.between(-1, 1))
     }
@@ -117,22 +83,21 @@ test "no symmetry is missed in a conventional cell whose six numbers are all wit
       conventional[4] = conventional_beta(edit rng, conventional[0], conventional[2], lattice)
     }
 
-    indexed = samples.in_another_setting(edit rng, samples.transformed(conventional, centring))
+    indexed =
+      samples.in_another_setting(edit rng, on_primitive_axes(conventional, letter_of(lattice)))
     expect Int(lattice_of(niggli.reduce(cell_of(indexed)))) <= Int(lattice)
   }
 }
 
 // Its shortest edge is 2 to 2,000 Å, and the others are too unlike it for another setting to fit.
-fn distinct_crystal(edit rng: Rng, lattice: Lattice) -> [F64; 6] {
+fn distinct_crystal(edit rng: Rng, lattice: Lattice) -> Numbers {
   x = (2000.0 * 1000.0.pow(rng.float())).round() / 1000.0
   (y, z) = (x * between(edit rng, 1.1, 1.3), x * between(edit rng, 1.5, 1.6))
-  match lattice.shape {
-    :cube => [x, x, x, 90.0, 90.0, 90.0]
-    :hexagonal_prism => [x, x, z, 90.0, 90.0, 120.0]
-    :square_prism => [x, x, z, 90.0, 90.0, 90.0]
-    :box => [x, y, z, 90.0, 90.0, 90.0]
-    else => [y, z, x, 90.0, between(edit rng, 95.0, 105.0), 90.0]
+  if lattice is :monoclinic_p | :monoclinic_c {
+    return crystal_of(lattice, [y, z, x, 90.0, between(edit rng, 95.0, 105.0), 90.0])
   }
+
+  crystal_of(lattice, [x, y, z, 90.0, 90.0, 90.0])
 }
 
 test "exactly 0.2° or 0.02 Å out fits any type, on centred or primitive axes, at any size" {
@@ -147,7 +112,7 @@ test "exactly 0.2° or 0.02 Å out fits any type, on centred or primitive axes, 
     expect lattice_of(reduced) == lattice
     expect fits(conventional_edges(reduced, lattice), lattice)
 
-    primitive = samples.transformed(sent, random_crystal(edit rng, lattice).1)
+    primitive = on_primitive_axes(sent, letter_of(lattice))
     expect lattice_of(niggli.reduce(cell_of(primitive))) == lattice
   }
 }
@@ -186,7 +151,7 @@ test "an angle that's over 0.2° out is never taken for a right angle" {
       else => :triclinic_p
     }
 
-    expect found_for(values, p) == expected
+    expect found_for(values, :p) == expected
   }
 }
 
@@ -194,9 +159,10 @@ test "the settings that are left out would make no difference" {
   var rng = random.new(each(0..4))
   for lattice in Lattice.all {
     for _ in 0..5 {
-      (ideal, centring) = random_crystal(edit rng, lattice)
+      ideal = small_crystal(edit rng, lattice)
       measured = samples.measured(edit rng, ideal, 0.015, 0.25)
-      reduced = Edges.of_cell(niggli.reduce(cell_of(samples.transformed(measured, centring))))
+      reduced =
+        Edges.of_cell(niggli.reduce(cell_of(on_primitive_axes(measured, letter_of(lattice)))))
       for tried in Lattice.all {
         fitting = all_settings(reduced, tried).filter(edges => fits(edges, tried))
         expect fitting_settings(reduced, tried, shape.with_rounding) == fitting

@@ -7,12 +7,12 @@ import server/scenarios {
 }
 import server/test_db
 import ./lab {
-  Lab, Numbers, Person, add_key, add_person, change_password, credentials, filtered, is_new, log_in,
+  Lab, Person, add_key, add_person, change_password, credentials, filtered, is_new, log_in,
   lysozyme, matches_path, numbers_in, password_of, quartz, samples_at, script_with, set_up_lab,
   upload,
 }
 import ./niggli
-import ./samples { between, cell_of, values_of }
+import ./samples { Numbers, between, cell_of, values_of }
 
 with main
 

@@ -3,13 +3,13 @@
 import random { Rng }
 import ./centring { Centring }
 import ./niggli
-import ./samples { between, cell_of, values_of }
+import ./samples { Numbers, between, cell_of, values_of }
 
 const shortest_edge = 3.0
 const longest_edge = 500.0
 
 // Most errors are as large as they may be, since misses come from several of those together.
-fn remeasured(edit rng: Rng, crystal: [F64; 6], angstroms: F64, degrees: F64) -> Cell {
+fn remeasured(edit rng: Rng, crystal: Numbers, angstroms: F64, degrees: F64) -> Cell {
   var values = crystal
   for at, edit value in values {
     share = [-1.0, 1.0, between(edit rng, -1.0, 1.0)][rng.below(3)]
@@ -19,7 +19,7 @@ fn remeasured(edit rng: Rng, crystal: [F64; 6], angstroms: F64, degrees: F64) ->
   niggli.reduce(cell_of(samples.in_another_setting(edit rng, values)))
 }
 
-fn is_found_again(edit rng: Rng, crystal: [F64; 6], angstroms: F64, degrees: F64) -> Bool {
+fn is_found_again(edit rng: Rng, crystal: Numbers, angstroms: F64, degrees: F64) -> Bool {
   first = remeasured(edit rng, crystal, angstroms, degrees)
   second = remeasured(edit rng, crystal, angstroms, degrees)
   matching.reduced_cells_match(first, second, usual_tolerance)
@@ -31,7 +31,7 @@ fn edge_beside(edit rng: Rng, edge: F64) -> F64 {
   (if rng.below(2) == 0 { edge * ratio } else { edge / ratio }).clamp(shortest_edge, longest_edge)
 }
 
-fn symmetric_crystal(edit rng: Rng) -> [F64; 6] {
+fn symmetric_crystal(edit rng: Rng) -> Numbers {
   a = shortest_edge * (longest_edge / shortest_edge).pow(rng.float())
   (b, c) = (edge_beside(edit rng, a), edge_beside(edit rng, a))
   match rng.below(6) {
@@ -62,7 +62,7 @@ test "an oblique crystal of any size is found again, if it's good to 0.005 Å an
 }
 
 // A protein's conventional cell. Its edges are too unlike to change places or to gain symmetry.
-fn centred_crystal(edit rng: Rng, kind: Lattice) -> [F64; 6] {
+fn centred_crystal(edit rng: Rng, kind: Lattice) -> Numbers {
   a = between(edit rng, 30.0, 150.0)
   b = a * between(edit rng, 1.05, 1.35)
   c = a * between(edit rng, 1.5, 1.65)

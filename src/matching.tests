@@ -1,7 +1,7 @@
 import random
 import ./niggli
 import ./parameters
-import ./samples { cell_of, measured, special_cell, values_of }
+import ./samples { Numbers, cell_of, measured, special_cell, values_of, volume_of }
 
 const absolute = Tolerance { length: 0.05, angle: 0.5 }
 const usual = Tolerance { ..absolute, percent: 1 }
@@ -99,12 +99,6 @@ test "a second measurement of a crystal is never missed, whatever setting it's i
   }
 }
 
-fn volume_of(values: [F64; 6]) -> F64 {
-  [x, y, z] =
-    values[3..].map(angle => angle.to_radians().cos()) else panic("there are three angles")
-  values[0] * values[1] * values[2] * (1.0 - x * x - y * y - z * z + 2.0 * x * y * z).sqrt()
-}
-
 // Whatever settings are tried, they all have their cell's volume. Half a degree in each angle of a
 // reduced cell changes that by under 4%.
 test "cells of clearly different volumes never match, though their lengths are the same" {
@@ -130,7 +124,7 @@ fn are_near(first: [F64], second: [F64], most: F64, percent: F64 = 0.0) -> Bool 
 }
 
 // The slow, obvious way: it tries every matrix of -1, 0 and 1.
-fn has_setting_near_plainly(cell: [F64; 6], target: [F64; 6], percent: F64) -> Bool {
+fn has_setting_near_plainly(cell: Numbers, target: Numbers, percent: F64) -> Bool {
   for number in 0..3.pow(9) {
     var m: samples.Matrix = [[0.0; 3]; 3]
     for at in 0..9 { m[at / 3][at % 3] = F64(number / 3.pow(at) % 3 - 1) }

@@ -9,13 +9,13 @@ import server/scenarios { TestClient, day, kill, move_clock, start, wait }
 import ./cell { Angstroms, Cell, Degrees }
 import ./centring { Centring }
 import ./lab {
-  Numbers, add_key, add_person, filtered, is_new, log_in, matches_path, numbers_in, password_of,
-  samples_at, script_with, upload,
+  add_key, add_person, filtered, is_new, log_in, matches_path, numbers_in, password_of, samples_at,
+  script_with, upload,
 }
 import ./main { with_server }
 import ./matching { Percent, Tolerance, reduced_cells_match }
 import ./niggli
-import ./samples { Matrix, cell_of }
+import ./samples { Matrix, Numbers, cell_of }
 
 with main
 

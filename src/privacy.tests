@@ -6,10 +6,11 @@ import server/scenarios { anonymous, becomes_true, move_clock }
 import server/test_db
 import server/two_worlds
 import ./lab {
-  Lab, Numbers, add_key, add_person, filtered, log_in, lysozyme, matches_path, password_of, quartz,
+  Lab, add_key, add_person, filtered, log_in, lysozyme, matches_path, password_of, quartz,
   samples_at, script_with, set_up_lab, upload,
 }
 import ./main { with_server }
+import ./samples { Numbers }
 
 with main
 
