@@ -2,9 +2,11 @@
 
 import json { Json }
 import ./cell { Angle, Angstroms, Cell, Degrees, LongLength }
+import ./cell_settings { all_settings, fitting_settings }
 import ./centring { Centring }
 import ./geometry { Edges }
 import ./lattice { Lattice }
+import ./shape
 
 // Its lengths may be over the limit on those that are sent.
 pub data Conventional {
@@ -21,7 +23,7 @@ pub data Conventional {
 pub Conventional is Json
 
 pub fn Conventional.of_cell(reduced: Cell, kind: Lattice) -> Conventional {
-  edges = lattice.conventional_edges(reduced, kind)
+  edges = conventional_edges(reduced, kind)
   Edges { a, b, c } = edges
   Conventional {
     a: rounded(a.length(), 4),
@@ -72,4 +74,40 @@ fn angle_of(shown: F64) -> Angle {
 fn rounded(value: F64, places: Int) -> F64 {
   scale = F64(10.pow(places))
   (value * scale).round() / scale
+}
+
+// ## Choosing the edges
+
+// Returns the conventional edges that fit `lattice` best, or come nearest if none fit.
+pub fn conventional_edges(reduced: Cell, lattice: Lattice) -> Edges {
+  edges = Edges.of_cell(reduced)
+  if lattice == :triclinic_p { return edges }
+
+  var choices = fitting_settings(edges, lattice, shape.without_rounding)
+
+  // These come second, or a cell that was stored before they counted might be shown differently.
+  if choices.is_empty() {
+    choices = fitting_settings(edges, lattice, shape.with_rounding)
+  }
+
+  if choices.is_empty() { choices = all_settings(edges, lattice) }
+
+  best = choices.min_by(choice => lattice.shape.misfit(choice, lattice.centring))
+  in_standard_order(best else panic("a cell has settings"), lattice)
+}
+
+// These changes keep the shape, and the points that the centring adds.
+fn in_standard_order(edges: Edges, lattice: Lattice) -> Edges {
+  var axes = edges.list()
+  match lattice.shape {
+    :cube | :box if lattice.centring != :c => axes.sort_by(axis => axis.length())
+    :cube | :box | :square_prism => axes[..2].sort_by(axis => axis.length())
+    :leaning_box => {
+      if lattice.centring != :c and edges.a.length() > edges.c.length() { axes.swap(0, 2) }
+      if edges.a.dot(edges.c) > 0.0 { axes[2] = axes[2].reversed() }
+    }
+    :hexagonal_prism | :any_shape => {}
+  }
+
+  Edges { a: axes[0], b: axes[1], c: axes[2] }
 }

@@ -1,12 +1,13 @@
 import random { Rng }
 import ./niggli
 import ./samples { Numbers, between, cell_of, crystal_of, letter_of, system_of, values_of }
+import ./symmetry
 
 fn Conventional.numbers(self) -> Numbers { [@a, @b, @c, @alpha, @beta, @gamma] }
 
 fn shown_for(sent: Numbers, centring: Centring = :p) -> (Numbers, Centring) {
   reduced = niggli.reduce(cell_of(sent), centring)
-  shown = Conventional.of_cell(reduced, lattice.lattice_of(reduced))
+  shown = Conventional.of_cell(reduced, symmetry.lattice_of(reduced))
   (shown.numbers(), shown.centring)
 }
 
@@ -117,7 +118,7 @@ test "a measured cell, its reduced cell and its conventional cell are of one lat
     error = [0.0, 0.1, 1.0, 1.5][rng.below(4)]
     sent = samples.measured(edit rng, any_crystal(edit rng, kind), 0.01 * error, 0.2 * error)
     reduced = niggli.reduce(cell_of(sent), centring)
-    found = lattice.lattice_of(reduced)
+    found = symmetry.lattice_of(reduced)
     shown = Conventional.of_cell(reduced, found)
     expect_standard(shown, found, reduced)
 
@@ -136,7 +137,7 @@ test "a conventional cell that's sent back is shown unchanged" {
   for _ in 0..100 {
     centring = letter_of(kind)
     reduced = niggli.reduce(cell_of(any_crystal(edit rng, kind)), centring)
-    if lattice.lattice_of(reduced) != kind { continue }  // It has more symmetry by chance.
+    if symmetry.lattice_of(reduced) != kind { continue }  // It has more symmetry by chance.
 
     published = Conventional.of_cell(reduced, kind).numbers()
     expect shown_for(published, centring) == (published, centring)
@@ -151,6 +152,6 @@ test "any cell that's accepted has a conventional cell of its type" (
   centring: Centring,
 ) {
   reduced = niggli.reduce(cell, centring) catch _ { return }
-  found = lattice.lattice_of(reduced)
+  found = symmetry.lattice_of(reduced)
   expect_standard(Conventional.of_cell(reduced, found), found, reduced)
 }

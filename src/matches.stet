@@ -16,6 +16,7 @@ import ./lattice { Lattice }
 import ./matching { Percent, Sought, Tolerance }
 import ./parameters { Parameters, SentCell }
 import ./query_string
+import ./symmetry
 
 pub fn add_routes(edit router: http.Router<Text>) { router.query("GET /matches", list_matches) }
 
@@ -74,7 +75,7 @@ fn list_matches(
 ) -> Matches {
   MatchQuery { sought, tolerance, paging } = query_string.read_strictly(request, query)
   reduced = sought.value.reduced()
-  kind = lattice.lattice_of(reduced)
+  kind = symmetry.lattice_of(reduced)
   Page { items, next } = find(
     edit tx,
     access.visible_cells(caller),

@@ -75,8 +75,8 @@ fn centred_crystal(edit rng: Rng, kind: Lattice) -> Numbers {
 }
 
 fn finds(sought: Cell, stored: Cell, tolerance: Tolerance = usual_tolerance) -> Bool {
-  kind = lattice.lattice_of(stored)
-  matching.is_match(Sought(sought, lattice.lattice_of(sought)), stored, kind, tolerance)
+  kind = symmetry.lattice_of(stored)
+  matching.is_match(Sought(sought, symmetry.lattice_of(sought)), stored, kind, tolerance)
 }
 
 test "a centred crystal is found again in any setting, if its lengths have changed by up to 0.9%" {

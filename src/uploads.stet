@@ -11,10 +11,10 @@ import ./access
 import ./entry { Entry, ShownEntry }
 import ./geometry { Edges }
 import ./groups { GroupName }
-import ./lattice
 import ./matches
 import ./matching { Sought }
 import ./parameters { SentCell }
+import ./symmetry
 
 pub fn add_routes(edit router: http.Router<Text>) {
   // This is the one route that takes a key, as well as a session.
@@ -50,7 +50,7 @@ fn upload(caller: SignedIn<Text>, edit tx: Tx, sent: Upload) -> Created<Uploaded
   seat = access.seat_in(edit tx, caller, sent.group)
   refuse_past_embargo(sent.embargo_until)
   reduced = sent.cell.value.reduced()
-  kind = lattice.lattice_of(reduced)
+  kind = symmetry.lattice_of(reduced)
   is_new = matches.is_new_among(edit tx, seat.visible_cells(), Sought(reduced, kind))
   volume = (Edges.of_cell(reduced).volume() * 1000.0).round() / 1000.0
   cell = row.required(tx.execute_one<Entry>("""

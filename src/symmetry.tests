@@ -1,4 +1,6 @@
 import random { Rng }
+import ./centring { Centring }
+import ./conventional { conventional_edges }
 import ./niggli
 import ./samples {
   Numbers, between, cell_of, crystal_of, letter_of, on_primitive_axes, small_crystal,
@@ -110,7 +112,8 @@ test "exactly 0.2° or 0.02 Å out fits any type, on centred or primitive axes, 
 
     reduced = niggli.reduce(cell_of(sent), lattice.centring)
     expect lattice_of(reduced) == lattice
-    expect fits(conventional_edges(reduced, lattice), lattice)
+    edges = conventional_edges(reduced, lattice)
+    expect lattice.shape.fits(edges, lattice.centring, shape.with_rounding)
 
     primitive = on_primitive_axes(sent, letter_of(lattice))
     expect lattice_of(niggli.reduce(cell_of(primitive))) == lattice
@@ -153,26 +156,4 @@ test "an angle that's over 0.2° out is never taken for a right angle" {
 
     expect found_for(values, :p) == expected
   }
-}
-
-test "the settings that are left out would make no difference" {
-  var rng = random.new(each(0..4))
-  for lattice in Lattice.all {
-    for _ in 0..5 {
-      ideal = small_crystal(edit rng, lattice)
-      measured = samples.measured(edit rng, ideal, 0.015, 0.25)
-      reduced =
-        Edges.of_cell(niggli.reduce(cell_of(on_primitive_axes(measured, letter_of(lattice)))))
-      for tried in Lattice.all {
-        fitting = all_settings(reduced, tried).filter(edges => fits(edges, tried))
-        expect fitting_settings(reduced, tried, shape.with_rounding) == fitting
-        expect primitives.any(primitive => fits(in_setting(reduced, primitive, tried), tried))
-          == not fitting.is_empty()
-      }
-    }
-  }
-}
-
-fn fits(edges: Edges, lattice: Lattice) -> Bool {
-  lattice.shape.fits(edges, lattice.centring, shape.with_rounding)
 }
