@@ -16,11 +16,23 @@ pub type LongLength = Angstroms where 0 <= it <= 50_000
 
 pub type Angle = Degrees where 0 <= it <= 180
 
+// These keep the digits that a float prints as. Its range has to have been checked.
+pub fn angstroms(value: F64) -> Angstroms {
+  Angstroms.from_float(value, :half_even) else panic("a length is in range")
+}
+
+pub fn degrees(value: F64) -> Degrees {
+  Degrees.from_float(value, :half_even) else panic("an angle is in range")
+}
+
 // alpha is between b and c, beta between a and c, and gamma between a and b.
 pub data Cell { a: Length, b: Length, c: Length, alpha: Angle, beta: Angle, gamma: Angle }
   where encloses_volume(alpha, beta, gamma)
 
 pub Cell is Row
+
+pub fn Cell.lengths(self) -> [LongLength; 3] { [@a, @b, @c] }
+pub fn Cell.angles(self) -> [Angle; 3] { [@alpha, @beta, @gamma] }
 
 // This is decided on the angles as they're written, since rounding can lend a flat cell a sliver
 // of volume.

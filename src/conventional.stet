@@ -1,14 +1,15 @@
 // A cell as a paper would give it, with the edges and the centring that show its lattice type.
 
 import json { Json }
-import ./cell { Angle, Angstroms, Cell, Degrees, LongLength }
+import ./cell { Angle, Cell, LongLength, angstroms, degrees }
 import ./cell_settings { all_settings, fitting_settings }
 import ./centring { Centring }
-import ./geometry { Edges }
+import ./geometry { Edges, rounded }
 import ./lattice { Lattice }
 import ./shape
 
-// Its lengths may be over the limit on those that are sent.
+// These are floats so that a reply has no trailing zeros. Its lengths may be over the limit on
+// those that are sent.
 pub data Conventional {
   a: F64,
   b: F64,
@@ -23,6 +24,8 @@ pub data Conventional {
 pub Conventional is Json
 
 pub fn Conventional.of_cell(reduced: Cell, kind: Lattice) -> Conventional {
+  claim result.centring == kind.centring
+
   edges = conventional_edges(reduced, kind)
   Edges { a, b, c } = edges
   Conventional {
@@ -33,47 +36,17 @@ pub fn Conventional.of_cell(reduced: Cell, kind: Lattice) -> Conventional {
     beta: rounded(a.degrees_to(c), 3),
     gamma: rounded(a.degrees_to(b), 3),
     centring: kind.centring,
-    volume: rounded(edges.volume(), 3),
+    volume: edges.rounded_volume(),
   }
 }
 
-// The same digits as decimals, so that a difference of exactly the tolerance is within it.
-pub data Digits {
-  a: LongLength,
-  b: LongLength,
-  c: LongLength,
-  alpha: Angle,
-  beta: Angle,
-  gamma: Angle,
-  centring: Centring,
+// A match goes by these decimals, so that a difference of exactly the tolerance is within it.
+pub fn Conventional.lengths(self) -> [LongLength; 3] {
+  [angstroms(@a), angstroms(@b), angstroms(@c)]
 }
 
-pub fn Digits.of_cell(reduced: Cell, kind: Lattice) -> Digits {
-  claim result.centring == kind.centring
-
-  shown = Conventional.of_cell(reduced, kind)
-  Digits {
-    a: length_of(shown.a),
-    b: length_of(shown.b),
-    c: length_of(shown.c),
-    alpha: angle_of(shown.alpha),
-    beta: angle_of(shown.beta),
-    gamma: angle_of(shown.gamma),
-    centring: shown.centring,
-  }
-}
-
-fn length_of(shown: F64) -> LongLength {
-  Angstroms.from_float(shown, :half_even) else panic("an edge's length is finite")
-}
-
-fn angle_of(shown: F64) -> Angle {
-  Degrees.from_float(shown, :half_even) else panic("two edges of a cell meet at an angle")
-}
-
-fn rounded(value: F64, places: Int) -> F64 {
-  scale = F64(10.pow(places))
-  (value * scale).round() / scale
+pub fn Conventional.angles(self) -> [Angle; 3] {
+  [degrees(@alpha), degrees(@beta), degrees(@gamma)]
 }
 
 // ## Choosing the edges

@@ -69,7 +69,13 @@ pub fn Edges.combined(self, rows: [Indices; 3]) -> Edges {
   Edges { a: @vector(rows[0]), b: @vector(rows[1]), c: @vector(rows[2]) }
 }
 
-pub fn Edges.volume(self) -> F64 { @a.dot(@b.cross(@c)).abs() }
+// Every volume that's stored or shown is to 0.001 Å³.
+pub fn Edges.rounded_volume(self) -> F64 { rounded(@a.dot(@b.cross(@c)).abs(), 3) }
+
+pub fn rounded(value: F64, places: Int) -> F64 {
+  scale = F64(10.pow(places))
+  (value * scale).round() / scale
+}
 
 // The edges of a cell and its diagonals, in both directions. When a small change to a lattice makes
 // its reduced cell jump to other edges, they're among these.

@@ -36,11 +36,11 @@ data SentTolerance {
 SentTolerance is http.Query { null_is_none = false }
 
 fn SentTolerance.to_tolerance(self) -> Tolerance {
-  var tolerance = Tolerance { ..usual_tolerance, angle: parameters.degrees(@angle_tolerance) }
+  var tolerance = Tolerance { ..usual_tolerance, angle: cell.degrees(@angle_tolerance) }
 
   // Whoever names a tolerance in ångströms gets no percent without asking for one.
   if @length_tolerance is some(length) {
-    tolerance.length = parameters.angstroms(length)
+    tolerance.length = cell.angstroms(length)
     tolerance.percent = 0
   }
 
@@ -53,7 +53,7 @@ fn SentTolerance.to_tolerance(self) -> Tolerance {
 }
 
 data MatchQuery is http.Query {
-  sought: Flat<SentCell>,
+  sent: Flat<SentCell>,
   tolerance: Flat<SentTolerance>,
   paging: Flat<owned.Wanted<100>>,
 }
@@ -73,23 +73,28 @@ fn list_matches(
   request: http.Request,
   query: http.Later<MatchQuery>,
 ) -> Matches {
-  MatchQuery { sought, tolerance, paging } = query_string.read_strictly(request, query)
-  reduced = sought.value.reduced()
-  kind = symmetry.lattice_of(reduced)
+  MatchQuery { sent, tolerance, paging } = query_string.read_strictly(request, query)
+  sought = sought_for(sent.value)
   Page { items, next } = find(
     edit tx,
     access.visible_cells(caller),
-    Sought(reduced, kind),
+    sought,
     tolerance.value.to_tolerance(),
     paging.value.page(),
   )
   Matches {
-    reduced: Parameters.of_cell(reduced),
-    lattice: kind,
-    conventional: Conventional.of_cell(reduced, kind),
+    reduced: Parameters.of_cell(sought.reduced),
+    lattice: sought.lattice,
+    conventional: sought.conventional,
     items: items.map(item => item.shown()),
     next,
   }
+}
+
+// Works out all that a search or an upload needs to know of a cell, or refuses it with 400.
+pub fn sought_for(sent: SentCell) -> Sought {
+  reduced = sent.reduced()
+  Sought(reduced, symmetry.lattice_of(reduced))
 }
 
 pub fn is_new_among(edit tx: Tx, cells: sql.Rows<Entry>, sought: Sought) -> Bool {

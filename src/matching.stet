@@ -10,7 +10,7 @@
 part matching_spec
 
 import ./cell { Angle, Angstroms, Cell, Degrees, Length, LongLength }
-import ./conventional { Digits }
+import ./conventional { Conventional }
 import ./geometry { Edges, Indices, Vector }
 import ./lattice { Lattice }
 
@@ -45,19 +45,34 @@ fn Tolerance.admits(self, first: LongLength, second: LongLength) -> Bool {
   (first - second).abs() <= @reach(min(first, second))
 }
 
+fn Tolerance.admits_lengths(self, first: [LongLength; 3], second: [LongLength; 3]) -> Bool {
+  @admits(first[0], second[0]) and @admits(first[1], second[1]) and @admits(first[2], second[2])
+}
+
+fn Tolerance.admits_angles(self, first: [Angle; 3], second: [Angle; 3]) -> Bool {
+  (first[0] - second[0]).abs() <= @angle
+    and (first[1] - second[1]).abs() <= @angle
+    and (first[2] - second[2]).abs() <= @angle
+}
+
 // A cell that's compared with many others, and so has its conventional cell worked out once.
-pub type Sought { pub readonly reduced: Cell, conventional: Digits }
+pub type Sought {
+  pub readonly reduced: Cell,
+  pub readonly lattice: Lattice,
+  pub readonly conventional: Conventional,
+}
 
 pub fn Sought.new(reduced: Cell, kind: Lattice) -> Sought {
-  claim result.reduced == reduced and result.conventional == Digits.of_cell(reduced, kind)
+  claim result.reduced == reduced and result.lattice == kind
+  claim identical(result.conventional, Conventional.of_cell(reduced, kind))
 
-  Sought { reduced, conventional: Digits.of_cell(reduced, kind) }
+  Sought { reduced, lattice: kind, conventional: Conventional.of_cell(reduced, kind) }
 }
 
 // `kind` is the type that the cell was stored with, which decides the conventional cell it shows.
 pub fn is_match(sought: Sought, stored: Cell, kind: Lattice, tolerance: Tolerance) -> Bool {
   claim if reduced_cells_match(sought.reduced, stored, tolerance) { result }
-  claim if Digits.of_cell(stored, kind) returns shown {
+  claim if Conventional.of_cell(stored, kind) returns shown {
     result
       == (reduced_cells_match(sought.reduced, stored, tolerance)
         or (lengths_agree(sought.reduced, stored, tolerance)
@@ -69,17 +84,13 @@ pub fn is_match(sought: Sought, stored: Cell, kind: Lattice, tolerance: Toleranc
 
   if reduced_cells_match(sought.reduced, stored, tolerance) { return true }
 
-  first = sought.conventional
-  if first.centring == :p or first.centring != kind.centring { return false }
-  if not has_near_lengths(sought.reduced, stored, tolerance) { return false }
+  centring = sought.conventional.centring
+  if centring == :p or centring != kind.centring { return false }
+  if not tolerance.admits_lengths(sought.reduced.lengths(), stored.lengths()) { return false }
 
-  second = Digits.of_cell(stored, kind)
-  tolerance.admits(first.a, second.a)
-    and tolerance.admits(first.b, second.b)
-    and tolerance.admits(first.c, second.c)
-    and (first.alpha - second.alpha).abs() <= tolerance.angle
-    and (first.beta - second.beta).abs() <= tolerance.angle
-    and (first.gamma - second.gamma).abs() <= tolerance.angle
+  conventional = Conventional.of_cell(stored, kind)
+  tolerance.admits_lengths(sought.conventional.lengths(), conventional.lengths())
+    and tolerance.admits_angles(sought.conventional.angles(), conventional.angles())
 }
 
 pub proof fn order_makes_no_difference(
@@ -97,12 +108,6 @@ pub proof fn order_makes_no_difference(
   }
 }
 
-fn has_near_lengths(first: Cell, second: Cell, tolerance: Tolerance) -> Bool {
-  tolerance.admits(first.a, second.a)
-    and tolerance.admits(first.b, second.b)
-    and tolerance.admits(first.c, second.c)
-}
-
 pub fn reduced_cells_match(first: Cell, second: Cell, tolerance: Tolerance) -> Bool {
   claim if lengths_agree(first, second, tolerance) and angles_agree(first, second, tolerance) {
     result
@@ -118,12 +123,9 @@ pub fn reduced_cells_match(first: Cell, second: Cell, tolerance: Tolerance) -> B
           or agrees_in_some_setting(second, first, tolerance)))
   }
 
-  if not has_near_lengths(first, second, tolerance) { return false }
+  if not tolerance.admits_lengths(first.lengths(), second.lengths()) { return false }
 
-  has_near_angles = (first.alpha - second.alpha).abs() <= tolerance.angle
-    and (first.beta - second.beta).abs() <= tolerance.angle
-    and (first.gamma - second.gamma).abs() <= tolerance.angle
-  has_near_angles
+  tolerance.admits_angles(first.angles(), second.angles())
     or has_setting_near(first, second, tolerance)
     or has_setting_near(second, first, tolerance)
 }

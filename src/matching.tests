@@ -1,6 +1,5 @@
 import random
 import ./niggli
-import ./parameters
 import ./samples { Numbers, cell_of, measured, special_cell, values_of, volume_of }
 
 const absolute = Tolerance { length: 0.05, angle: 0.5 }
@@ -70,7 +69,7 @@ test "lattices with the same lengths can still differ" {
 test "equal lengths don't make a match if any one angle is out" (seed: u64) {
   var rng = random.new(seed)
   most = samples.between(edit rng, 0.0, 1.5)
-  tolerance = Tolerance { length: 0.05, angle: parameters.degrees(most) }
+  tolerance = Tolerance { length: 0.05, angle: cell.degrees(most) }
   var values = [10.0, 12.0, 15.0, 0.0, 0.0, 0.0]
   for at in 3..6 { values[at] = samples.between(edit rng, 94.0, 103.0) }
 

@@ -24,15 +24,31 @@ spec fn angles_agree(first: Cell, second: Cell, tolerance: Tolerance) -> Bool {
     and is_within(first.gamma.units, second.gamma.units, tolerance.angle.units)
 }
 
-spec fn centred_cells_agree(first: Digits, second: Digits, tolerance: Tolerance) -> Bool {
+spec fn centred_cells_agree(
+  first: Conventional,
+  second: Conventional,
+  tolerance: Tolerance,
+) -> Bool {
   first.centring == second.centring
     and first.centring != :p
-    and length_agrees(first.a, second.a, tolerance)
-    and length_agrees(first.b, second.b, tolerance)
-    and length_agrees(first.c, second.c, tolerance)
-    and is_within(first.alpha.units, second.alpha.units, tolerance.angle.units)
-    and is_within(first.beta.units, second.beta.units, tolerance.angle.units)
-    and is_within(first.gamma.units, second.gamma.units, tolerance.angle.units)
+    and length_agrees(cell.angstroms(first.a), cell.angstroms(second.a), tolerance)
+    and length_agrees(cell.angstroms(first.b), cell.angstroms(second.b), tolerance)
+    and length_agrees(cell.angstroms(first.c), cell.angstroms(second.c), tolerance)
+    and is_within(
+      cell.degrees(first.alpha).units,
+      cell.degrees(second.alpha).units,
+      tolerance.angle.units,
+    )
+    and is_within(
+      cell.degrees(first.beta).units,
+      cell.degrees(second.beta).units,
+      tolerance.angle.units,
+    )
+    and is_within(
+      cell.degrees(first.gamma).units,
+      cell.degrees(second.gamma).units,
+      tolerance.angle.units,
+    )
 }
 
 // Whether three of `cell`'s edges and diagonals make a cell of the same volume, whose lengths and

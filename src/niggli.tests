@@ -1,6 +1,5 @@
 import random { Rng }
 import ./cell { cosine }
-import ./parameters
 import ./samples { Matrix, between, cell_of, values_of }
 
 fn in_square_angstroms(values: [Int; 6]) -> Metric {
@@ -133,7 +132,7 @@ fn any_skewed_cell(edit rng: Rng) -> Cell? {
   if not values[3..].all(angle => 0.0 < angle < 180.0) { return none }
 
   [alpha, beta, gamma] =
-    values[3..].map(angle => parameters.degrees(angle)) else panic("there are three angles")
+    values[3..].map(angle => cell.degrees(angle)) else panic("there are three angles")
   if cell.encloses_volume(alpha, beta, gamma) { cell_of(values) } else { none }
 }
 

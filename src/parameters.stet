@@ -6,7 +6,7 @@ import format { Flat }
 import json { Json }
 import sql { Row }
 import server/http
-import ./cell { Angstroms, Cell, Degrees }
+import ./cell { Cell, angstroms, degrees }
 import ./centring { Centring }
 import ./niggli
 
@@ -37,14 +37,6 @@ pub fn Parameters.of_cell(cell: Cell) -> Parameters {
     beta: F64(cell.beta),
     gamma: F64(cell.gamma),
   }
-}
-
-pub fn angstroms(value: F64) -> Angstroms {
-  Angstroms.from_float(value, :half_even) else panic("a length's range is checked as it comes in")
-}
-
-pub fn degrees(value: F64) -> Degrees {
-  Degrees.from_float(value, :half_even) else panic("an angle's range is checked as it comes in")
 }
 
 pub fn Parameters.to_cell(self) -> Cell {

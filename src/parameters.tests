@@ -1,4 +1,5 @@
 import random
+import ./cell { Angstroms, Degrees }
 
 // What a client reads in a reply, and sends back.
 fn through_json(cell: Cell) -> Parameters {

@@ -12,9 +12,7 @@ import ./entry { Entry, ShownEntry }
 import ./geometry { Edges }
 import ./groups { GroupName }
 import ./matches
-import ./matching { Sought }
 import ./parameters { SentCell }
-import ./symmetry
 
 pub fn add_routes(edit router: http.Router<Text>) {
   // This is the one route that takes a key, as well as a session.
@@ -49,17 +47,17 @@ fn upload(caller: SignedIn<Text>, edit tx: Tx, sent: Upload) -> Created<Uploaded
 
   seat = access.seat_in(edit tx, caller, sent.group)
   refuse_past_embargo(sent.embargo_until)
-  reduced = sent.cell.value.reduced()
-  kind = symmetry.lattice_of(reduced)
-  is_new = matches.is_new_among(edit tx, seat.visible_cells(), Sought(reduced, kind))
-  volume = (Edges.of_cell(reduced).volume() * 1000.0).round() / 1000.0
+  sought = matches.sought_for(sent.cell.value)
+  is_new = matches.is_new_among(edit tx, seat.visible_cells(), sought)
+  reduced = sought.reduced
+  volume = Edges.of_cell(reduced).rounded_volume()
   cell = row.required(tx.execute_one<Entry>("""
     insert into {seat.own_cells()}
       ("group", sample, embargo_until, a, b, c, alpha, beta, gamma, volume, lattice, sent, is_new)
     values (
       {sent.group}, {sent.sample}, {sent.embargo_until},
       {reduced.a}, {reduced.b}, {reduced.c}, {reduced.alpha}, {reduced.beta}, {reduced.gamma},
-      {volume}, {kind}, {json.AsText(sent.cell.value)}, {is_new})
+      {volume}, {sought.lattice}, {json.AsText(sent.cell.value)}, {is_new})
     returning *
     """))
   Created(Uploaded { is_new, cell: cell.shown() })
