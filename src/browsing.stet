@@ -22,15 +22,15 @@ pub fn add_routes(edit router: http.Router<Text>) {
 // Comparing two texts in a filter can take time in proportion to the product of their lengths.
 type SentFilter = Text where it.char_count() <= 5000, "must be at most 5000 characters"
 
-data Search is http.Query { filter: SentFilter? = none }
+data Selection is http.Query { filter: SentFilter? = none }
 
 data Listing is http.Query {
-  search: Flat<Search>,
+  selection: Flat<Selection>,
   sort: Text? = none,
   paging: Flat<owned.Wanted<100>>,
 }
 
-fn Search.to_filter(self) -> filters.Filter {
+fn Selection.to_filter(self) -> filters.Filter {
   filters.parse(@filter else return filters.everything())
 }
 
@@ -41,16 +41,20 @@ fn list_cells(
 ) -> Page<ShownEntry> {
   listing = query_string.read_strictly(request, query)
   sort = filters.parse_sort(listing.sort else "-uploaded_at")
-  filter = listing.search.value.to_filter()
+  filter = listing.selection.value.to_filter()
   Page { items, next } = query_for(caller, filter, sort).page<Entry>(listing.paging.value.page())
   Page { items: items.map(item => item.shown()), next }
 }
 
 data Count is Json { count: Int }
 
-fn count_cells(caller: SignedIn<Text>, request: http.Request, query: http.Later<Search>) -> Count {
-  search = query_string.read_strictly(request, query)
-  Count { count: query_for(caller, search.to_filter(), []).count() }
+fn count_cells(
+  caller: SignedIn<Text>,
+  request: http.Request,
+  query: http.Later<Selection>,
+) -> Count {
+  selection = query_string.read_strictly(request, query)
+  Count { count: query_for(caller, selection.to_filter(), []).count() }
 }
 
 // A hidden cell gets the same 404 as one that doesn't exist.

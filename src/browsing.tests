@@ -129,9 +129,9 @@ test "wherever a filter asks if the lattice is some text, just the 14 types are 
     ann = set_up_lab().ann
     _ = upload(ann, "oxides", "quartz", quartz)
     for (shape, if_same, if_not) in shapes {
-      for kind in Lattice.all {
-        expect count_of(ann, shape.replace("X", "\"{kind.name}\""))
-          == if kind == :hexagonal_p { if_same } else { if_not }
+      for lattice in Lattice.all {
+        expect count_of(ann, shape.replace("X", "\"{lattice.name}\""))
+          == if lattice == :hexagonal_p { if_same } else { if_not }
       }
 
       for text in ["hexagonal", "Hexagonal_P", "hexagonal_p ", "cubic_c", "cubic_%", "", "é"] {

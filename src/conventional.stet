@@ -23,10 +23,10 @@ pub data Conventional {
 
 pub Conventional is Json
 
-pub fn Conventional.of_cell(reduced: Cell, kind: Lattice) -> Conventional {
-  claim result.centring == kind.centring
+pub fn Conventional.of_cell(reduced: Cell, lattice: Lattice) -> Conventional {
+  claim result.centring == lattice.centring
 
-  edges = conventional_edges(reduced, kind)
+  edges = conventional_edges(reduced, lattice)
   Edges { a, b, c } = edges
   Conventional {
     a: rounded(a.length(), 4),
@@ -35,7 +35,7 @@ pub fn Conventional.of_cell(reduced: Cell, kind: Lattice) -> Conventional {
     alpha: rounded(b.degrees_to(c), 3),
     beta: rounded(a.degrees_to(c), 3),
     gamma: rounded(a.degrees_to(b), 3),
-    centring: kind.centring,
+    centring: lattice.centring,
     volume: edges.rounded_volume(),
   }
 }

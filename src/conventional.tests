@@ -49,8 +49,8 @@ test "a cell at the tolerance stays in the setting that's always been shown" {
 test "a cell that doesn't fit its type is shown in the setting that comes nearest" {
   reduced = cell_of([5.0, 6.0, 7.0, 91.0, 100.0, 90.5])
   expect Conventional.of_cell(reduced, :monoclinic_p).numbers() == values_of(reduced)
-  for kind in Lattice.all {
-    shown = Conventional.of_cell(reduced, kind)
+  for lattice in Lattice.all {
+    shown = Conventional.of_cell(reduced, lattice)
     expect samples.is_same_lattice(reduced, shown.numbers(), shown.centring, 0.002)
   }
 }
@@ -58,7 +58,7 @@ test "a cell that doesn't fit its type is shown in the setting that comes neares
 // ## Drawn crystals
 
 // A conventional cell of this type, with edges of 4 to 600 Å that differ up to fivefold.
-fn any_crystal(edit rng: Rng, kind: Lattice) -> Numbers {
+fn any_crystal(edit rng: Rng, lattice: Lattice) -> Numbers {
   shortest = 4.0 * 30.0.pow(rng.float())
   var crystal = [0.0; 6]
   for at, edit value in crystal {
@@ -69,13 +69,13 @@ fn any_crystal(edit rng: Rng, kind: Lattice) -> Numbers {
     }
   }
 
-  if system_of(kind) == "monoclinic" { crystal[4] += 15.0 }
-  crystal_of(kind, crystal)
+  if system_of(lattice) == "monoclinic" { crystal[4] += 15.0 }
+  crystal_of(lattice, crystal)
 }
 
 // The rules for each type, with room for the rounding of the numbers that are shown.
-fn expect_standard(shown: Conventional, kind: Lattice, reduced: Cell) {
-  (system, letter) = (system_of(kind), letter_of(kind))
+fn expect_standard(shown: Conventional, lattice: Lattice, reduced: Cell) {
+  (system, letter) = (system_of(lattice), letter_of(lattice))
   Conventional { a, b, c, alpha, beta, gamma, .. } = shown
   expect shown.centring == letter
   match system {
@@ -111,12 +111,12 @@ fn are_equal(lengths: [F64]) -> Bool { lengths.all(x => lengths.all(y => x - y <
 fn are_near(angles: [F64], ideal: F64) -> Bool { angles.all(x => (x - ideal).abs() <= 0.2005) }
 
 test "a measured cell, its reduced cell and its conventional cell are of one lattice" {
-  kind = each(Lattice.all)
-  var rng = random.new(Int(kind))
+  lattice = each(Lattice.all)
+  var rng = random.new(Int(lattice))
   for _ in 0..150 {
-    centring = letter_of(kind)
+    centring = letter_of(lattice)
     error = [0.0, 0.1, 1.0, 1.5][rng.below(4)]
-    sent = samples.measured(edit rng, any_crystal(edit rng, kind), 0.01 * error, 0.2 * error)
+    sent = samples.measured(edit rng, any_crystal(edit rng, lattice), 0.01 * error, 0.2 * error)
     reduced = niggli.reduce(cell_of(sent), centring)
     found = symmetry.lattice_of(reduced)
     shown = Conventional.of_cell(reduced, found)
@@ -132,14 +132,14 @@ test "a measured cell, its reduced cell and its conventional cell are of one lat
 }
 
 test "a conventional cell that's sent back is shown unchanged" {
-  kind = each(Lattice.all)
-  var rng = random.new(Int(kind)), compared = 0
+  lattice = each(Lattice.all)
+  var rng = random.new(Int(lattice)), compared = 0
   for _ in 0..100 {
-    centring = letter_of(kind)
-    reduced = niggli.reduce(cell_of(any_crystal(edit rng, kind)), centring)
-    if symmetry.lattice_of(reduced) != kind { continue }  // It has more symmetry by chance.
+    centring = letter_of(lattice)
+    reduced = niggli.reduce(cell_of(any_crystal(edit rng, lattice)), centring)
+    if symmetry.lattice_of(reduced) != lattice { continue }  // It has more symmetry by chance.
 
-    published = Conventional.of_cell(reduced, kind).numbers()
+    published = Conventional.of_cell(reduced, lattice).numbers()
     expect shown_for(published, centring) == (published, centring)
     compared += 1
   }

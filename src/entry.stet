@@ -5,9 +5,9 @@ import sql { Row }
 import time { Date }
 import server/row_ids { Id }
 import ./access { Cells }
+import ./cell_numbers { CellNumbers, SentCell }
 import ./conventional { Conventional }
 import ./lattice { Lattice }
-import ./parameters { Parameters, SentCell }
 
 // Other groups see this once it's published. So access.stet has to hide from them anything that
 // depends on the group's other cells.
@@ -15,7 +15,7 @@ pub data Entry {
   id: Id<Cells>,
   group: Text,
   sample: Text,
-  reduced: Flat<Parameters>,
+  reduced: Flat<CellNumbers>,
   volume: F64,
   lattice: Lattice,
   uploaded_at: Moment,

@@ -54,7 +54,7 @@ pub fn script_with(key: Reply, name: Str = "script") -> TestClient {
 
 // ## Cells
 
-pub const parameter_names: [Str] = ["a", "b", "c", "alpha", "beta", "gamma"]
+pub const number_names: [Str] = ["a", "b", "c", "alpha", "beta", "gamma"]
 pub const quartz: Numbers = [4.9134, 4.9134, 5.4052, 90.0, 90.0, 120.0]
 pub const lysozyme: Numbers = [79.1, 79.1, 37.9, 90.0, 90.0, 90.0]
 
@@ -70,14 +70,14 @@ pub fn upload(
 ) -> Reply {
   var body =
     json.object().put("group", group).put("sample", sample).put("embargo_until", embargo_until)
-  for at, name in parameter_names { body = body.put(name, numbers[at]) }
+  for at, name in number_names { body = body.put(name, numbers[at]) }
   if centring is some(letter) { body = body.put("centring", letter) }
   client.post("/cells", body.finish())
 }
 
 pub fn numbers_in(reply: Reply, field: Str = "cell") -> Numbers {
   var numbers = [0.0; 6]
-  for at, name in parameter_names {
+  for at, name in number_names {
     numbers[at] = reply.json_at("{field}.{name}").to_float() else panic("{name} isn't a number")
   }
 
@@ -86,7 +86,7 @@ pub fn numbers_in(reply: Reply, field: Str = "cell") -> Numbers {
 
 // A cell's six numbers and its centring, as in "5.431 5.431 5.431 90 90 90 F".
 pub fn cell_at(reply: Reply, field: Str) -> Text {
-  numbers = parameter_names.map(name => reply.json_at("{field}.{name}"))
+  numbers = number_names.map(name => reply.json_at("{field}.{name}"))
   "{numbers.join(" ")} {reply.text_at("{field}.centring")}"
 }
 
@@ -97,7 +97,7 @@ pub fn is_new(reply: Reply) -> Bool {
 }
 
 pub fn matches_path(numbers: Numbers, centring: Str? = none) -> Text {
-  var query = List.filled_by(6, at => "{parameter_names[at]}={numbers[at]}")
+  var query = List.filled_by(6, at => "{number_names[at]}={numbers[at]}")
   if centring is some(letter) { query.push("centring={letter}") }
   "/matches?{query.join("&")}"
 }

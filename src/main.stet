@@ -14,8 +14,8 @@ import ./accounts
 import ./browsing
 import ./database
 import ./groups
-import ./matches
 import ./publishing
+import ./search
 import ./upload_keys
 import ./uploads
 
@@ -40,7 +40,7 @@ fn add_routes(edit router: http.Router<Text>) {
   upload_keys.add_routes(edit router)
   uploads.add_routes(edit router)
   browsing.add_routes(edit router)
-  matches.add_routes(edit router)
+  search.add_routes(edit router)
   router.background(publishing.schedule)
   router.background(publishing.run)
   router.health("/healthz", () => true)

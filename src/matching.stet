@@ -19,8 +19,9 @@ pub type AngleTolerance = Degrees where 0 <= it <= 180
 pub type Percent = Decimal(16)
 pub type PercentTolerance = Percent where 0 <= it <= 100
 
-// Two lengths may differ by `length` plus `percent` of the shorter, and two angles by `angle`. A
-// difference of exactly that much is within it.
+// Two lengths may differ by `length`, plus `percent` of the shorter, plus `for_rounding`. Two
+// angles may differ by `angle`, with nothing for rounding. A difference of exactly that much is
+// within it.
 pub data Tolerance { length: LengthTolerance, percent: PercentTolerance = 0, angle: AngleTolerance }
 
 // Reduction rounds a centred cell's lengths, which can take two that were sent exactly the
@@ -62,17 +63,17 @@ pub type Sought {
   pub readonly conventional: Conventional,
 }
 
-pub fn Sought.new(reduced: Cell, kind: Lattice) -> Sought {
-  claim result.reduced == reduced and result.lattice == kind
-  claim identical(result.conventional, Conventional.of_cell(reduced, kind))
+pub fn Sought.new(reduced: Cell, lattice: Lattice) -> Sought {
+  claim result.reduced == reduced and result.lattice == lattice
+  claim identical(result.conventional, Conventional.of_cell(reduced, lattice))
 
-  Sought { reduced, lattice: kind, conventional: Conventional.of_cell(reduced, kind) }
+  Sought { reduced, lattice, conventional: Conventional.of_cell(reduced, lattice) }
 }
 
-// `kind` is the type that the cell was stored with, which decides the conventional cell it shows.
-pub fn is_match(sought: Sought, stored: Cell, kind: Lattice, tolerance: Tolerance) -> Bool {
+// `lattice` is the type that the cell was stored with, which decides its conventional cell.
+pub fn is_match(sought: Sought, stored: Cell, lattice: Lattice, tolerance: Tolerance) -> Bool {
   claim if reduced_cells_match(sought.reduced, stored, tolerance) { result }
-  claim if Conventional.of_cell(stored, kind) returns shown {
+  claim if Conventional.of_cell(stored, lattice) returns shown {
     result
       == (reduced_cells_match(sought.reduced, stored, tolerance)
         or (lengths_agree(sought.reduced, stored, tolerance)
@@ -85,24 +86,25 @@ pub fn is_match(sought: Sought, stored: Cell, kind: Lattice, tolerance: Toleranc
   if reduced_cells_match(sought.reduced, stored, tolerance) { return true }
 
   centring = sought.conventional.centring
-  if centring == :p or centring != kind.centring { return false }
+  if centring == :p or centring != lattice.centring { return false }
   if not tolerance.admits_lengths(sought.reduced.lengths(), stored.lengths()) { return false }
 
-  conventional = Conventional.of_cell(stored, kind)
+  conventional = Conventional.of_cell(stored, lattice)
   tolerance.admits_lengths(sought.conventional.lengths(), conventional.lengths())
     and tolerance.admits_angles(sought.conventional.angles(), conventional.angles())
 }
 
 pub proof fn order_makes_no_difference(
   first: Cell,
-  first_kind: Lattice,
+  first_lattice: Lattice,
   second: Cell,
-  second_kind: Lattice,
+  second_lattice: Lattice,
   tolerance: Tolerance,
 ) {
-  claim if Sought(first, first_kind) returns one and Sought(second, second_kind) returns other {
-    if is_match(one, second, second_kind, tolerance) returns forward
-        and is_match(other, first, first_kind, tolerance) returns backward {
+  claim if Sought(first, first_lattice) returns one
+      and Sought(second, second_lattice) returns other {
+    if is_match(one, second, second_lattice, tolerance) returns forward
+        and is_match(other, first, first_lattice, tolerance) returns backward {
       forward == backward
     }
   }

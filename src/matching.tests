@@ -84,7 +84,7 @@ test "equal lengths don't make a match if any one angle is out" (seed: u64) {
   }
 }
 
-test "a second measurement of a crystal is never missed, whatever setting it's indexed in" {
+test "a second measurement that's good to 0.005 Å and 0.05° is found, in any setting" {
   var rng = random.new(each(0..10))
   for _ in 0..300 {
     crystal = values_of(special_cell(edit rng))

@@ -103,7 +103,7 @@ fn distinct_crystal(edit rng: Rng, lattice: Lattice) -> Numbers {
 }
 
 test "exactly 0.2° or 0.02 Å out fits any type, on centred or primitive axes, at any size" {
-  lattice = each(Lattice.all.filter(kind => kind != :triclinic_p))
+  lattice = each(Lattice.all.filter(it => it != :triclinic_p))
   var rng = random.new(Int(lattice))
   for _ in 0..200 {
     var sent = distinct_crystal(edit rng, lattice)
@@ -121,7 +121,7 @@ test "exactly 0.2° or 0.02 Å out fits any type, on centred or primitive axes, 
 }
 
 test "a further 0.01° or 0.001 Å doesn't fit" {
-  lattice = each(Lattice.all.filter(kind => kind != :triclinic_p))
+  lattice = each(Lattice.all.filter(it => it != :triclinic_p))
   var rng = random.new(Int(lattice))
   for _ in 0..100 {
     var sent = distinct_crystal(edit rng, lattice)

@@ -8,11 +8,11 @@ import server/http { Created, SignedIn }
 import server/row
 import server/verbs { Verbs }
 import ./access
+import ./cell_numbers { SentCell }
 import ./entry { Entry, ShownEntry }
 import ./geometry { Edges }
 import ./groups { GroupName }
-import ./matches
-import ./parameters { SentCell }
+import ./search
 
 pub fn add_routes(edit router: http.Router<Text>) {
   // This is the one route that takes a key, as well as a session.
@@ -39,16 +39,16 @@ fn upload(caller: SignedIn<Text>, edit tx: Tx, sent: Upload) -> Created<Uploaded
   // It reaches cells only as the group that it names, even if the caller is in others too.
   claim never uses access.visible_cells
   claim before access.seat_in(_, holder, group) { holder.id == caller.id and group == sent.group }
-  claim before matches.is_new_among(_, cells, _) {
+  claim before search.is_new_among(_, cells, _) {
     any access.Seat.visible_cells(_) returned seen { identical(seen, cells) }
   }
 
-  claim if succeeds { matches.is_new_among returned result.value.is_new }
+  claim if succeeds { search.is_new_among returned result.value.is_new }
 
   seat = access.seat_in(edit tx, caller, sent.group)
   refuse_past_embargo(sent.embargo_until)
-  sought = matches.sought_for(sent.cell.value)
-  is_new = matches.is_new_among(edit tx, seat.visible_cells(), sought)
+  sought = search.sought_for(sent.cell.value)
+  is_new = search.is_new_among(edit tx, seat.visible_cells(), sought)
   reduced = sought.reduced
   volume = Edges.of_cell(reduced).rounded_volume()
   cell = row.required(tx.execute_one<Entry>("""

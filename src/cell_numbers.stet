@@ -1,5 +1,5 @@
-// A cell as clients send and receive it. These are floats, so a script can send as many digits as
-// it has, and a reply has no trailing zeros.
+// A cell's six numbers as clients send and receive them. These are floats, so a script can send as
+// many digits as it has, and a reply has no trailing zeros.
 
 import error
 import format { Flat }
@@ -13,7 +13,7 @@ import ./niggli
 type SentLength = F64 where 1.0 <= it <= 5000.0, "must be 1 to 5000 ångströms"
 type SentAngle = F64 where 0.0 < it < 180.0, "must be between 0 and 180 degrees"
 
-pub data Parameters {
+pub data CellNumbers {
   a: SentLength,
   b: SentLength,
   c: SentLength,
@@ -22,14 +22,14 @@ pub data Parameters {
   gamma: SentAngle,
 }
 
-pub Parameters is Json
-pub Parameters is Row
-pub Parameters is http.Query
+pub CellNumbers is Json
+pub CellNumbers is Row
+pub CellNumbers is http.Query
 
-pub fn Parameters.of_cell(cell: Cell) -> Parameters {
+pub fn CellNumbers.of_cell(cell: Cell) -> CellNumbers {
   claim if cell.a <= cell.b <= cell.c { result.a <= result.b <= result.c }
 
-  Parameters {
+  CellNumbers {
     a: F64(cell.a),
     b: F64(cell.b),
     c: F64(cell.c),
@@ -39,7 +39,7 @@ pub fn Parameters.of_cell(cell: Cell) -> Parameters {
   }
 }
 
-pub fn Parameters.to_cell(self) -> Cell {
+pub fn CellNumbers.to_cell(self) -> Cell {
   (alpha, beta, gamma) = (degrees(@alpha), degrees(@beta), degrees(@gamma))
   if not cell.encloses_volume(alpha, beta, gamma) {
     fail error.bad_request("These angles enclose no volume.", code: "flat_cell")
@@ -49,7 +49,7 @@ pub fn Parameters.to_cell(self) -> Cell {
 }
 
 // A cell as it's uploaded or searched for.
-pub data SentCell { numbers: Flat<Parameters>, centring: Centring = :p }
+pub data SentCell { numbers: Flat<CellNumbers>, centring: Centring = :p }
 
 pub SentCell is Json { is_saved = true }
 pub SentCell is http.Query
@@ -68,6 +68,6 @@ pub fn SentCell.reduced(self) -> Cell {
   }
 }
 
-fn Parameters.has_hexagonal_angles(self) -> Bool {
+fn CellNumbers.has_hexagonal_angles(self) -> Bool {
   89.0 <= @alpha <= 91.0 and 89.0 <= @beta <= 91.0 and 119.0 <= @gamma <= 121.0
 }

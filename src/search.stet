@@ -1,4 +1,4 @@
-// Finds the stored cells that match a given one.
+// Searches the stored cells for those that match a given one. matching.stet compares each two.
 import error
 import format { Flat }
 import json { Json }
@@ -10,11 +10,11 @@ import server/owned
 import server/verbs { Verbs }
 import ./access
 import ./cell { Angstroms, Cell }
+import ./cell_numbers { CellNumbers, SentCell }
 import ./conventional { Conventional }
 import ./entry { Entry, ShownEntry }
 import ./lattice { Lattice }
 import ./matching { Percent, Sought, Tolerance }
-import ./parameters { Parameters, SentCell }
 import ./query_string
 import ./symmetry
 
@@ -60,7 +60,7 @@ data MatchQuery is http.Query {
 
 // The first three describe the cell that's sought.
 data Matches is Json {
-  reduced: Parameters,
+  reduced: CellNumbers,
   lattice: Lattice,
   conventional: Conventional,
   items: List<ShownEntry>,
@@ -83,7 +83,7 @@ fn list_matches(
     paging.value.page(),
   )
   Matches {
-    reduced: Parameters.of_cell(sought.reduced),
+    reduced: CellNumbers.of_cell(sought.reduced),
     lattice: sought.lattice,
     conventional: sought.conventional,
     items: items.map(item => item.shown()),

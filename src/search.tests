@@ -62,11 +62,11 @@ test "an oblique crystal of any size is found again, if it's good to 0.005 Å an
 }
 
 // A protein's conventional cell. Its edges are too unlike to change places or to gain symmetry.
-fn centred_crystal(edit rng: Rng, kind: Lattice) -> Numbers {
+fn centred_crystal(edit rng: Rng, lattice: Lattice) -> Numbers {
   a = between(edit rng, 30.0, 150.0)
   b = a * between(edit rng, 1.05, 1.35)
   c = a * between(edit rng, 1.5, 1.65)
-  match kind {
+  match lattice {
     :tetragonal_i => [a, a, [b, c, a * a / c][rng.below(3)], 90.0, 90.0, 90.0]
     :rhombohedral_r => [a, a, [c, 2.0 * c, a * a / b][rng.below(3)], 90.0, 90.0, 120.0]
     :monoclinic_c => [c, a, b, 90.0, between(edit rng, 92.0, 115.0), 90.0]
@@ -75,24 +75,24 @@ fn centred_crystal(edit rng: Rng, kind: Lattice) -> Numbers {
 }
 
 fn finds(sought: Cell, stored: Cell, tolerance: Tolerance = usual_tolerance) -> Bool {
-  kind = symmetry.lattice_of(stored)
-  matching.is_match(Sought(sought, symmetry.lattice_of(sought)), stored, kind, tolerance)
+  lattice = symmetry.lattice_of(stored)
+  matching.is_match(Sought(sought, symmetry.lattice_of(sought)), stored, lattice, tolerance)
 }
 
 test "a centred crystal is found again in any setting, if its lengths have changed by up to 0.9%" {
-  kind: Lattice = each(
+  lattice: Lattice = each(
     :tetragonal_i, :rhombohedral_r, :orthorhombic_c, :orthorhombic_i, :orthorhombic_f,
     :monoclinic_c,
   )
-  var rng = random.new(Int(kind))
+  var rng = random.new(Int(lattice))
   for _ in 0..500 {
-    crystal = centred_crystal(edit rng, kind)
+    crystal = centred_crystal(edit rng, lattice)
     var swollen = copy crystal
     for at in 0..3 { swollen[at] *= 1.0 + between(edit rng, -0.009, 0.009) }
     if crystal[0] == crystal[1] { swollen[1] = swollen[0] }
 
-    first = niggli.reduce(cell_of(crystal), kind.centring)
-    primitive = values_of(niggli.reduce(cell_of(swollen), kind.centring))
+    first = niggli.reduce(cell_of(crystal), lattice.centring)
+    primitive = values_of(niggli.reduce(cell_of(swollen), lattice.centring))
     second = niggli.reduce(cell_of(samples.in_another_setting(edit rng, primitive)))
     expect finds(first, second) and finds(second, first)
   }

@@ -2,8 +2,8 @@ import random
 import ./cell { Angstroms, Degrees }
 
 // What a client reads in a reply, and sends back.
-fn through_json(cell: Cell) -> Parameters {
-  json.decode<Parameters>(json.encode(Parameters.of_cell(cell)))
+fn through_json(cell: Cell) -> CellNumbers {
+  json.decode<CellNumbers>(json.encode(CellNumbers.of_cell(cell)))
 }
 
 test "any cell that's sent is refused with 400, or its reply is ordered and comes back unchanged" (
