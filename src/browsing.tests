@@ -1,91 +1,11 @@
 // Lists and counts on the real server, which has to answer the question that's asked, or refuse it.
-import server/db
-import server/scenarios { Reply, TestClient, anonymous, becomes_true, move_clock }
+import server/scenarios { TestClient, becomes_true, move_clock }
 import server/test_db
-import ./lab { Lab, filtered, matches_path, quartz, samples_at, set_up_lab, upload }
+import ./lab { filtered, quartz, samples_at, set_up_lab, upload }
 import ./lattice { Lattice }
 import ./main { with_server }
 
 with main
-
-// ## Parameters
-
-fn refuses_parameter(reply: Reply, name: Str) -> Bool {
-  reply.status() == 400 and reply.text_at("field") == name and reply.text_at("error").contains(name)
-}
-
-test "a list or a count refuses a parameter that it doesn't take, and names it" {
-  with_server(() => {
-    ann = set_up_lab().ann
-    _ = upload(ann, "oxides", "quartz", quartz)
-    expect refuses_parameter(ann.get("/cells/count?group=metals"), "group")
-    expect refuses_parameter(ann.get("/cells/count?sort=a"), "sort")
-    expect refuses_parameter(ann.get("/cells?filtre=x"), "filtre")
-  })
-}
-
-test "each route that searches cells takes its own parameters, and no others" {
-  paging: List<Str> = ["limit=1", "after="]
-  of_search: List<Str> = [
-    "centring=P", "length_tolerance=1", "length_percent=1", "angle_tolerance=1",
-  ]
-  routes: List<(Text, List<Str>)> = [
-    ("/cells?", paging + ["filter=true", "sort=a"]),
-    ("/cells/count?", ["filter=true"]),
-    ("{matches_path(quartz)}&", paging + of_search),
-  ]
-  others: List<Str> = [
-    "group=oxides", "lattice=", "is_new", "Filter=true", "filter.a=1", "order=a", "x=1",
-  ]
-  with_server(() => {
-    ann = set_up_lab().ann
-    for (path, own) in routes {
-      expect ann.get("{path}{own.join("&")}").status() == 200
-      for parameter in paging + of_search + others + ["filter=true", "sort=a"] {
-        reply = ann.get("{path}{parameter}")
-        if own.has(parameter) {
-          expect reply.status() == 200
-          continue
-        }
-
-        // It's named even if something else is wrong too.
-        name = parameter.cut('=').0
-        expect refuses_parameter(reply, name)
-        expect refuses_parameter(ann.get("{path}{own[0]}&{own[0]}&{parameter}"), name)
-        expect anonymous().get("{path}{parameter}").status() == 401
-      }
-    }
-  })
-}
-
-test "the routes that don't search cells ignore a parameter that they don't know" {
-  with_server(() => {
-    Lab { admin, ann, .. } = set_up_lab()
-    id = upload(ann, "oxides", "quartz", quartz).text_at("cell.id")
-    for path in ["/cells/{id}", "/groups", "/keys"] { expect ann.get("{path}?x=1").status() == 200 }
-    expect admin.get("/members?x=1").status() == 200
-  })
-}
-
-test "a list names a bad parameter first, then a bad type, a filter's field and a sort's" {
-  with_server(() => {
-    ann = set_up_lab().ann
-    with_bad_type = filtered("/cells", `size = 1 and lattice = "cubic"`)
-    for (path, message) in [
-      ("{with_bad_type}&sort=color&x=1", "x: isn't a known parameter"),
-      ("{with_bad_type}&sort=color", "cubic: isn't one of the 14 lattice types"),
-      ("{filtered("/cells", "size = 1")}&sort=color", "there's no field named size"),
-      ("/cells?sort=color", "there's no field named color"),
-    ] {
-      reply = ann.get(path)
-      expect reply.status() == 400 and reply.text_at("error") == message
-    }
-
-    for filter in ["lattice = 5", "a = 2027-01-07", "uploaded_at in (2027-01-07, null)"] {
-      expect ann.get(filtered("/cells", filter)).status() == 400
-    }
-  })
-}
 
 // ## Lattice types
 
@@ -149,6 +69,26 @@ test "wherever a filter asks if the lattice is some text, just the 14 types are 
       "lattice != null",
     ] {
       expect count_of(ann, filter) == 1
+    }
+  })
+}
+
+test "a list names a bad parameter first, then a bad type, a filter's field and a sort's" {
+  with_server(() => {
+    ann = set_up_lab().ann
+    with_bad_type = filtered("/cells", `size = 1 and lattice = "cubic"`)
+    for (path, message) in [
+      ("{with_bad_type}&sort=color&x=1", "x: isn't a known parameter"),
+      ("{with_bad_type}&sort=color", "cubic: isn't one of the 14 lattice types"),
+      ("{filtered("/cells", "size = 1")}&sort=color", "there's no field named size"),
+      ("/cells?sort=color", "there's no field named color"),
+    ] {
+      reply = ann.get(path)
+      expect reply.status() == 400 and reply.text_at("error") == message
+    }
+
+    for filter in ["lattice = 5", "a = 2027-01-07", "uploaded_at in (2027-01-07, null)"] {
+      expect ann.get(filtered("/cells", filter)).status() == 400
     }
   })
 }

@@ -1,10 +1,9 @@
 // Sends the database writes that no route should, to see that it refuses them by itself.
 // The clock starts on 2027-03-01, just after 09:00 UTC.
 import sql
-import server/db { Schema }
 import server/scenarios { becomes_true, move_clock }
 import server/test_db
-import ./lab { Lab, cell_at, is_new, matches_path, quartz, samples_at, set_up_lab, upload }
+import ./lab { Lab, cell_at, cube, matches_path, quartz, samples_at, set_up_lab, upload }
 import ./main { before_sent, with_old_cells, with_server }
 
 with main
@@ -179,27 +178,5 @@ test "a conventional cell is of the type that was stored, even if another would 
     reply = set_up_lab().ann.get("/cells")
     expect reply.text_at("items.0.lattice") == "rhombohedral_r"
     expect cell_at(reply, "items.0.conventional") == "3.8403 3.8403 9.4068 90 90 120 R"
-  })
-}
-
-const old_proteins: Sql = """
-  insert into cell ("group", sample, a, b, c, alpha, beta, gamma, volume, lattice, embargo_until)
-  values
-    ('oxides', 'old', 61.03277808, 61.03277808, 120, 90, 90, 110.0159596,
-      420000, 'orthorhombic_c', '2030-01-01'),
-    ('oxides', 'old', 60, 69.46221995, 69.46221995, 60.51287433, 81.37344248, 81.37344248,
-      248171.554, 'monoclinic_c', '2030-01-01')
-  """
-
-// Those are (70, 100, 120, 90, 90, 90) C and (120, 70, 60, 90, 100, 90) C.
-test "a cell that was stored earlier is found by its conventional cell, but only by its group" {
-  with_old_cells(before_sent, old_proteins, () => {
-    Lab { ann, bo, .. } = set_up_lab()
-    for again in [[70.6, 99.2, 120.0, 90.0, 90.0, 90.0], [119.0, 70.6, 60.0, 90.0, 100.0, 90.0]] {
-      expect not is_new(upload(ann, "oxides", "ann's", again, centring: "C"))
-      expect is_new(upload(bo, "proteins", "bo's", again, centring: "C"))
-      expect samples_at(ann, matches_path(again, "C")) == "ann's old"
-      expect samples_at(bo, matches_path(again, "C")) == "bo's"
-    }
   })
 }

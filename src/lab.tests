@@ -56,9 +56,13 @@ pub fn script_with(key: Reply, name: Str = "script") -> TestClient {
 
 pub const number_names: [Str] = ["a", "b", "c", "alpha", "beta", "gamma"]
 pub const quartz: Numbers = [4.9134, 4.9134, 5.4052, 90.0, 90.0, 120.0]
+pub const calcite: Numbers = [4.989, 4.989, 17.062, 90.0, 90.0, 120.0]
 pub const lysozyme: Numbers = [79.1, 79.1, 37.9, 90.0, 90.0, 90.0]
 
 pub fn cube(a: F64) -> Numbers { [a, a, a, 90.0, 90.0, 90.0] }
+pub fn box(a: F64, b: F64, c: F64) -> Numbers { [a, b, c, 90.0, 90.0, 90.0] }
+pub fn rhombohedron(a: F64, angle: F64) -> Numbers { [a, a, a, angle, angle, angle] }
+pub fn hexagonal(a: F64, c: F64, gamma: F64) -> Numbers { [a, a, c, 90.0, 90.0, gamma] }
 
 pub fn upload(
   client: TestClient,
@@ -75,6 +79,16 @@ pub fn upload(
   client.post("/cells", body.finish())
 }
 
+// Uploads for "oxides", where only the cell matters.
+pub fn send(
+  client: TestClient,
+  numbers: Numbers,
+  centring: Str? = none,
+  sample: Str = "x",
+) -> Reply {
+  upload(client, "oxides", sample, numbers, centring: centring)
+}
+
 pub fn numbers_in(reply: Reply, field: Str = "cell") -> Numbers {
   var numbers = [0.0; 6]
   for at, name in number_names {
@@ -89,6 +103,12 @@ pub fn cell_at(reply: Reply, field: Str) -> Text {
   numbers = number_names.map(name => reply.json_at("{field}.{name}"))
   "{numbers.join(" ")} {reply.text_at("{field}.centring")}"
 }
+
+pub fn type_and_volume(reply: Reply) -> Text {
+  "{reply.text_at("cell.lattice")} {reply.json_at("cell.volume")}"
+}
+
+pub fn conventional_of(reply: Reply) -> Text { cell_at(reply, "cell.conventional") }
 
 // An upload's reply has its answer both beside the cell and in it.
 pub fn is_new(reply: Reply) -> Bool {

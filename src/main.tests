@@ -1,7 +1,6 @@
 // These tests run the real server beside an empty database, on a simulated network and clock.
 import random { Rng }
 import sim
-import tasks
 import server/scenarios {
   anonymous, as_user, becomes_true, checkpoint, day, kill, move_clock, set_peer, start, wait,
 }
@@ -233,247 +232,6 @@ test "an idempotency key doesn't let an outsider, or someone who has left, uploa
       == first.body
     expect upload(ann.with_header("idempotency-key", "k"), "oxides", "sand", quartz).status() == 409
     expect test_db.rows("select id from cell").size == 1
-  })
-}
-
-// ## Matches
-
-fn hexagonal(a: F64, c: F64, gamma: F64) -> Numbers { [a, a, c, 90.0, 90.0, gamma] }
-fn triclinic(a: F64, gamma: F64 = 105.0) -> Numbers { [a, 12.0, 15.0, 95.0, 100.0, gamma] }
-
-test "a match is found in any setting, within the tolerance given, and nearest first" {
-  with_server(() => {
-    Lab { ann, bo, .. } = set_up_lab()
-    _ = upload(ann, "oxides", "warm", [4.9634, 4.9634, 5.4552, 90.0, 90.0, 120.0])
-    _ = upload(ann, "oxides", "cold", [4.8634, 4.8634, 5.3552001, 90.0, 90.0, 120.0])
-    _ = upload(ann, "oxides", "skewed", [4.91, 4.92, 5.4052, 89.9, 89.8, 60.1])
-    _ = upload(ann, "oxides", "exact", quartz)
-    _ = upload(ann, "oxides", "square", [4.9134, 4.9134, 5.4053, 90.0, 90.0, 90.0])
-    _ = upload(ann, "oxides", "far", [4.9134, 4.9134, 5.6, 90.0, 90.0, 120.0])
-
-    path = matches_path([5.4052, 4.9134, 4.9134, 60.0, 90.0, 90.0])
-    expect ann.get(path).json_at("reduced")
-      == `{"a":4.9134,"b":4.9134,"c":5.4052,"alpha":90,"beta":90,"gamma":120}`
-    expect samples_at(ann, path) == "exact skewed cold warm"
-    expect samples_at(ann, "{path}&length_tolerance=0&angle_tolerance=0") == "exact"
-    expect samples_at(ann, "{path}&length_tolerance=0.049") == "exact skewed"
-    expect samples_at(ann, "{path}&length_tolerance=0.2&angle_tolerance=0.1")
-      == "exact cold warm far"
-    expect samples_at(ann, "{path}&length_tolerance=5000&angle_tolerance=180&limit=2")
-      == "exact square skewed cold warm far"
-    expect samples_at(bo, "{path}&length_tolerance=5000&angle_tolerance=180") == ""
-
-    hidden_id = ann.get(path).text_at("items.0.id")
-    for bad in [
-      "length_tolerance=-1",
-      "length_tolerance=",
-      "angle_tolerance=NaN",
-      "after=x",
-      "after={hidden_id}",
-    ] {
-      expect bo.get("{path}&{bad}").status() == 400
-    }
-
-    expect ann.get("/matches?a=5").status() == 400 and anonymous().get(path).status() == 401
-  })
-}
-
-test "a search refuses a parameter that it doesn't know, and names it" {
-  with_server(() => {
-    ann = set_up_lab().ann
-    path = matches_path(quartz)
-    for (query, name) in [
-      ("centering=F", "centering"),
-      ("length_tolerence=0.1", "length_tolerence"),
-      ("limit=1&sort=volume", "sort"),
-      ("Centring=F", "Centring"),
-      ("numbers=1", "numbers"),
-      ("centering=", "centering"),
-      ("centering", "centering"),
-      ("%CE%B1=90", "α"),
-    ] {
-      reply = ann.get("{path}&{query}")
-      expect reply.status() == 400 and reply.text_at("field") == name
-      expect reply.text_at("error").contains(name)
-    }
-
-    expect ann.get(path.replace("gamma", "gama")).text_at("field") == "gama"
-    expect anonymous().get("{path}&centering=F").status() == 401
-
-    all = "%63entring=P&length_tolerance=1&length_percent=1&angle_tolerance=1&limit=1&after=&"
-    expect ann.get("{path}&{all}").status() == 200
-  })
-}
-
-test "a search that gives no tolerance allows 0.05 Å plus 1% of the shorter length" {
-  with_server(() => {
-    Lab { ann, bo, .. } = set_up_lab()
-    _ = upload(ann, "oxides", "short", triclinic(10.0))
-    expect samples_at(ann, matches_path(triclinic(10.15))) == "short"
-    expect samples_at(ann, matches_path(triclinic(10.151))) == ""
-    expect samples_at(ann, matches_path(triclinic(10.0, gamma: 105.6))) == ""
-    expect samples_at(ann, "{matches_path(triclinic(10.15))}&angle_tolerance=0") == "short"
-    expect samples_at(ann, "{matches_path(triclinic(10.15))}&length_tolerance=0.05") == ""
-
-    _ = upload(bo, "proteins", "long", triclinic(10.15))
-    _ = upload(bo, "proteins", "too long", triclinic(10.151))
-    expect samples_at(bo, matches_path(triclinic(10.0))) == "long"
-  })
-}
-
-test "a tolerance of 0 still allows a length 0.00001 Å for rounding, and no more" {
-  with_server(() => {
-    ann = set_up_lab().ann
-    _ = upload(ann, "oxides", "stored", triclinic(10.0))
-    exactly = "length_tolerance=0&angle_tolerance=0"
-    expect samples_at(ann, "{matches_path(triclinic(10.00001))}&{exactly}") == "stored"
-    expect samples_at(ann, "{matches_path(triclinic(10.00002))}&{exactly}") == ""
-  })
-}
-
-test "a search's percent is what it gives, or else 0 if it gives a length tolerance" {
-  with_server(() => {
-    ann = set_up_lab().ann
-    _ = upload(ann, "oxides", "first", hexagonal(100.0, 130.0, 120.0))
-    path = matches_path(hexagonal(100.0, 130.0, 120.1))
-    for (within, expected) in [
-      ("length_tolerance=0.05", ""),
-      ("length_percent=0", ""),
-      ("length_tolerance=0.05&length_percent=0.2", "first"),
-      ("length_percent=0.11", "first"),
-      ("length_tolerance=0&length_percent=0.11", ""),
-      ("length_tolerance=5000&length_percent=100", "first"),
-    ] {
-      expect samples_at(ann, "{path}&{within}") == expected
-    }
-
-    for bad in ["-1", "101", "100.001", "wide", "NaN", "inf", ""] {
-      expect ann.get("{path}&length_percent={bad}").status() == 400
-    }
-  })
-}
-
-test "a search's percent applies in another setting too" {
-  with_server(() => {
-    ann = set_up_lab().ann
-    _ = upload(ann, "oxides", "sucrose", [7.763, 8.711, 10.863, 90.01, 102.94, 90.01])
-    path = matches_path([7.85, 8.8, 10.98, 89.99, 102.94, 90.01])
-    expect ann.get(path).json_at("reduced.beta") == "77.06"
-    expect samples_at(ann, path) == "sucrose"
-    expect samples_at(ann, "{path}&length_percent=0") == ""
-  })
-}
-
-// Each length in turn is as short and as long as it may be, and then 0.001 Å more so.
-test "a search lists the shortest and the longest cells that agree, at any percent" {
-  (within, sought, shortest, longest) = each(
-    ("", [10.15, 101.05, 1010.05], [10.0, 100.0, 1000.0], [10.3015, 102.1105, 1020.2005]),
-    (
-      "&length_tolerance=0&length_percent=0.1",
-      [10.01, 100.1, 1001.0],
-      [10.0, 100.0, 1000.0],
-      [10.02001, 100.2001, 1002.001],
-    ),
-    (
-      "&length_tolerance=2&length_percent=100",
-      [10.0, 100.0, 1000.0],
-      [4.0, 49.0, 499.0],
-      [22.0, 202.0, 2002.0],
-    ),
-  )
-  with_server(() => {
-    ann = set_up_lab().ann
-    numbers = [sought[0], sought[1], sought[2], 90.0, 90.0, 90.0]
-    for at in 0..3 {
-      for (sample, length) in [
-        ("short", shortest[at]),
-        ("long", longest[at]),
-        ("too-short", shortest[at] - 0.001),
-        ("too-long", longest[at] + 0.001),
-      ] {
-        var stored = copy numbers
-        stored[at] = length
-        expect upload(ann, "oxides", sample, stored).status() == 201
-      }
-    }
-
-    expect samples_at(ann, "{matches_path(numbers)}{within}&limit=2")
-      == "short long short long short long"
-  })
-}
-
-test "pages of matches skip and repeat nothing, among ties and long runs that don't match" {
-  with_server(() => {
-    ann = set_up_lab().ann
-    for n in 0..30 {
-      alpha = if n % 10 < 8 { 100.0 } else { 90.0 }
-      _ = upload(ann, "oxides", "{n}", [5.0, 6.0, 7.0 + F64(n / 10) / 100.0, alpha, 90.0, 90.0])
-    }
-
-    path = matches_path([5.0, 6.0, 7.0, 90.0, 90.0, 90.0])
-    whole = samples_at(ann, path)
-    expect whole.split(' ').filter_map(name => name.to_int()).sorted() == [8, 9, 18, 19, 28, 29]
-    for limit in 1..=6 { expect samples_at(ann, "{path}&limit={limit}") == whole }
-    expect not ann.get("{path}&limit=6").body.contains(`"next":`)
-  })
-}
-
-// ## New cells
-
-test "a cell is new unless its own group can see a match" {
-  with_server(() => {
-    Lab { admin, ann, ann_id, bo } = set_up_lab()
-    expect is_new(upload(bo, "proteins", "first", lysozyme))
-    expect not is_new(upload(bo, "proteins", "near", [37.95, 79.1, 79.1, 90.5, 90.0, 90.0]))
-    expect is_new(upload(bo, "proteins", "longer", [38.38, 79.1, 79.1, 90.0, 90.0, 90.0]))
-    expect not is_new(upload(bo, "proteins", "tilted", [37.9, 79.1, 79.1, 90.0, 90.5, 90.0]))
-    expect is_new(upload(bo, "proteins", "leaning", [37.9, 79.1, 79.1, 90.0, 91.01, 90.0]))
-
-    // This and "near" are orthorhombic C, and their conventional lengths are under 1% apart.
-    expect not is_new(upload(bo, "proteins", "sheared", [37.9, 79.1, 79.1, 91.01, 90.0, 90.0]))
-    expect is_new(upload(ann, "oxides", "stray", lysozyme))
-
-    // Someone in two groups sees the cells of both, but an upload is judged for its own group.
-    expect is_new(upload(bo, "proteins", "sand", quartz))
-    expect admin.put("/groups/proteins/members/{ann_id}", "").status() == 204
-    expect samples_at(ann, matches_path(quartz)) == "sand"
-    expect is_new(upload(ann, "oxides", "quartz", quartz))
-  })
-}
-
-test "a second measurement isn't new, though an angle past 120° shortens its reduced edge" {
-  with_server(() => {
-    ann = set_up_lab().ann
-    expect is_new(upload(ann, "oxides", "large", hexagonal(100.0, 130.0, 120.0)))
-    expect samples_at(ann, matches_path(hexagonal(100.0, 130.0, 120.5))) == "large"
-    expect samples_at(ann, matches_path(hexagonal(100.0, 130.0, 120.7))) == ""
-    expect not is_new(upload(ann, "oxides", "large again", hexagonal(100.0, 130.0, 120.1)))
-
-    expect is_new(upload(ann, "oxides", "small", hexagonal(26.0, 6.8, 120.1)))
-    expect not is_new(upload(ann, "oxides", "small again", hexagonal(26.0, 6.8, 120.4)))
-  })
-}
-
-test "a cell that's within the percent of another group's unpublished one is still new" {
-  with_server(() => {
-    Lab { ann, bo, .. } = set_up_lab()
-    dried = [78.5, 78.5, 37.8, 90.0, 90.0, 90.0]
-    _ = upload(bo, "proteins", "lysozyme", lysozyme)
-    expect samples_at(ann, matches_path(dried)) == ""
-    expect is_new(upload(ann, "oxides", "dried", dried))
-    expect not is_new(upload(bo, "proteins", "dried", dried))
-  })
-}
-
-test "when several people upload one cell at once, it's new once for each group" {
-  with_server(() => {
-    Lab { admin, ann, bo, .. } = set_up_lab()
-    cy = add_person(admin, "cy", ["oxides"]).client
-    senders = [(ann, "oxides"), (cy, "oxides"), (ann, "oxides"), (bo, "proteins"), (bo, "proteins")]
-    were_new = tasks.map_index(5, at => is_new(upload(senders[at].0, senders[at].1, "x", quartz)))
-    expect were_new[..3].count(it => it) == 1 and were_new[3..].count(it => it) == 1
-    expect test_db.rows("select id from cell where is_new").size == 2
-    expect test_db.rows("select id from cell where not is_new").size == 3
   })
 }
 

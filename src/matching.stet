@@ -24,6 +24,9 @@ pub type PercentTolerance = Percent where 0 <= it <= 100
 // within it.
 pub data Tolerance { length: LengthTolerance, percent: PercentTolerance = 0, angle: AngleTolerance }
 
+// For a search that gives none, and for deciding whether an upload is new.
+pub const usual_tolerance = Tolerance { length: 0.05, percent: 1, angle: 0.5 }
+
 // Reduction rounds a centred cell's lengths, which can take two that were sent exactly the
 // tolerance apart just past it.
 const for_rounding: Angstroms = 0.00001

@@ -14,14 +14,11 @@ import ./cell_numbers { CellNumbers, SentCell }
 import ./conventional { Conventional }
 import ./entry { Entry, ShownEntry }
 import ./lattice { Lattice }
-import ./matching { Percent, Sought, Tolerance }
+import ./matching { Percent, Sought, Tolerance, usual_tolerance }
 import ./query_string
 import ./symmetry
 
 pub fn add_routes(edit router: http.Router<Text>) { router.query("GET /matches", list_matches) }
-
-// For a request that gives none, and for deciding whether an upload is new.
-const usual_tolerance = Tolerance { length: 0.05, percent: 1, angle: 0.5 }
 
 type SentLengthTolerance = F64 where 0.0 <= it <= 5000.0, "must be 0 to 5000 ångströms"
 type SentLengthPercent = F64 where 0.0 <= it <= 100.0, "must be 0 to 100 percent"

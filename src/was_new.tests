@@ -1,9 +1,11 @@
-// Whether a stored cell was new, as the real server shows it to its group and to others.
+// Whether an upload is new, and how the real server shows that to its group and to others.
 import sql
+import tasks
 import server/scenarios { Reply, TestClient, becomes_true, kill, move_clock, start }
+import server/test_db
 import ./lab {
-  Lab, add_key, add_person, cube, filtered, is_new, lysozyme, matches_path, password_of, quartz,
-  samples_at, script_with, set_up_lab, upload,
+  Lab, add_key, add_person, cube, filtered, hexagonal, is_new, lysozyme, matches_path, password_of,
+  quartz, samples_at, script_with, set_up_lab, upload,
 }
 import ./main { before_is_new, with_old_cells, with_server }
 
@@ -26,6 +28,65 @@ fn count_of(client: TestClient, filter: Str) -> Int {
 
 fn fetched_answer(client: TestClient, uploaded: Reply) -> Text {
   client.get("/cells/{uploaded.text_at("cell.id")}").json_at("is_new")
+}
+
+// ## Deciding it
+
+test "a cell is new unless its own group can see a match" {
+  with_server(() => {
+    Lab { admin, ann, ann_id, bo } = set_up_lab()
+    expect is_new(upload(bo, "proteins", "first", lysozyme))
+    expect not is_new(upload(bo, "proteins", "near", [37.95, 79.1, 79.1, 90.5, 90.0, 90.0]))
+    expect is_new(upload(bo, "proteins", "longer", [38.38, 79.1, 79.1, 90.0, 90.0, 90.0]))
+    expect not is_new(upload(bo, "proteins", "tilted", [37.9, 79.1, 79.1, 90.0, 90.5, 90.0]))
+    expect is_new(upload(bo, "proteins", "leaning", [37.9, 79.1, 79.1, 90.0, 91.01, 90.0]))
+
+    // This and "near" are orthorhombic C, and their conventional lengths are under 1% apart.
+    expect not is_new(upload(bo, "proteins", "sheared", [37.9, 79.1, 79.1, 91.01, 90.0, 90.0]))
+    expect is_new(upload(ann, "oxides", "stray", lysozyme))
+
+    // Someone in two groups sees the cells of both, but an upload is judged for its own group.
+    expect is_new(upload(bo, "proteins", "sand", quartz))
+    expect admin.put("/groups/proteins/members/{ann_id}", "").status() == 204
+    expect samples_at(ann, matches_path(quartz)) == "sand"
+    expect is_new(upload(ann, "oxides", "quartz", quartz))
+  })
+}
+
+test "a second measurement isn't new, though an angle past 120° shortens its reduced edge" {
+  with_server(() => {
+    ann = set_up_lab().ann
+    expect is_new(upload(ann, "oxides", "large", hexagonal(100.0, 130.0, 120.0)))
+    expect samples_at(ann, matches_path(hexagonal(100.0, 130.0, 120.5))) == "large"
+    expect samples_at(ann, matches_path(hexagonal(100.0, 130.0, 120.7))) == ""
+    expect not is_new(upload(ann, "oxides", "large again", hexagonal(100.0, 130.0, 120.1)))
+
+    expect is_new(upload(ann, "oxides", "small", hexagonal(26.0, 6.8, 120.1)))
+    expect not is_new(upload(ann, "oxides", "small again", hexagonal(26.0, 6.8, 120.4)))
+  })
+}
+
+test "a cell that's within the percent of another group's unpublished one is still new" {
+  with_server(() => {
+    Lab { ann, bo, .. } = set_up_lab()
+    dried = [78.5, 78.5, 37.8, 90.0, 90.0, 90.0]
+    _ = upload(bo, "proteins", "lysozyme", lysozyme)
+    expect samples_at(ann, matches_path(dried)) == ""
+    expect is_new(upload(ann, "oxides", "dried", dried))
+    expect not is_new(upload(bo, "proteins", "dried", dried))
+  })
+}
+
+test "when several people upload one cell at once, it's new once for each group" {
+  with_server(() => {
+    Lab { admin, ann, bo, .. } = set_up_lab()
+    cy = add_person(admin, "cy", ["oxides"]).client
+    senders = [(ann, "oxides"), (cy, "oxides"), (ann, "oxides"), (bo, "proteins"), (bo, "proteins")]
+    were_new = tasks.map_index(5, at => is_new(upload(senders[at].0, senders[at].1, "x", quartz)))
+    expect were_new[..3].count(it => it) == 1 and were_new[3..].count(it => it) == 1
+    expect test_db.rows("select id from cell where is_new").size == 2
+    expect test_db.rows("select id from cell where not is_new").size == 3
+  })
 }
 
 // ## In the cell's own group
