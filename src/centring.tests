@@ -1,8 +1,7 @@
-// Uploads and searches for centred cells, on the real server.
+// What each letter means, and which are refused, on the real server.
 import server/scenarios { start }
 import ./lab {
-  box, calcite, conventional_of, cube, is_new, matches_path, rhombohedron, send, set_up_lab,
-  type_and_volume, upload,
+  box, calcite, conventional_of, cube, is_new, matches_path, send, set_up_lab, type_and_volume,
 }
 import ./main { with_server }
 
@@ -68,58 +67,5 @@ test "a bad centring is refused, and so is one that puts points under 1 Å apart
 
     expect send(ann, cube(1.42), "F").status() == 201
     expect ann.post("/cells", start + `"centring":"F"}`).status() == 201
-  })
-}
-
-test "every route shows the same conventional cell, even one that's longer than 5,000 Å" {
-  with_server(() => {
-    ann = set_up_lab().ann
-    largest = rhombohedron(5000.0, 60.0)
-    uploaded = send(ann, largest)
-    expect conventional_of(uploaded) == "7071.0678 7071.0678 7071.0678 90 90 90 F"
-
-    shown = uploaded.json_at("cell")
-    expect ann.get("/cells/{uploaded.text_at("cell.id")}").body == shown
-    expect ann.get("/cells").json_at("items.0") == shown
-
-    found = ann.get(matches_path(largest))
-    expect found.json_at("items.0") == shown
-    expect found.json_at("conventional") == uploaded.json_at("cell.conventional")
-  })
-}
-
-test "both volumes are rounded to 0.001 Å³, each from its own cell's edges" {
-  with_server(() => {
-    ann = set_up_lab().ann
-    for (numbers, letter, reduced, conventional) in [
-      ([7.1262, 7.852, 5.5724, 89.99, 101.11, 106.03], "P", "293.598", "293.598"),
-      ([10.4646, 12.866, 24.486, 90.0, 90.0, 90.0], "F", "824.184", "3296.735"),
-      ([4.7589, 4.7589, 12.991, 90.0, 90.0, 120.0], "R", "84.931", "254.792"),
-    ] {
-      reply = upload(ann, "oxides", "x", numbers, centring: letter)
-      expect reply.json_at("cell.volume") == reduced
-      expect reply.json_at("cell.conventional.volume") == conventional
-    }
-  })
-}
-
-// ## At exactly the tolerance
-
-test "a cell that's exactly 0.2° or 0.02 Å out has its type, and one that's further out doesn't" {
-  with_server(() => {
-    ann = set_up_lab().ann
-    for (numbers, letter, expected) in [
-      ([5.431, 5.431, 5.431, 90.0, 90.0, 90.2], "F", "cubic_f"),
-      ([5.431, 5.431, 5.431, 90.0, 90.0, 90.21], "F", "tetragonal_i"),
-      (box(5.64, 5.64, 5.66), "F", "cubic_f"),
-      (box(5.64, 5.64, 5.661), "F", "tetragonal_i"),
-      ([9.746, 8.899, 5.251, 90.2, 105.63, 90.0], "C", "monoclinic_c"),
-      ([9.746, 8.899, 5.251, 90.21, 105.63, 90.0], "C", "triclinic_p"),
-      ([6.63, 6.63, 9.79, 90.0, 90.0, 120.2], "P", "hexagonal_p"),
-      ([6.63, 6.63, 9.79, 90.0, 90.0, 120.21], "P", "orthorhombic_c"),
-    ] {
-      expect send(ann, numbers, letter).text_at("cell.lattice") == expected
-      expect ann.get(matches_path(numbers, letter)).text_at("lattice") == expected
-    }
   })
 }

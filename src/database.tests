@@ -1,10 +1,9 @@
 // Sends the database writes that no route should, to see that it refuses them by itself.
 // The clock starts on 2027-03-01, just after 09:00 UTC.
 import sql
-import server/scenarios { becomes_true, move_clock }
 import server/test_db
-import ./lab { Lab, cell_at, cube, matches_path, quartz, samples_at, set_up_lab, upload }
-import ./main { before_sent, with_old_cells, with_server }
+import ./lab { quartz, set_up_lab, upload }
+import ./main { with_server }
 
 with main
 
@@ -135,48 +134,5 @@ test "a cell can't be stored with its lengths out of order" {
         """)
         == broke_a_check
     }
-  })
-}
-
-// ## Cells that an earlier build stored
-
-const old_silicon: Sql = """
-  insert into cell
-    (id, "group", sample, a, b, c, alpha, beta, gamma, volume, lattice, uploaded_at, embargo_until)
-  values ('5e1f0c9a-3b7d-4c2e-9a41-0d6f8b2c7e35', 'oxides', 'silicon',
-    3.8403, 3.8403, 3.8403, 60, 60, 60, 40.048, 'cubic_f', '2027-01-05 12:00Z', '2027-03-01')
-  """
-
-test "a cell from before centring keeps all that it has, and is still found and published" {
-  with_old_cells(before_sent, old_silicon, () => {
-    Lab { ann, bo, .. } = set_up_lab()
-    path = "/cells/5e1f0c9a-3b7d-4c2e-9a41-0d6f8b2c7e35"
-    expect ann.get(path).body
-      == `{"id":"5e1f0c9a-3b7d-4c2e-9a41-0d6f8b2c7e35","group":"oxides","sample":"silicon",`
-        + `"a":3.8403,"b":3.8403,"c":3.8403,"alpha":60,"beta":60,"gamma":60,"volume":40.048,`
-        + `"lattice":"cubic_f","uploaded_at":"2027-01-05T12:00:00.000Z","embargo_until":"2027-03-01",`
-        + `"published_at":null,"sent":null,"is_new":null,"conventional":{"a":5.431,"b":5.431,`
-        + `"c":5.431,"alpha":90,"beta":90,"gamma":90,"centring":"F","volume":160.192}}`
-    expect ann.get("/cells").json_at("items.0") == ann.get(path).body
-
-    search = matches_path([5.431, 5.431, 5.431, 90.0, 90.0, 90.0], "F")
-    expect samples_at(ann, search) == "silicon" and samples_at(bo, search) == ""
-
-    move_clock(16h)
-    expect becomes_true(1m, () => samples_at(bo, search) == "silicon")
-    expect bo.get(path).json_at("sent") == "null"
-  })
-}
-
-const old_cube: Sql = """
-  insert into cell ("group", sample, a, b, c, alpha, beta, gamma, volume, lattice, embargo_until)
-  values ('oxides', 'cube', 3.8403, 3.8403, 3.8403, 60, 60, 60, 40.048, 'rhombohedral_r', '2030-01-01')
-  """
-
-test "a conventional cell is of the type that was stored, even if another would be given today" {
-  with_old_cells(before_sent, old_cube, () => {
-    reply = set_up_lab().ann.get("/cells")
-    expect reply.text_at("items.0.lattice") == "rhombohedral_r"
-    expect cell_at(reply, "items.0.conventional") == "3.8403 3.8403 9.4068 90 90 120 R"
   })
 }

@@ -1,14 +1,33 @@
-// Replacing an admin, by starting the real server with another ADMIN_NAME.
+// Sessions and admins, on the real server.
 import random
 import sim
 import tasks
 import server/scenarios { TestClient, anonymous, as_user, start, wait }
 import ./lab {
-  Lab, add_key, credentials, log_in, password_of, quartz, script_with, set_up_lab, upload,
+  Person, add_key, add_person, credentials, password_of, quartz, script_with, set_up_lab, upload,
 }
 import ./main { with_server }
 
 with main
+
+test "a session ends with a logout, a new password or the account's removal" {
+  with_server(() => {
+    admin = lab.log_in("admin")
+    Person { id, client: first } = add_person(admin, "ann", ["oxides"])
+    second = lab.log_in("ann")
+    expect first.post("/logout", "").status() == 204
+    expect first.get("/groups").status() == 401 and second.get("/groups").status() == 200
+
+    third =
+      as_user("ann").with_login(lab.change_password(second, password_of("ann"), "quartz twin"))
+    expect second.get("/groups").status() == 401 and third.get("/groups").status() == 200
+
+    expect admin.delete("/members/{id}").status() == 204
+    expect third.get("/groups").status() == 401
+  })
+}
+
+// ## Replacing an admin, by starting with another ADMIN_NAME
 
 fn start_with_admin(name: Str) {
   start(["ADMIN_NAME={name}", "ADMIN_PASSWORD={password_of(name)}"])
@@ -74,7 +93,7 @@ test "an ADMIN_NAME that a member already has adds no admin, and leaves their pa
     admin = set_up_lab().admin
     start(["ADMIN_NAME=ann", "ADMIN_PASSWORD=this one isn't hers"])
     expect anonymous().post("/login", credentials("ann", "this one isn't hers")).status() == 401
-    expect log_in("ann").get("/members").status() == 403
+    expect lab.log_in("ann").get("/members").status() == 403
     expect admin.get("/members").status() == 200
   })
 }
