@@ -1,6 +1,6 @@
 // Lists and counts, on the real server. cell_query.tests has more about filters.
 import server/scenarios { anonymous, wait }
-import ./lab { Lab, filtered, lysozyme, quartz, samples_at, set_up_lab, upload }
+import ./lab { Lab, count_of, filtered, lysozyme, quartz, samples_at, set_up_lab, upload }
 import ./main { with_server }
 
 with main
@@ -40,7 +40,7 @@ test "cells are sorted, filtered, counted and paged, without another group's" {
       (`group = "proteins"`, ""),
     ] {
       expect samples_at(ann, filtered("/cells", filter)) == expected
-      expect ann.get(filtered("/cells/count", filter)).int_at("count") == expected.words().count()
+      expect count_of(ann, filter) == expected.words().count()
     }
 
     expect samples_at(bo, "/cells?limit=1") == "lysozyme"
@@ -68,7 +68,7 @@ test "a filter of more than 5,000 characters is refused, in a message that gives
     for letter in ["a", "é"] {
       longest = "sample = \"{letter.repeat(4989)}\""
       too_long = "sample = \"{letter.repeat(4990)}\""
-      expect ann.get(filtered("/cells/count", longest)).int_at("count") == 0
+      expect count_of(ann, longest) == 0
       expect ann.get(filtered("/cells", longest)).int_at("items.size") == 0
       expect ann.get(filtered("/cells/count", too_long)).status() == 400
       expect ann.get(filtered("/cells", too_long)).status() == 400

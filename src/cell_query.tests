@@ -1,13 +1,12 @@
 // What a filter may say, and what it means, on the real server.
-import server/db
 import server/scenarios { TestClient, becomes_true, move_clock }
-import server/test_db
-import ./lab { filtered, lysozyme, quartz, samples_at, set_up_lab, upload }
+import ./cell_rows { CellRow, write_directly }
+import ./lab { count_of, filtered, lysozyme, quartz, samples_at, set_up_lab, upload }
 import ./main { with_server }
 
 with main
 
-// ## Checking what a member wrote
+// ## Fields, and the order of refusals
 
 test "a list names a bad parameter first, then a bad type, a filter's field and a sort's" {
   with_server(() => {
@@ -47,10 +46,6 @@ test "a list shows what was sent, but a filter or a sort can't name that" {
 }
 
 // ## Lattice types
-
-fn count_of(client: TestClient, filter: Str) -> Int {
-  client.get(filtered("/cells/count", filter)).int_at("count")
-}
 
 fn refuses_type(client: TestClient, filter: Str, text: Str) -> Bool {
   ["/cells", "/cells/count"].all(path => {
@@ -165,20 +160,11 @@ const moments: [(Str, Bool)] = [
 
 // Each is named by its place in `moments`, and has that time in both fields.
 fn add_cells_at_moments() {
-  with db.Pool = db.new_pool(), db.Db = test_db.of_scene() {
-    for at, (moment, is_published) in moments {
-      sample: Text = "{at}"
-      db.transaction(tx => {
-        tx.must_change("""
-          insert into cell
-            ("group", sample, a, b, c, alpha, beta, gamma, volume, lattice, embargo_until, uploaded_at)
-          values ('oxides', {sample}, 5, 5, 5, 90, 90, 90, 125, 'cubic_p', '2027-01-01',
-            {moment}::text::timestamptz)
-          """)
-        if is_published {
-          tx.must_change("update cell set published_at = uploaded_at where sample = {sample}")
-        }
-      })
+  for at, (moment, is_published) in moments {
+    row = CellRow { sample: "{at}", embargo_until: "2027-01-01", uploaded_at: moment }
+    write_directly(row.insert())
+    if is_published {
+      write_directly("update cell set published_at = uploaded_at where sample = {row.sample}")
     }
   }
 }

@@ -2,17 +2,15 @@
 // The clock starts on 2027-03-01, just after 09:00 UTC.
 import sql
 import server/test_db
-import ./lab { quartz, set_up_lab, upload }
+import ./cell_rows { CellRow, write_directly }
+import ./lab { box, quartz, set_up_lab, upload }
 import ./main { with_server }
 
 with main
 
 // Returns why the database refused the statement, or "saved".
 fn outcome_of(statement: sql.Statement) -> Text {
-  with db.Pool = db.new_pool(), db.Db = test_db.of_scene() {
-    db.transaction(tx => tx.must_change(statement)) catch refusal { return "{refusal}" }
-  }
-
+  write_directly(statement) catch refusal { return "{refusal}" }
   "saved"
 }
 
@@ -75,11 +73,7 @@ test "no column of a stored cell can change, even as it's published" {
     }
 
     // Nor can those be filled in later.
-    expect outcome_of("""
-      insert into cell ("group", sample, a, b, c, alpha, beta, gamma, volume, lattice, embargo_until)
-      values ('oxides', 'old', 5, 5, 5, 90, 90, 90, 125, 'cubic_p', '2027-01-01')
-      """)
-      == "saved"
+    expect outcome_of(CellRow { sample: "old", embargo_until: "2027-01-01" }.insert()) == "saved"
     expect outcome_of("update cell set published_at = now(), sent = '\{}' where sample = 'old'")
       == broke("cell_keeps_what_was_sent")
     expect outcome_of("update cell set published_at = now(), is_new = true where sample = 'old'")
@@ -100,11 +94,7 @@ test "a cell can't be published during its embargo, whatever time is given for t
       == broke_a_check
     expect outcome_of("update cell set published_at = '2027-03-02 00:00Z' where sample = 'today'")
       == broke("cell_is_published_once")
-    expect outcome_of("""
-      insert into cell
-        ("group", sample, a, b, c, alpha, beta, gamma, volume, lattice, embargo_until, published_at)
-      values ('oxides', 'x', 5, 5, 5, 90, 90, 90, 125, 'cubic_p', '2030-01-01', '2031-01-01')
-      """)
+    expect outcome_of(CellRow { sample: "x", published_at: "2031-01-01" }.insert())
       == broke("cell_starts_unpublished")
     expect outcome_of("update cell set published_at = now() where sample = 'due'") == "saved"
   })
@@ -127,12 +117,9 @@ test "a published cell stays as it was published, and no cell is removed" {
 test "a cell can't be stored with its lengths out of order" {
   with_server(() => {
     _ = set_up_lab()
-    for (a, b, c) in [(6, 5, 7), (5, 7, 6)] {
-      expect outcome_of("""
-        insert into cell ("group", sample, a, b, c, alpha, beta, gamma, volume, lattice, embargo_until)
-        values ('oxides', 'x', {a}, {b}, {c}, 90, 90, 90, 210, 'orthorhombic_p', '2030-01-01')
-        """)
-        == broke_a_check
+    for numbers in [box(6.0, 5.0, 7.0), box(5.0, 7.0, 6.0)] {
+      row = CellRow { sample: "x", numbers, volume: 210.0, lattice: "orthorhombic_p" }
+      expect outcome_of(row.insert()) == broke_a_check
     }
   })
 }

@@ -1,8 +1,9 @@
 // How the real server shows a stored cell: its type, its volume and its conventional cell.
 import server/scenarios { becomes_true, move_clock }
+import ./cell_rows { CellRow }
 import ./lab {
-  Lab, box, cell_at, conventional_of, cube, matches_path, rhombohedron, samples_at, send,
-  set_up_lab, upload,
+  Lab, box, cell_at, conventional_of, matches_path, rhombohedron, samples_at, send, set_up_lab,
+  upload,
 }
 import ./main { before_sent, with_old_cells, with_server }
 
@@ -61,15 +62,18 @@ test "a cell that's exactly 0.2° or 0.02 Å out has its type, and one that's fu
 
 // ## Cells that an earlier build stored
 
-const old_silicon: Sql = """
-  insert into cell
-    (id, "group", sample, a, b, c, alpha, beta, gamma, volume, lattice, uploaded_at, embargo_until)
-  values ('5e1f0c9a-3b7d-4c2e-9a41-0d6f8b2c7e35', 'oxides', 'silicon',
-    3.8403, 3.8403, 3.8403, 60, 60, 60, 40.048, 'cubic_f', '2027-01-05 12:00Z', '2027-03-01')
-  """
+const old_silicon = CellRow {
+  id: "5e1f0c9a-3b7d-4c2e-9a41-0d6f8b2c7e35",
+  sample: "silicon",
+  numbers: rhombohedron(3.8403, 60.0),
+  volume: 40.048,
+  lattice: "cubic_f",
+  uploaded_at: "2027-01-05 12:00Z",
+  embargo_until: "2027-03-01",
+}
 
 test "a cell from before centring keeps all that it has, and is still found and published" {
-  with_old_cells(before_sent, old_silicon, () => {
+  with_old_cells(before_sent, [old_silicon], () => {
     Lab { ann, bo, .. } = set_up_lab()
     path = "/cells/5e1f0c9a-3b7d-4c2e-9a41-0d6f8b2c7e35"
     expect ann.get(path).body
@@ -89,13 +93,15 @@ test "a cell from before centring keeps all that it has, and is still found and 
   })
 }
 
-const old_cube: Sql = """
-  insert into cell ("group", sample, a, b, c, alpha, beta, gamma, volume, lattice, embargo_until)
-  values ('oxides', 'cube', 3.8403, 3.8403, 3.8403, 60, 60, 60, 40.048, 'rhombohedral_r', '2030-01-01')
-  """
+const old_cube = CellRow {
+  sample: "cube",
+  numbers: rhombohedron(3.8403, 60.0),
+  volume: 40.048,
+  lattice: "rhombohedral_r",
+}
 
 test "a conventional cell is of the type that was stored, even if another would be given today" {
-  with_old_cells(before_sent, old_cube, () => {
+  with_old_cells(before_sent, [old_cube], () => {
     reply = set_up_lab().ann.get("/cells")
     expect reply.text_at("items.0.lattice") == "rhombohedral_r"
     expect cell_at(reply, "items.0.conventional") == "3.8403 3.8403 9.4068 90 90 120 R"

@@ -124,6 +124,10 @@ pub fn matches_path(numbers: Numbers, centring: Str? = none) -> Text {
 
 pub fn filtered(path: Str, filter: Str) -> Text { "{path}?filter={filter.percent_encode()}" }
 
+pub fn count_of(client: TestClient, filter: Str) -> Int {
+  client.get(filtered("/cells/count", filter)).int_at("count")
+}
+
 // Follows a list through all of its pages, and joins the names of its samples.
 pub fn samples_at(client: TestClient, path: Str) -> Text {
   var names = List<Text>(), after = ""

@@ -1,10 +1,9 @@
 // Tries every route for a way to learn of another group's unpublished cells, or to change them.
 import server/access_test { Customer }
-import server/db
 import server/request_search
 import server/scenarios { anonymous, becomes_true, move_clock }
-import server/test_db
 import server/two_worlds
+import ./cell_rows { CellRow, write_directly }
 import ./lab {
   Lab, add_key, add_person, filtered, log_in, lysozyme, matches_path, password_of, quartz,
   samples_at, script_with, set_up_lab, upload,
@@ -138,12 +137,14 @@ test "no filter fails because of a hidden cell's values" {
     expect upload(ann, "oxides", `%\`, shortest, "2027-02-28").status() == 201
 
     // Only an earlier build took this date.
-    with db.Pool = db.new_pool(), db.Db = test_db.of_scene() {
-      db.transaction(tx => tx.must_change("""
-        insert into cell ("group", sample, a, b, c, alpha, beta, gamma, volume, lattice, embargo_until)
-        values ('oxides', 'old', 1, 1, 1, 90, 90, 90, 1, 'cubic_p', '0001-01-01')
-        """))
-    }
+    write_directly(
+      CellRow {
+        sample: "old",
+        numbers: shortest,
+        volume: 1.0,
+        embargo_until: "0001-01-01",
+      }.insert()
+    )
 
     expect paths.map(path => bo.get(path).body) == before
   })

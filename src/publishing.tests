@@ -1,9 +1,9 @@
 // The daily pass, on the real server.
 // The clock starts on 2027-03-01, just after 09:00 UTC.
-import sql
 import server/scenarios {
   anonymous, becomes_true, checkpoint, day, kill, move_clock, set_peer, start, wait,
 }
+import ./cell_rows { CellRow }
 import ./lab { Lab, is_new, lysozyme, matches_path, quartz, samples_at, set_up_lab, upload }
 import ./main { before_is_new, with_old_cells, with_server }
 
@@ -77,13 +77,10 @@ test "a pass is finished, whatever fails while it's being made" {
   })
 }
 
-const old_mistake: Sql = """
-  insert into cell ("group", sample, a, b, c, alpha, beta, gamma, volume, lattice, embargo_until)
-  values ('oxides', 'old', 5, 5, 5, 90, 90, 90, 125, 'cubic_p', '0001-01-01')
-  """
+const old_mistake = CellRow { sample: "old", embargo_until: "0001-01-01" }
 
 test "a cell that an earlier build stored with a date long past is still published" {
-  with_old_cells(before_is_new, old_mistake, () => {
+  with_old_cells(before_is_new, [old_mistake], () => {
     bo = set_up_lab().bo
     move_clock(16h)
     expect becomes_true(1m, () => samples_at(bo, "/cells?sort=") == "old")

@@ -1,6 +1,7 @@
 // Searches for matches on the real server. matching.tests compares two cells without it, and
 // was_new.tests has the searches that an upload makes.
 import server/scenarios { anonymous, becomes_true, move_clock }
+import ./cell_rows { CellRow }
 import ./lab {
   Lab, box, calcite, cell_at, conventional_of, cube, hexagonal, is_new, matches_path, numbers_in,
   quartz, rhombohedron, samples_at, send, set_up_lab, type_and_volume, upload,
@@ -285,14 +286,20 @@ test "another group finds a centred cell in neither form until it's published" {
   })
 }
 
-const old_proteins: Sql = """
-  insert into cell ("group", sample, a, b, c, alpha, beta, gamma, volume, lattice, embargo_until)
-  values
-    ('oxides', 'old', 61.03277808, 61.03277808, 120, 90, 90, 110.0159596,
-      420000, 'orthorhombic_c', '2030-01-01'),
-    ('oxides', 'old', 60, 69.46221995, 69.46221995, 60.51287433, 81.37344248, 81.37344248,
-      248171.554, 'monoclinic_c', '2030-01-01')
-  """
+const old_proteins: List<CellRow> = [
+  CellRow {
+    sample: "old",
+    numbers: [61.03277808, 61.03277808, 120.0, 90.0, 90.0, 110.0159596],
+    volume: 420000.0,
+    lattice: "orthorhombic_c",
+  },
+  CellRow {
+    sample: "old",
+    numbers: [60.0, 69.46221995, 69.46221995, 60.51287433, 81.37344248, 81.37344248],
+    volume: 248171.554,
+    lattice: "monoclinic_c",
+  },
+]
 
 // Those are (70, 100, 120, 90, 90, 90) C and (120, 70, 60, 90, 100, 90) C.
 test "a cell that was stored earlier is found by its conventional cell, but only by its group" {

@@ -1,11 +1,11 @@
 // Whether an upload is new, and how the real server shows that to its group and to others.
-import sql
 import tasks
 import server/scenarios { Reply, TestClient, becomes_true, kill, move_clock, start }
 import server/test_db
+import ./cell_rows { CellRow }
 import ./lab {
-  Lab, add_key, add_person, cube, filtered, hexagonal, is_new, lysozyme, matches_path, password_of,
-  quartz, samples_at, script_with, set_up_lab, upload,
+  Lab, add_key, add_person, count_of, cube, filtered, hexagonal, is_new, lysozyme, matches_path,
+  password_of, quartz, samples_at, script_with, set_up_lab, upload,
 }
 import ./main { before_is_new, with_old_cells, with_server }
 
@@ -20,10 +20,6 @@ fn answers_at(client: TestClient, path: Str) -> Text {
       at => "{reply.text_at("items.{at}.sample")}:{reply.json_at("items.{at}.is_new")}",
     )
     .join(" ")
-}
-
-fn count_of(client: TestClient, filter: Str) -> Int {
-  client.get(filtered("/cells/count", filter)).int_at("count")
 }
 
 fn fetched_answer(client: TestClient, uploaded: Reply) -> Text {
@@ -199,17 +195,19 @@ test "an upload can't say whether it's new" {
 
 // ## Cells that an earlier build stored
 
-const old_quartz: Sql = """
-  insert into cell (id, "group", sample, a, b, c, alpha, beta, gamma, volume, lattice,
-    uploaded_at, embargo_until, sent)
-  values ('0b6c1d52-7e0a-4f83-8c19-a4d2e95f3b67', 'oxides', 'old',
-    4.9134, 4.9134, 5.4052, 90, 90, 120, 113.007, 'hexagonal_p', '2027-01-05 12:00Z', '2027-03-01',
-    jsonb_build_object('a', 4.9134, 'b', 4.9134, 'c', 5.4052, 'alpha', 90, 'beta', 90, 'gamma', 120,
-      'centring', 'P'))
-  """
+const old_quartz = CellRow {
+  id: "0b6c1d52-7e0a-4f83-8c19-a4d2e95f3b67",
+  sample: "old",
+  numbers: quartz,
+  volume: 113.007,
+  lattice: "hexagonal_p",
+  uploaded_at: "2027-01-05 12:00Z",
+  embargo_until: "2027-03-01",
+  sent: `{"a":4.9134,"b":4.9134,"c":5.4052,"alpha":90,"beta":90,"gamma":120,"centring":"P"}`,
+}
 
 test "a cell from before answers were kept shows null, which sorts after false and true" {
-  with_old_cells(before_is_new, old_quartz, () => {
+  with_old_cells(before_is_new, [old_quartz], () => {
     Lab { ann, bo, .. } = set_up_lab()
     numbers = `"a":4.9134,"b":4.9134,"c":5.4052,"alpha":90,"beta":90,"gamma":120`
     expect ann.get("/cells").json_at("items.0")
