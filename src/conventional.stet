@@ -58,7 +58,8 @@ pub fn conventional_edges(reduced: Cell, lattice: Lattice) -> Edges {
 
   var choices = fitting_settings(edges, lattice, shape.without_rounding)
 
-  // These come second, or a cell that was stored before they counted might be shown differently.
+  // The allowance for rounding comes second, or a cell that was stored before there was one might
+  // be shown differently.
   if choices.is_empty() {
     choices = fitting_settings(edges, lattice, shape.with_rounding)
   }

@@ -1,6 +1,6 @@
 import random { Rng }
 import ./niggli
-import ./samples { Numbers, between, cell_of, crystal_of, letter_of, system_of, values_of }
+import ./samples { Numbers, between, cell_of, centring_of, crystal_of, system_of, values_of }
 import ./symmetry
 
 fn Conventional.numbers(self) -> Numbers { [@a, @b, @c, @alpha, @beta, @gamma] }
@@ -75,7 +75,7 @@ fn any_crystal(edit rng: Rng, lattice: Lattice) -> Numbers {
 
 // The rules for each type, with room for the rounding of the numbers that are shown.
 fn expect_standard(shown: Conventional, lattice: Lattice, reduced: Cell) {
-  (system, letter) = (system_of(lattice), letter_of(lattice))
+  (system, letter) = (system_of(lattice), centring_of(lattice))
   Conventional { a, b, c, alpha, beta, gamma, .. } = shown
   expect shown.centring == letter
   match system {
@@ -114,7 +114,7 @@ test "a measured cell, its reduced cell and its conventional cell are of one lat
   lattice = each(Lattice.all)
   var rng = random.new(Int(lattice))
   for _ in 0..150 {
-    centring = letter_of(lattice)
+    centring = centring_of(lattice)
     error = [0.0, 0.1, 1.0, 1.5][rng.below(4)]
     sent = samples.measured(edit rng, any_crystal(edit rng, lattice), 0.01 * error, 0.2 * error)
     reduced = niggli.reduce(cell_of(sent), centring)
@@ -135,7 +135,7 @@ test "a conventional cell that's sent back is shown unchanged" {
   lattice = each(Lattice.all)
   var rng = random.new(Int(lattice)), compared = 0
   for _ in 0..100 {
-    centring = letter_of(lattice)
+    centring = centring_of(lattice)
     reduced = niggli.reduce(cell_of(any_crystal(edit rng, lattice)), centring)
     if symmetry.lattice_of(reduced) != lattice { continue }  // It has more symmetry by chance.
 

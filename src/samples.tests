@@ -105,7 +105,7 @@ pub fn measured(edit rng: Rng, values: Numbers, angstroms: F64, degrees: F64) ->
 // These go by a type's name, so that they share no mistake with the tables that they check.
 pub fn system_of(lattice: Lattice) -> Text { lattice.name.cut('_').0 }
 
-pub fn letter_of(lattice: Lattice) -> Centring {
+pub fn centring_of(lattice: Lattice) -> Centring {
   Centring.from_name(lattice.name.cut('_').1 else "") else panic("a type ends in its letter")
 }
 

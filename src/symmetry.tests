@@ -3,7 +3,7 @@ import ./centring { Centring }
 import ./conventional { conventional_edges }
 import ./niggli
 import ./samples {
-  Numbers, between, cell_of, crystal_of, letter_of, on_primitive_axes, small_crystal,
+  Numbers, between, cell_of, centring_of, crystal_of, on_primitive_axes, small_crystal,
 }
 
 fn found_for(conventional: Numbers, centring: Centring) -> Lattice {
@@ -56,7 +56,7 @@ test "each lattice is found from a measured cell in any setting" {
   var rng = random.new(Int(lattice)), exact = 0
   for _ in 0..100 {
     conventional = small_crystal(edit rng, lattice)
-    reduced = niggli.reduce(cell_of(on_primitive_axes(conventional, letter_of(lattice))))
+    reduced = niggli.reduce(cell_of(on_primitive_axes(conventional, centring_of(lattice))))
     measured = samples.measured(edit rng, samples.values_of(reduced), 0.001, 0.005)
     found = lattice_of(niggli.reduce(cell_of(samples.in_another_setting(edit rng, measured))))
     expect Int(found) <= Int(lattice)
@@ -86,7 +86,7 @@ test "no symmetry is missed in a conventional cell whose six numbers are all wit
     }
 
     indexed =
-      samples.in_another_setting(edit rng, on_primitive_axes(conventional, letter_of(lattice)))
+      samples.in_another_setting(edit rng, on_primitive_axes(conventional, centring_of(lattice)))
     expect Int(lattice_of(niggli.reduce(cell_of(indexed)))) <= Int(lattice)
   }
 }
@@ -115,7 +115,7 @@ test "exactly 0.2° or 0.02 Å out fits any type, on centred or primitive axes, 
     edges = conventional_edges(reduced, lattice)
     expect lattice.shape.fits(edges, lattice.centring, shape.with_rounding)
 
-    primitive = on_primitive_axes(sent, letter_of(lattice))
+    primitive = on_primitive_axes(sent, centring_of(lattice))
     expect lattice_of(niggli.reduce(cell_of(primitive))) == lattice
   }
 }
